@@ -1,0 +1,165 @@
+// Who is related to whom, and when two engagements conflict.
+
+pub type Party = Text
+
+// The firm's list of parent companies. A company may have several, and two may own each other.
+pub type Parents { listed: Map<Party, List<Party>> = Map() }
+
+pub fn Parents.new() -> Parents { Parents {} }
+
+pub spec fn Parents.lists(self, child: Party, parent: Party) -> Bool {
+  @listed.get(child) is some(parents) and parents.has(parent)
+}
+
+pub fn Parents.add(edit self, take child: Party, take parent: Party) {
+  claim @lists(old child, old parent)
+  claim every below: Party, above: Party {
+    @lists(below, above)
+      == ((old self).lists(below, above) or (below == old child and above == old parent))
+  }
+
+  @listed.get_or_insert(child, []).push(parent)
+}
+
+// One side of an engagement.
+pub type Side {
+  pub readonly named: List<Party>,
+  // The named parties and every company above them, nearest first.
+  pub readonly family: Set<Party>,
+}
+
+// Whether the set has the named parties, and the listed parents of everything in it.
+pub spec fn Parents.covers(self, named: [Party], family: Set<Party>) -> Bool {
+  (every party in named { family.has(party) })
+    and (every child, parents in @listed {
+      if family.has(child) {
+        every parent in parents { family.has(parent) }
+      }
+    })
+}
+
+pub fn Parents.side(self, named: [Party]) -> Side {
+  claim result.named == named
+
+  // The family has every company above the named parties, and no others.
+  claim @covers(named, result.family)
+  claim every other: Set<Party> {
+    if @covers(named, other) {
+      every party in result.family { other.has(party) }
+    }
+  }
+
+  var family = Set<Party>(), queue = copy named, next = 0
+  while next < queue.size {
+    invariant 0 <= next <= queue.size and named.is_prefix_of(queue)
+    invariant every at in 0..next { family.has(queue[at]) }
+    invariant every party in family { queue.has(party) }
+    invariant every child, parents in @listed {
+      if family.has(child) {
+        every parent in parents { queue.has(parent) }
+      }
+    }
+
+    invariant every other: Set<Party> {
+      if @covers(named, other) {
+        every party in queue { other.has(party) }
+      }
+    }
+
+    party = copy queue[next]
+    next += 1
+    if family.has(party) { continue }
+    if @listed.get(party) is some(parents) { queue.extend(parents) }
+    family.add(party)
+  }
+
+  Side { named, family }
+}
+
+// The shortest line of owners from one of the side's named parties up to `top`, with both ends.
+pub fn Parents.chain(self, side: Side, top: Party) -> List<Party> {
+  require side.family.has(top)
+
+  // The family is in order of distance, so the first child that's seen is the nearest.
+  var nearest_child = Map<Party, Party>()
+  for child in side.family {
+    parents = @listed.get(child) else continue
+    for parent in parents { _ = nearest_child.get_or_insert(parent, child) }
+  }
+
+  var chain: List<Party> = [top]
+  while not side.named.has(chain[chain.size - 1]) {
+    chain.push(nearest_child[chain[chain.size - 1]])
+  }
+
+  chain.reversed()
+}
+
+pub fn Side.shared_party(self, other: Side) -> Party? {
+  claim (result is none) == every party in @family { not other.family.has(party) }
+  claim if result is some(party) { @family.has(party) and other.family.has(party) }
+
+  for party in @family {
+    if other.family.has(party) { return party }
+  }
+
+  none
+}
+
+pub data Engagement { name: Text, clients: Side, opponents: Side }
+
+// Whether taking both engagements would put the firm both for and against this party.
+pub spec fn is_on_both_sides(party: Party, a: Engagement, b: Engagement) -> Bool {
+  (a.clients.family.has(party) and b.opponents.family.has(party))
+    or (a.opponents.family.has(party) and b.clients.family.has(party))
+}
+
+pub spec fn conflict(a: Engagement, b: Engagement) -> Bool {
+  (any party in a.clients.family { b.opponents.family.has(party) })
+    or (any party in b.clients.family { a.opponents.family.has(party) })
+}
+
+// A party that causes a conflict between the two, or none if the firm can take both.
+pub fn contested_party(a: Engagement, b: Engagement) -> Party? {
+  claim (result is not none) == conflict(a, b)
+  claim if result is some(party) { is_on_both_sides(party, a, b) }
+
+  a.clients.shared_party(b.opponents) else a.opponents.shared_party(b.clients)
+}
+
+// Whether the chain starts at a named party and goes up through listed parents.
+pub spec fn Parents.is_chain(self, named: [Party], chain: [Party]) -> Bool {
+  chain.size > 0
+    and named.has(chain[0])
+    and every i in 1..chain.size { @lists(chain[i - 1], chain[i]) }
+}
+
+// If one engagement's client and another's opponent lead up to the same company, through any
+// number of listed parents, the two conflict.
+pub proof fn conflicts_reach_through_parents(
+  parents: Parents,
+  a: Engagement,
+  b: Engagement,
+  from_client: [Party],
+  from_opponent: [Party],
+) {
+  require parents.covers(a.clients.named, a.clients.family)
+  require parents.covers(b.opponents.named, b.opponents.family)
+  require parents.is_chain(a.clients.named, from_client)
+  require parents.is_chain(b.opponents.named, from_opponent)
+  require from_client.last() == from_opponent.last()
+
+  claim conflict(a, b) and conflict(b, a)
+
+  chain_stays_in_family(parents, a.clients, from_client, from_client.size - 1)
+  chain_stays_in_family(parents, b.opponents, from_opponent, from_opponent.size - 1)
+}
+
+proof fn chain_stays_in_family(parents: Parents, side: Side, chain: [Party], at: Int) {
+  require parents.covers(side.named, side.family), parents.is_chain(side.named, chain)
+  require 0 <= at < chain.size
+
+  claim side.family.has(chain[at])
+
+  if at > 0 { chain_stays_in_family(parents, side, chain, at - 1) }
+}
