@@ -1,0 +1,157 @@
+// An office's log of requests, outcomes and acknowledgments. It only ever grows.
+import ./parties { Engagement, Party }
+
+// An office's place in the firm's list of offices.
+pub type OfficeId = Size
+
+// An entry's place in its log.
+pub type Position = Size
+
+// A reading of an office's clock, moved forward if need be to come after all that its log has seen.
+pub type Stamp = Int
+
+pub data RequestId { office: OfficeId, position: Position }
+pub data Request { id: RequestId, stamp: Stamp, engagement: Frozen<Engagement> }
+
+// The order in which requests take their turn. Every office agrees on it.
+pub fn Request.precedes(self, other: Request) -> Bool {
+  @stamp < other.stamp or (@stamp == other.stamp and @id.office < other.id.office)
+}
+
+// A request that stands in another's way, and the party that they would be on opposite sides of.
+pub data Rival { id: RequestId, party: Party }
+
+pub type Verdict = accepted | refused(Rival)
+
+pub type Entry =
+  | request(Request)
+  | outcome(Position, Verdict)       // of the request at that position in the same log
+  | acknowledgment(OfficeId, Stamp)  // of all that office's requests up to that stamp
+
+// Whether the entry shows that its writer had seen an office's requests up to a stamp.
+pub spec fn Entry.vouches_for(self, office: OfficeId, stamp: Stamp) -> Bool {
+  match self {
+    :request(request) => request.id.office == office and request.stamp >= stamp
+    :outcome(_, _) => false
+    :acknowledgment(peer, through) => peer == office and through >= stamp
+  }
+}
+
+spec fn Entry.is_stamped_by(self, limit: Stamp) -> Bool {
+  match self {
+    :request(request) => request.stamp <= limit
+    :outcome(_, _) => true
+    :acknowledgment(_, through) => through <= limit
+  }
+}
+
+pub type Log {
+  pub readonly office: OfficeId,
+  pub readonly entries: List<Entry> = [],
+
+  // The rest are worked out from the entries.
+  pub readonly clock: Stamp = -1,               // the highest stamp
+  seen_through: Map<OfficeId, Stamp> = Map(),   // the highest stamp for each office
+  outcome_at: Map<Position, Position> = Map(),  // where each decided request's outcome is
+}
+  // A request is stamped after everything that its log had already filed or acknowledged.
+  claim every later, entry in @entries {
+    if entry is :request(request) {
+      request.id.office == @office
+        and request.id.position == later
+        and every earlier in 0..later { @entries[earlier].is_stamped_by(request.stamp - 1) }
+    }
+  }
+
+  // An outcome follows its request, which has no other outcome.
+  claim every at, entry in @entries {
+    if entry is :outcome(position, _) {
+      position < at and @entries[position] is :request(_) and @outcome_at.get(position) == at
+    }
+  }
+
+  claim every position, at in @outcome_at {
+    at < @entries.size and @entries[at] is :outcome(decided, _) and decided == position
+  }
+
+  claim every entry in @entries { entry.is_stamped_by(@clock) }
+  claim every office, stamp in @seen_through {
+    any entry in @entries { entry.vouches_for(office, stamp) }
+  }
+
+pub fn Log.new(office: OfficeId) -> Log {
+  claim result.office == office and result.entries.size == 0
+
+  Log { office }
+}
+
+pub fn Log.request(self, position: Position) -> read Request? {
+  if @entries.get(position) is some(:request(request)) { request } else { none }
+}
+
+// The verdict on the request at a position, if the log has one yet.
+pub fn Log.verdict(self, position: Position) -> read Verdict? {
+  at = try @outcome_at.get(position)
+  if @entries[at] is :outcome(_, verdict) { verdict } else { none }
+}
+
+// Whether the log has acknowledged the request, or filed it itself.
+pub spec fn Log.vouches_for(self, request: Request) -> Bool {
+  any entry in @entries { entry.vouches_for(request.id.office, request.stamp) }
+}
+
+pub fn Log.has_seen(self, request: Request) -> Bool {
+  claim if result { @vouches_for(request) }
+
+  @seen_through.get(request.id.office) is some(through) and through >= request.stamp
+}
+
+// Whether the entry may come next.
+pub fn Log.admits(self, entry: Entry) -> Bool {
+  match entry {
+    :request(request) => request.id.office == @office
+      and request.id.position == @entries.size
+      and request.stamp > @clock
+    :outcome(position, _) => @request(position) is not none and @verdict(position) is none
+    :acknowledgment(peer, _) => peer != @office
+  }
+}
+
+pub fn Log.append(edit self, take entry: Entry) {
+  require @admits(entry)
+
+  claim @office == old @office and identical(@entries, old @entries + [old entry])
+
+  var seen: (OfficeId, Stamp)? = none
+  match entry {
+    :request(request) => seen = (@office, request.stamp)
+    :outcome(position, _) => @outcome_at[position] = @entries.size
+    :acknowledgment(peer, through) => seen = (peer, through)
+  }
+
+  if seen is some((office, stamp)) {
+    @clock = max(@clock, stamp)
+    @seen_through[office] = max(stamp, @seen_through.get(office) else stamp)
+  }
+
+  @entries.push(entry)
+}
+
+// Whether `later` is this log, with none or more entries added.
+pub spec fn Log.grows_into(self, later: Log) -> Bool {
+  @office == later.office and @entries.is_prefix_of(later.entries)
+}
+
+// A verdict never changes as its log grows.
+pub proof fn verdicts_are_final(log: Log, later: Log, position: Position) {
+  require log.grows_into(later), log.verdict(position) is not none
+
+  claim later.verdict(position) == log.verdict(position)
+}
+
+// Once a log has acknowledged a request, nothing that it files later can take its turn first.
+pub proof fn no_earlier_request_is_unseen(log: Log, later: Log, request: Request, at: Position) {
+  require log.grows_into(later), log.vouches_for(request)
+
+  claim if later.request(at) is some(other) and other.precedes(request) { at < log.entries.size }
+}
