@@ -79,6 +79,14 @@ pub type Log {
     any entry in @entries { entry.vouches_for(office, stamp) }
   }
 
+  claim every entry in @entries {
+    match entry {
+      :request(request) => @seen_through.get(@office) is some(seen) and seen >= request.stamp
+      :outcome(_, _) => true
+      :acknowledgment(peer, through) => @seen_through.get(peer) is some(seen) and seen >= through
+    }
+  }
+
 pub fn Log.new(office: OfficeId) -> Log {
   claim result.office == office and result.entries.size == 0
 
@@ -101,7 +109,7 @@ pub spec fn Log.vouches_for(self, request: Request) -> Bool {
 }
 
 pub fn Log.has_seen(self, request: Request) -> Bool {
-  claim if result { @vouches_for(request) }
+  claim result == @vouches_for(request)
 
   @seen_through.get(request.id.office) is some(through) and through >= request.stamp
 }

@@ -1,0 +1,122 @@
+// The rule that decides a request, from as much of each office's log as one office has read.
+//
+// Requests take their turns in the order of their stamps. An office that has acknowledged a request
+// stamps all of its later ones after it. So once every log has acknowledged it, those logs already
+// hold every request whose turn comes first, and it only has to be checked against them.
+import ./log { Log, OfficeId, Position, Request, Rival, Verdict }
+import ./parties
+
+pub type Wait =
+  | unacknowledged(List<OfficeId>)  // by these offices, which may have rivals that are still unseen
+  | behind(Rival)                   // whose turn comes first, and whose outcome isn't known yet
+
+pub type Standing = waiting(Wait) | decided(Verdict)
+
+// Whether there's one log for each office, in the offices' order.
+pub spec fn in_office_order(logs: [Log]) -> Bool {
+  every office, log in logs { log.office == office }
+}
+
+// Whether the log has a request at this position that conflicts with `request` and comes first.
+pub spec fn has_rival_at(log: Log, position: Position, request: Request) -> Bool {
+  log.request(position) is some(other)
+    and other.precedes(request)
+    and parties.conflict(other.engagement.value, request.engagement.value)
+}
+
+// Whether the log shows that each of the request's rivals in it was refused.
+pub spec fn clears(log: Log, request: Request) -> Bool {
+  every position in 0..log.entries.size {
+    if has_rival_at(log, position, request) { log.verdict(position) is some(:refused(_)) }
+  }
+}
+
+// Whether the rival is a real request that comes first, and its party is on both sides of the two.
+pub spec fn is_rival(logs: [Log], rival: Rival, request: Request) -> Bool {
+  rival.id.office < logs.size
+    and logs[rival.id.office].request(rival.id.position) is some(other)
+    and other.precedes(request)
+    and parties.is_on_both_sides(rival.party, other.engagement.value, request.engagement.value)
+}
+
+// Whether the logs hold the evidence that a verdict needs.
+pub spec fn justifies(logs: [Log], request: Request, verdict: Verdict) -> Bool {
+  (every log in logs { log.vouches_for(request) }) and match verdict {
+    :accepted => every log in logs { clears(log, request) }
+    :refused(rival) => is_rival(logs, rival, request)
+      and logs[rival.id.office].verdict(rival.id.position) is some(:accepted)
+  }
+}
+
+// The log's first rival to the request among those whose verdict is `verdict`.
+fn first_rival(log: Log, request: Request, verdict: Verdict?) -> Rival? {
+  claim match result {
+    some(rival) => rival.id.office == log.office
+      and log.verdict(rival.id.position) == verdict
+      and log.request(rival.id.position) is some(other)
+      and other.precedes(request)
+      and parties.is_on_both_sides(rival.party, other.engagement.value, request.engagement.value)
+    none => every position in 0..log.entries.size {
+      if has_rival_at(log, position, request) { log.verdict(position) != verdict }
+    }
+  }
+
+  for position in 0..log.entries.size {
+    other = log.request(position) else continue
+    if not other.precedes(request) or log.verdict(position) != verdict { continue }
+    party = parties.contested_party(other.engagement.value, request.engagement.value) else continue
+    return Rival { id: other.id, party }
+  }
+
+  none
+}
+
+pub fn standing(logs: [Log], request: Request) -> Standing {
+  proved require in_office_order(logs)
+
+  claim if result is :decided(verdict) { justifies(logs, request, verdict) }
+
+  // A request only waits for an office that hasn't acknowledged it, or for an undecided rival.
+  claim if result is :waiting(:unacknowledged(silent)) {
+    silent.size > 0
+      and every office in silent { office < logs.size and not logs[office].vouches_for(request) }
+  }
+
+  claim if result is :waiting(:behind(rival)) {
+    is_rival(logs, rival, request) and logs[rival.id.office].verdict(rival.id.position) is none
+  }
+
+  var silent = List<OfficeId>()
+  for done, log in logs {
+    invariant if silent.is_empty() {
+      every office in 0..done { logs[office].vouches_for(request) }
+    }
+
+    if not log.has_seen(request) { silent.push(log.office) }
+  }
+
+  if not silent.is_empty() { return :waiting(:unacknowledged(silent)) }
+
+  for log in logs {
+    if first_rival(log, request, :accepted) is some(rival) { return :decided(:refused(rival)) }
+  }
+
+  for log in logs {
+    if first_rival(log, request, none) is some(rival) { return :waiting(:behind(rival)) }
+  }
+
+  :decided(:accepted)
+}
+
+// Whether each of the later logs is the same office's log, with none or more entries added.
+pub spec fn all_grow_into(logs: [Log], later: [Log]) -> Bool {
+  logs.size == later.size
+    and every office in 0..logs.size { logs[office].grows_into(later[office]) }
+}
+
+// No entry that's added later, or that hasn't been read yet, can undo the evidence for a verdict.
+pub proof fn evidence_lasts(logs: [Log], later: [Log], request: Request, verdict: Verdict) {
+  require all_grow_into(logs, later), justifies(logs, request, verdict)
+
+  claim justifies(later, request, verdict)
+}
