@@ -1,0 +1,174 @@
+// The rules that each office follows. They use no clock, disk or network of their own.
+//
+// An office's own log is all that it keeps on disk, and each step's entries are there before the
+// office sends anything more. Everything else is lost in a restart, and learned again from peers.
+import ./decision { Wait }
+import ./log { Entry, Log, OfficeId, Position, Request, RequestId, Stamp }
+import ./parties { Engagement }
+
+// A stretch of the sender's log. It may be lost, repeated or overtaken.
+pub data Message {
+  from: OfficeId,
+  to: OfficeId,
+  start: Position,
+  entries: List<Entry>,
+  wants: Position,  // where the sender's copy of the receiver's log ends
+}
+
+// Whether the message carries just what the log has at those positions.
+pub spec fn Message.quotes(self, log: Log) -> Bool {
+  @start + @entries.size <= log.entries.size
+    and every i in 0..@entries.size { identical(@entries[i], log.entries[@start + i]) }
+}
+
+pub type Office {
+  pub readonly id: OfficeId,
+  pub readonly logs: List<Log>,          // its own log, and as much of each peer's as it has read
+  pub readonly wanted: List<Position>,   // where each peer last asked it to send its log from
+  pub readonly pending: List<Position>,  // its undecided requests, oldest first
+}
+  claim @id < @logs.size and decision.in_office_order(@logs)
+
+// Starts an office from its own log, which is empty the first time.
+pub fn Office.start(take own: Log, office_count: Size) -> Office {
+  require own.office < office_count
+
+  claim result.id == old own.office and result.logs.size == office_count
+  claim identical(result.own_log(), old own)
+  claim every log in result.logs { log.office == result.id or log.entries.size == 0 }
+
+  var pending = List<Position>()
+  for position, entry in own.entries {
+    if entry is :request(_) and own.verdict(position) is none { pending.push(position) }
+  }
+
+  var logs = List<Log>()
+  for office in 0..office_count { logs.push(Log.new(office)) }
+  id = own.office
+  logs[id] = own
+  Office { id, logs, wanted: List.filled(office_count, 0), pending }
+}
+
+pub fn Office.own_log(self) -> read Log { @logs[@id] }
+
+// Whether every outcome from `start` on in the office's own log is justified by what it has read.
+pub spec fn Office.has_evidence_from(self, start: Int) -> Bool {
+  every at, entry in @own_log().entries {
+    if at >= start and entry is :outcome(position, verdict) {
+      @own_log().request(position) is some(request) and decision.justifies(@logs, request, verdict)
+    }
+  }
+}
+
+// Whether the office only added to its logs since `before`, and decided nothing without evidence.
+pub spec fn Office.follows(self, before: Office) -> Bool {
+  @id == before.id
+    and decision.all_grow_into(before.logs, @logs)
+    and @has_evidence_from(before.own_log().entries.size)
+}
+
+// Whether its copies of its peers' logs are as they were.
+pub spec fn Office.has_copies_of(self, before: Office) -> Bool {
+  every office, log in @logs { office == @id or identical(log, before.logs[office]) }
+}
+
+// Files a new request. `now` only sets its turn, so a wrong clock is unfair but never unsafe.
+pub fn Office.file(edit self, take engagement: Frozen<Engagement>, now: Stamp) -> RequestId {
+  claim @follows(old self) and @has_copies_of(old self)
+  claim result.office == @id
+  claim @own_log().request(result.position) is some(request)
+    and identical(request.engagement, old engagement)
+
+  id = RequestId { office: @id, position: @own_log().entries.size }
+  stamp = max(now, @own_log().clock + 1)
+  @logs[@id].append(:request(Request { id, stamp, engagement }))
+  @pending.push(id.position)
+  @decide_pending()  // An office with no peers has nobody to wait for.
+  id
+}
+
+// What to send a peer next: all that it isn't known to have. An office sends these again and again.
+pub fn Office.message_for(self, peer: OfficeId) -> Message {
+  claim result.from == @id and result.to == peer and result.quotes(@own_log())
+
+  start = @wanted[peer]
+  entries = copy @own_log().entries[start..]
+  Message { from: @id, to: peer, start, entries, wants: @logs[peer].entries.size }
+}
+
+pub fn Office.receive(edit self, message: Message) {
+  require message.to == @id, message.from != @id
+
+  claim @follows(old self)
+  claim every office, log in @logs {
+    office == @id or office == message.from or identical(log, (old @logs)[office])
+  }
+
+  claim is_read_from(message, (old @logs)[message.from], @logs[message.from])
+
+  // This goes down when the peer has restarted. If the message is just stale, the next corrects it.
+  @wanted[message.from] = message.wants
+
+  newest = read_into(edit @logs[message.from], message)
+  if newest is some(request) and not @own_log().has_seen(request) {
+    @logs[@id].append(:acknowledgment(message.from, request.stamp))
+  }
+
+  @decide_pending()
+}
+
+// Whether `after` is the copy `before`, with nothing added but the message's entries, in place.
+pub spec fn is_read_from(message: Message, before: Log, after: Log) -> Bool {
+  before.grows_into(after) and every at in before.entries.size..after.entries.size {
+    message.start <= at < message.start + message.entries.size
+      and identical(after.entries[at], message.entries[at - message.start])
+  }
+}
+
+// Adds the entries that carry on from the end of the copy, and returns the last request among them.
+// A copy never has a gap, since a request could hide in it.
+fn read_into(edit peer_log: Log, message: Message) -> Request? {
+  claim is_read_from(message, old peer_log, peer_log)
+
+  var newest: Request? = none
+  for offset, entry in message.entries {
+    invariant is_read_from(message, old peer_log, peer_log)
+
+    if message.start + offset != peer_log.entries.size { continue }
+    peer_log.append(entry)
+    if entry is :request(request) { newest = request }
+  }
+
+  newest
+}
+
+fn Office.standing(self, position: Position) -> decision.Standing {
+  request = @own_log().request(position) else panic("only requests are pending")
+  decision.standing(@logs, request)
+}
+
+// Why one of the pending requests hasn't been decided.
+pub fn Office.wait(self, position: Position) -> Wait {
+  :waiting(wait) = @standing(position) else panic("each step decides all that it can")
+  wait
+}
+
+// A request only depends on earlier ones, so one pass decides all that can be decided.
+fn Office.decide_pending(edit self) {
+  claim @follows(old self) and @has_copies_of(old self)
+
+  var next = 0
+  while next < @pending.size {
+    invariant @follows(old self) and @has_copies_of(old self)
+
+    position = @pending[next]
+    match @standing(position) {
+      :decided(verdict) => {
+        @logs[@id].append(:outcome(position, verdict))
+        _ = @pending.remove(next)
+      }
+      :waiting(:behind(_)) => next += 1
+      :waiting(:unacknowledged(_)) => break  // The later ones are unacknowledged too.
+    }
+  }
+}

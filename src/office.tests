@@ -1,0 +1,89 @@
+import ./log { Rival, Verdict }
+import ./samples { suit }
+
+fn two_offices() -> (Office, Office) { (Office.start(Log.new(0), 2), Office.start(Log.new(1), 2)) }
+
+fn Office.ask(edit self, client: Str, opponent: Str, now: Stamp) -> ignorable RequestId {
+  @file(Frozen.of(suit(client, opponent)), now)
+}
+
+fn Office.hear(edit self, peer: Office) { @receive(peer.message_for(@id)) }
+fn Office.restarted(self) -> Office { Office.start(@own_log(), @logs.size) }
+fn Office.verdict(self, id: RequestId) -> Verdict? { @own_log().verdict(id.position) }
+
+test "an office with no peers decides at once" {
+  var only = Office.start(Log.new(0), 1)
+  first = only.ask("Acme", "Bolt", 0)
+  second = only.ask("Crux", "Acme", 0)
+  expect only.verdict(first) == :accepted
+  expect only.verdict(second) == :refused(Rival { id: first, party: "Acme" })
+}
+
+test "hearing from a peer that hasn't seen the request isn't consent" {
+  var (london, paris) = two_offices()
+  id = london.ask("Acme", "Bolt", 0)
+  for _ in 0..3 { london.hear(paris) }
+  expect london.wait(id.position) == :unacknowledged([1])
+
+  paris.hear(london)
+  london.hear(paris)
+  expect london.verdict(id) == :accepted and london.pending.is_empty()
+}
+
+test "of two rivals filed at the same instant, the first office's is accepted" {
+  var (london, paris) = two_offices()
+  ours = london.ask("Acme", "Bolt", 7)
+  theirs = paris.ask("Bolt", "Acme", 7)
+  london.hear(paris)
+  paris.hear(london)
+  expect paris.wait(theirs.position) == :behind(Rival { id: ours, party: "Acme" })
+
+  london.hear(paris)
+  paris.hear(london)
+  expect london.verdict(ours) == :accepted
+  expect paris.verdict(theirs) == :refused(Rival { id: ours, party: "Acme" })
+}
+
+test "an acknowledgment binds an office that restarts with its clock set back" {
+  var (london, paris) = two_offices()
+  ours = london.ask("Acme", "Bolt", 100)
+  paris.hear(london)
+  london.hear(paris)
+  expect london.verdict(ours) == :accepted
+
+  paris = paris.restarted()
+  theirs = paris.ask("Bolt", "Acme", 0)
+  london.hear(paris)
+  paris.hear(london)
+  expect paris.verdict(theirs) == :refused(Rival { id: ours, party: "Acme" })
+}
+
+test "a restarted office ignores a message that leaves a gap, and asks for the rest" {
+  var (london, paris) = two_offices()
+  london.ask("Acme", "Bolt", 0)
+  paris.hear(london)
+  london.hear(paris)
+
+  paris = paris.restarted()
+  paris.hear(london)
+  expect paris.logs[0].entries.is_empty()
+
+  london.hear(paris)
+  paris.hear(london)
+  expect paris.logs[0].entries == london.own_log().entries
+  expect paris.own_log().entries == [:acknowledgment(0, 0)]  // It doesn't acknowledge twice.
+}
+
+test "a restart keeps the undecided requests, and a repeated message changes nothing" {
+  var (london, paris) = two_offices()
+  id = london.ask("Acme", "Bolt", 0)
+  message = london.message_for(1)
+  london = london.restarted()
+  expect london.pending == [id.position]
+
+  paris.receive(message)
+  paris.receive(message)
+  expect paris.logs[0].entries.size == 1 and paris.own_log().entries.size == 1
+  london.hear(paris)
+  expect london.verdict(id) == :accepted
+}
