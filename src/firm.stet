@@ -1,0 +1,145 @@
+// All of the offices, and the messages between them. A caller may take these steps in any order and
+// with any clock readings, so what's proved here holds for every delay, loss and restart.
+import ./decision
+import ./log { Log, OfficeId, Request, RequestId, Stamp, Verdict }
+import ./office { Message, Office }
+import ./parties { Engagement }
+
+// Names a message that's on its way.
+pub type Ticket = Int
+
+pub type Firm {
+  pub readonly offices: List<Office>,
+  in_flight: Map<Ticket, Message> = Map(),
+  next_ticket: Ticket = 0,
+}
+  claim every id, office in @offices { office.id == id and office.logs.size == @offices.size }
+
+  // What an office has read of a log, and what a message carries, is really in that log.
+  claim every office in @offices { decision.all_grow_into(office.logs, own_logs(@offices)) }
+  claim every _, message in @in_flight {
+    message.from < @offices.size and message.quotes(@offices[message.from].own_log())
+  }
+
+  // Each verdict is justified by the offices' whole logs, and not only by what its office had read.
+  claim every log in own_logs(@offices) { is_justified(log, own_logs(@offices)) }
+
+  // Nothing is ever taken out of an office's own log, even by a restart.
+  claim every method {
+    decision.all_grow_into(own_logs(old @offices), own_logs(@offices))
+  }
+
+spec fn own_logs(offices: [Office]) -> [Log] { offices.map(office => office.own_log()) }
+
+spec fn is_justified(log: Log, logs: [Log]) -> Bool {
+  every entry in log.entries {
+    if entry is :outcome(position, verdict) {
+      log.request(position) is some(request) and decision.justifies(logs, request, verdict)
+    }
+  }
+}
+
+pub fn Firm.new(office_count: Size) -> Firm {
+  var offices = List<Office>()
+  for id in 0..office_count { offices.push(Office.start(Log.new(id), office_count)) }
+  Firm { offices }
+}
+
+pub fn Firm.file(edit self, at: OfficeId, engagement: Frozen<Engagement>, now: Stamp) -> RequestId {
+  spec before = @offices
+  id = @offices[at].file(engagement, now)
+  proof step_keeps_verdicts_justified(before, @offices, at)
+  id
+}
+
+pub fn Firm.send(edit self, from: OfficeId, to: OfficeId) -> Ticket {
+  require from != to
+
+  ticket = @next_ticket
+  @next_ticket += 1
+  @in_flight[ticket] = @offices[from].message_for(to)
+  ticket
+}
+
+// The message stays in flight until it's discarded, so it can be delivered more than once.
+pub fn Firm.deliver(edit self, ticket: Ticket) {
+  message = @in_flight[ticket]
+  spec before = @offices
+  @offices[message.to].receive(message)
+  proof step_keeps_verdicts_justified(before, @offices, message.to)
+}
+
+pub fn Firm.discard(edit self, ticket: Ticket) { @in_flight.swap_remove(ticket) }
+
+// The office forgets everything but its own log.
+pub fn Firm.restart(edit self, id: OfficeId) {
+  @offices[id] = Office.start(@offices[id].own_log(), @offices.size)
+}
+
+pub fn Firm.request(self, id: RequestId) -> read Request? {
+  (try @offices.get(id.office)).own_log().request(id.position)
+}
+
+pub fn Firm.verdict(self, id: RequestId) -> read Verdict? {
+  (try @offices.get(id.office)).own_log().verdict(id.position)
+}
+
+// Two conflicting engagements are never both accepted.
+pub proof fn rivals_are_never_both_accepted(firm: Firm, a: RequestId, b: RequestId) {
+  require a != b, firm.verdict(a) is some(:accepted), firm.verdict(b) is some(:accepted)
+
+  claim firm.request(a) is some(first)
+    and firm.request(b) is some(second)
+    and not parties.conflict(first.engagement.value, second.engagement.value)
+}
+
+// A request has no verdict until each of the other offices has logged an acknowledgment of it.
+pub proof fn silence_is_never_consent(firm: Firm, id: RequestId, peer: OfficeId) {
+  require firm.verdict(id) is not none, peer < firm.offices.size, peer != id.office
+
+  claim firm.request(id) is some(request) and any entry in firm.offices[peer].own_log().entries {
+    entry is :acknowledgment(office, through) and office == id.office and through >= request.stamp
+  }
+}
+
+// A refusal names an accepted request, and a party that's on opposite sides of the two.
+pub proof fn refusals_name_their_cause(firm: Firm, id: RequestId) {
+  claim if firm.verdict(id) is some(:refused(rival)) {
+    firm.verdict(rival.id) is some(:accepted)
+      and firm.request(rival.id) is some(winner)
+      and firm.request(id) is some(loser)
+      and parties.is_on_both_sides(rival.party, winner.engagement.value, loser.engagement.value)
+  }
+}
+
+// When one office takes a step, the evidence for the old verdicts lasts, and the evidence that it
+// had in its copies for the new ones is in the whole logs too.
+proof fn step_keeps_verdicts_justified(before: [Office], after: [Office], id: OfficeId) {
+  require id < before.size, after.size == before.size, after[id].id == id
+  require every other in 0..before.size { other == id or identical(after[other], before[other]) }
+  require after[id].follows(before[id]), decision.all_grow_into(after[id].logs, own_logs(after))
+  require every log in own_logs(before) { is_justified(log, own_logs(before)) }
+
+  claim every log in own_logs(after) { is_justified(log, own_logs(after)) }
+
+  logs = own_logs(after)
+  prove decision.all_grow_into(own_logs(before), logs)
+  prove every office in 0..logs.size { is_justified(logs[office], logs) } by {
+    prove every at, entry in logs[office].entries {
+      if entry is :outcome(position, verdict) {
+        logs[office].request(position) is some(request)
+          and decision.justifies(logs, request, verdict)
+      }
+    } by {
+      if entry is :outcome(position, verdict) and logs[office].request(position) is some(request) {
+        if at < before[office].own_log().entries.size {
+          prove is_justified(own_logs(before)[office], own_logs(before))
+          prove identical(before[office].own_log().entries[at], entry)
+          decision.evidence_lasts(own_logs(before), logs, request, verdict)
+        } else {
+          decision.evidence_lasts(after[id].logs, logs, request, verdict)
+        }
+      }
+    }
+  }
+}

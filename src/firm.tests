@@ -1,0 +1,100 @@
+import ./samples { suit }
+
+// With so few of each, most runs have conflicts, ties between stamps and crossing messages.
+type Place = Int where 0 <= it <= 2
+type Company = a | b | c | d
+type Reading = Int where 0 <= it <= 5
+
+type Step =
+  | file(Place, Company, Company, Reading)
+  | send(Place, Place)
+  | deliver(u8)  // any message that hasn't been lost, even a stale one or one that came before
+  | lose(u8)
+  | exchange(Place, Place)
+  | restart(Place)
+
+data Filed { id: RequestId, client: Company, opponent: Company }
+
+fn Filed.opposes(self, other: Filed) -> Bool {
+  @client == other.opponent or @opponent == other.client
+}
+
+fn Firm.exchange(edit self, from: OfficeId, to: OfficeId) {
+  if from != to { @deliver(@send(from, to)) }
+}
+
+fn Firm.exchange_all(edit self) {
+  for from in 0..@offices.size {
+    for to in 0..@offices.size { @exchange(from, to) }
+  }
+}
+
+fn Firm.any_ticket(self, choice: u8) -> Ticket? {
+  if @in_flight.is_empty() { none } else { @in_flight.key_at(Int(choice) % @in_flight.size) }
+}
+
+fn Firm.take_step(edit self, step: Step, edit filed: List<Filed>) {
+  match step {
+    :file(at, client, opponent, now) => {
+      id = @file(at, Frozen.of(suit(client.name, opponent.name)), now)
+      filed.push(Filed { id, client, opponent })
+    }
+    :send(from, to) => if from != to { _ = @send(from, to) }
+    :deliver(choice) => if @any_ticket(choice) is some(ticket) { @deliver(ticket) }
+    :lose(choice) => if @any_ticket(choice) is some(ticket) { @discard(ticket) }
+    :exchange(from, to) => @exchange(from, to)
+    :restart(at) => @restart(at)
+  }
+}
+
+test "whatever happens, the firm ends up where one clerk taking requests in turn would" (
+  steps: List<Step>,
+) {
+  var firm = Firm.new(3), filed = List<Filed>()
+  for step in steps {
+    firm.take_step(step, edit filed)
+
+    // Each request is decided, or else is pending for a reason.
+    for Filed { id, .. } in filed {
+      office = firm.offices[id.office]
+      expect office.pending.has(id.position) == (firm.verdict(id) is none)
+      if firm.verdict(id) is none { _ = office.wait(id.position) }
+    }
+  }
+
+  // It takes a few rounds to catch up, and then each round decides at least the next in turn.
+  for _ in 0..filed.size + 3 { firm.exchange_all() }
+
+  filed.sort_by(one => (firm.request(one.id)?.stamp else panic("it was filed"), one.id.office))
+  var accepted = List<Filed>()
+  for one in filed {
+    if accepted.any(other => other.opposes(one)) {
+      expect firm.verdict(one.id) is some(:refused(rival))
+        and accepted.any(other => other.id == rival.id and other.opposes(one))
+    } else {
+      expect firm.verdict(one.id) is some(:accepted)
+      accepted.push(one)
+    }
+  }
+}
+
+test "nothing is decided while one office says nothing" (steps: List<Step>) {
+  var firm = Firm.new(4), filed = List<Filed>()  // The steps only involve the first three.
+  for step in steps {
+    firm.take_step(step, edit filed)
+    for from in 0..3 { firm.exchange(from, 3) }
+  }
+
+  for one in filed { expect firm.verdict(one.id) is none }
+}
+
+test "three offices that each oppose the next one's client accept only the first" {
+  var firm = Firm.new(3)
+  first = firm.file(0, Frozen.of(suit("Acme", "Bolt")), 0)
+  second = firm.file(1, Frozen.of(suit("Bolt", "Crux")), 0)
+  third = firm.file(2, Frozen.of(suit("Crux", "Acme")), 0)
+  for _ in 0..3 { firm.exchange_all() }
+  expect firm.verdict(first) is some(:accepted)
+  expect firm.verdict(second) is some(:refused(rival)) and rival.party == "Bolt"
+  expect firm.verdict(third) is some(:refused(rival)) and rival.party == "Acme"
+}
