@@ -1,0 +1,204 @@
+// Reads a scenario: the firm's offices, its list of parent companies, and what happens when.
+import shlex
+import time
+import unicode
+import ./log { OfficeId }
+import ./parties { Engagement, Parents, Party }
+
+// The limit keeps the simulator's sums of times far from overflowing.
+pub type Millis = Int where 0 <= it <= 365 * 24 * 60 * 60 * 1000
+
+// A link that loses everything is written as a cut.
+pub type Loss = Int where 0 <= it <= 99
+
+pub data Delay { shortest: Millis, longest: Millis } where shortest <= longest
+pub data Pair { a: OfficeId, b: OfficeId } where a != b
+
+pub type Action =
+  | request(OfficeId, Frozen<Engagement>)
+  | crash(OfficeId)
+  | restart(OfficeId)
+  | cut(Pair)
+  | heal(Pair)
+  | delay(Delay, Pair?)  // on every link, if there's no pair
+  | loss(Loss, Pair?)
+
+pub data Cue { time: Millis, action: Action }
+pub data Scenario { offices: List<Text>, parents: Parents, cues: List<Cue> }  // in order of time
+
+pub data Mistake { line: Int?, message: Text }
+data Problem { message: Text }
+
+type Reader {
+  offices: List<Text> = [],
+  parents: Parents = Parents.new(),
+  spellings: Map<Text, Party> = Map(),  // the first spelling of each party, by its key
+  request_names: Set<Text> = Set(),
+  cues: List<Cue> = [],
+}
+
+pub fn parse(lines: [Text]) -> Scenario {
+  // The offices and parents are read first, since they hold from the start wherever they're listed.
+  var reader = Reader {}
+  each_line(lines, words => reader.read_declaration(words))
+  if reader.offices.is_empty() {
+    fail Mistake { line: none, message: "there's no line such as: offices london paris" }
+  }
+
+  each_line(lines, words => if not is_declaration(words) { reader.read_cue(words) })
+  reader.cues.sort_by(cue => cue.time)
+  Scenario { offices: reader.offices, parents: reader.parents, cues: reader.cues }
+}
+
+fn each_line(lines: [Text], handle: fn([Text]) fails Problem) {
+  for index, line in lines {
+    words_of_line(line, handle) catch problem {
+      fail Mistake { line: index + 1, message: problem.message }
+    }
+  }
+}
+
+fn words_of_line(line: Str, handle: fn([Text]) fails Problem) {
+  words = shlex.split(line, skip_comments: true) else fail Problem {
+    message: "a quote is left open (put a name with an apostrophe in double quotes)",
+  }
+
+  for word in words {
+    if unicode.trim(word).is_empty() or word.char_list().any(c => c.is_unsafe_to_print()) {
+      fail Problem { message: "a name is blank, or has a control character" }
+    }
+  }
+
+  if not words.is_empty() { handle(words) }
+}
+
+fn expected(form: Str) -> Problem { Problem { message: "expected: {form}" } }
+
+fn is_declaration(words: [Text]) -> Bool { words is ["offices" | "parent", ..] }
+
+fn Reader.read_declaration(edit self, words: [Text]) {
+  match words {
+    ["offices"] => fail expected("offices NAME...")
+    ["offices", ..] => for name in words[1..] {
+      if @offices.has(name) {
+        fail Problem { message: "the office {name} is listed twice" }
+      }
+
+      @offices.push(name)
+    }
+    ["parent", ..] => {
+      form = "parent COMPANY owns COMPANY [and COMPANY]..."
+      [owners, owned] = words[1..].split_where(word => word == "owns") else fail expected(form)
+      children = @read_parties(owned)
+      for parent in @read_parties(owners) {
+        for child in children { @parents.add(child, parent) }
+      }
+    }
+    else => {}
+  }
+}
+
+// Reads names that are joined by "and". Spellings that differ in case or spacing are one party.
+fn Reader.read_parties(edit self, words: [Text]) -> List<Party> {
+  if words.any(word => word.ends_with(",")) {
+    fail Problem { message: "join parties with \"and\", and put a name with a comma in quotes" }
+  }
+
+  var named = List<Party>()
+  for part in words.split_where(word => word == "and") {
+    if part.is_empty() { fail Problem { message: "a party's name is missing" } }
+    name = unicode.words(part.join(" ")).join(" ")
+    named.push_unique(@spellings.get_or_insert(unicode.name_key(name), name))
+  }
+
+  named
+}
+
+fn Reader.read_cue(edit self, words: [Text]) {
+  cue = match words {
+    ["at", when, _, ..] => Cue { time: read_time(when), action: @read_action(words[2..]) }
+    ["at", ..] => fail expected("at TIME ACTION")
+    else => Cue { time: 0, action: @read_action(words) }
+  }
+
+  @cues.push(cue)
+}
+
+fn Reader.read_action(edit self, words: [Text]) -> Action {
+  match words {
+    ["request", ..] => @read_request(words)
+    ["crash", office] => :crash(@office(office))
+    ["restart", office] => :restart(@office(office))
+    ["crash" | "restart", ..] => fail expected("{words[0]} OFFICE")
+    ["cut", a, b] => :cut(@pair(a, b))
+    ["heal", a, b] => :heal(@pair(a, b))
+    ["cut" | "heal", ..] => fail expected("{words[0]} OFFICE OFFICE")
+    ["delay", low, "to", high, ..] => :delay(read_delay(low, high), @scope(words[4..]))
+    ["delay", fixed, ..] => :delay(read_delay(fixed, fixed), @scope(words[2..]))
+    ["loss", share, ..] => :loss(read_loss(share), @scope(words[2..]))
+    ["delay"] => fail expected("delay TIME [to TIME]")
+    ["loss"] => fail expected("loss PERCENT")
+    ["offices" | "parent", ..] => fail Problem { message: "{words[0]} can't be given a time" }
+    else => fail expected("offices, parent, request, crash, restart, cut, heal, delay or loss")
+  }
+}
+
+fn Reader.read_request(edit self, words: [Text]) -> Action {
+  form = "request NAME in OFFICE for PARTY against PARTY"
+  [_, name, "in", office, "for", ..] = words else fail expected(form)
+  [ours, theirs] = words[5..].split_where(word => word == "against") else fail expected(form)
+  if not @request_names.add(name) { fail Problem { message: "{name} is requested twice" } }
+
+  client_names = @read_parties(ours)
+  opponent_names = @read_parties(theirs)
+  clients = @parents.side(client_names)
+  opponents = @parents.side(opponent_names)
+  if clients.shared_party(opponents) is some(party) {
+    fail Problem { message: "{name} conflicts with itself, as {party} is on both of its sides" }
+  }
+
+  :request(@office(office), Frozen.of(Engagement { name, clients, opponents }))
+}
+
+fn Reader.office(self, name: Text) -> OfficeId {
+  @offices.find(name) else fail Problem { message: "{name} isn't one of the offices" }
+}
+
+fn Reader.pair(self, first: Text, second: Text) -> Pair {
+  (a, b) = (@office(first), @office(second))
+  if a == b {
+    fail Problem { message: "a link needs two different offices" }
+  }
+
+  Pair { a, b }
+}
+
+fn Reader.scope(self, words: [Text]) -> Pair? {
+  match words {
+    [] => none
+    ["between", a, b] => @pair(a, b)
+    else => fail expected("the end of the line, or between OFFICE OFFICE")
+  }
+}
+
+fn read_time(word: Str) -> Millis {
+  if time.parse_duration(word) is some(length) and length.micros() % 1000 == 0 {
+    if Millis.of(length.ms()) is some(millis) { return millis }
+  }
+
+  fail Problem { message: "{word} isn't a time in whole milliseconds from 0ms to 365d" }
+}
+
+fn read_delay(low: Str, high: Str) -> Delay {
+  (shortest, longest) = (read_time(low), read_time(high))
+  if shortest > longest { fail Problem { message: "{low} is longer than {high}" } }
+  Delay { shortest, longest }
+}
+
+fn read_loss(word: Str) -> Loss {
+  if word.strip_suffix("%") is some(digits) and digits.to_int() is some(percent) {
+    if Loss.of(percent) is some(loss) { return loss }
+  }
+
+  fail Problem { message: "{word} isn't from 0% to 99% (to lose everything, cut the link)" }
+}

@@ -1,0 +1,101 @@
+fn parse_text(text: Str) -> Scenario { parse(text.lines().map(line => copy line)) }
+
+fn Scenario.engagement(self, cue: Int) -> Engagement {
+  :request(_, engagement) = @cues[cue].action else panic("it isn't a request")
+  engagement.value
+}
+
+// The message for a mistake in a scenario's second line.
+fn complaint(line: Str) -> Text {
+  _ = parse_text("offices london paris\n{line}") catch mistake {
+    expect mistake.line == 2
+    return mistake.message
+  }
+
+  "no complaint"
+}
+
+test "cues are put in order of time, and ties stay in the order of their lines" {
+  scenario = parse_text("""
+    offices london paris  # Comments and blank lines are skipped.
+
+    at 1.5s restart paris
+    at 1s cut paris london
+    at 1s crash paris
+    at 1m heal london paris
+    delay 5ms to 2s
+    delay 7ms between london paris
+    loss 20%
+    """)
+  expect scenario.offices == ["london", "paris"]
+  expect scenario.cues == [
+    Cue { time: 0, action: :delay(Delay { shortest: 5, longest: 2000 }, none) },
+    Cue { time: 0, action: :delay(Delay { shortest: 7, longest: 7 }, Pair { a: 0, b: 1 }) },
+    Cue { time: 0, action: :loss(20, none) },
+    Cue { time: 1000, action: :cut(Pair { a: 1, b: 0 }) },
+    Cue { time: 1000, action: :crash(1) },
+    Cue { time: 1500, action: :restart(1) },
+    Cue { time: 60_000, action: :heal(Pair { a: 0, b: 1 }) },
+  ]
+}
+
+test "a party is the same however it's spelled, and a parent counts wherever it's listed" {
+  scenario = parse_text("""
+    request claim in london for ACME  rail and "Marks and Sparks" against "O'Neil, Inc."
+    parent Acme owns " Acme  Rail" and Acme Air
+    parent Bank of Oz owns acme
+    offices london
+    """)
+  expect scenario.engagement(0).clients.family.keys()
+    == ["Acme Rail", "Marks and Sparks", "Acme", "Bank of Oz"]
+  expect scenario.engagement(0).opponents.named == ["O'Neil, Inc."]
+}
+
+test "each mistake is reported with its line" {
+  expect parse_text("") fails Mistake { line: none, .. }
+  expect complaint("offices paris") == "the office paris is listed twice"
+  expect complaint("crash rome") == "rome isn't one of the offices"
+  expect complaint("crash") == "expected: crash OFFICE"
+  expect complaint("cut paris paris") == "a link needs two different offices"
+  expect complaint("at 1s") == "expected: at TIME ACTION"
+  expect complaint("at 1s parent A owns B") == "parent can't be given a time"
+  expect complaint("parent A B").starts_with("expected: parent")
+  expect complaint("parent A owns") == "a party's name is missing"
+  expect complaint("delay 2s to 1s") == "2s is longer than 1s"
+  expect complaint("delay 1s 2s").starts_with("expected: the end of the line")
+  expect complaint("loss {each("100%", "-1%", "5")}").contains("isn't from 0% to 99%")
+  expect complaint("explode").starts_with("expected: offices, parent")
+}
+
+test "a time is a whole number of milliseconds, up to a year" {
+  expect complaint("at {each("-1s", "1.5ms", "366d", "soon")} crash paris").contains("isn't a time")
+  expect complaint("at 365d crash paris") == "no complaint"
+}
+
+test "a request that could be misread is a mistake" {
+  expect complaint("request r in paris for A agianst B").starts_with("expected: request")
+  expect complaint("request r in paris for A against B against C").starts_with("expected: request")
+  expect complaint("request r in paris for A and against B") == "a party's name is missing"
+  expect complaint("request r in paris for A, B against C").starts_with("join parties with")
+  expect complaint("request r in paris for O'Neil against B").starts_with("a quote is left open")
+  expect complaint("request r in paris for \"\" against B").starts_with("a name is blank")
+  expect complaint("request r in paris for A\u{1b} against B").starts_with("a name is blank")
+  expect complaint("request r in paris for A against B\nparent P owns A and B")
+    == "r conflicts with itself, as P is on both of its sides"
+
+  twice = "request r in paris for A against B\n".repeat(2)
+  expect parse_text("offices paris\n{twice}") fails Mistake {
+    line: some(3),
+    message: "r is requested twice",
+  }
+}
+
+const vocabulary: List<Text> = [
+  "at", "1s", "request", "in", "x", "y", "for", "against", "and", "parent", "owns", "crash",
+  "restart", "cut", "heal", "delay", "to", "between", "loss", "5%", "offices", "'", "\n",
+]
+
+test "no jumble of words makes the reader panic" (choices: List<u8>) {
+  line = choices.map(choice => copy vocabulary[Int(choice) % vocabulary.size]).join(" ")
+  _ = parse_text("offices x y\n{line}") catch _ { return }
+}
