@@ -1,0 +1,199 @@
+// Plays a scenario on a simulated clock and network, and records what happens.
+//
+// The simulator only chooses when the firm's steps are taken. It has no say in any verdict.
+import random
+import ./decision { Wait }
+import ./firm { Firm, Ticket }
+import ./log { OfficeId, Position, RequestId, Verdict }
+import ./parties { Engagement }
+import ./scenario { Action, Delay, Loss, Pair, Scenario }
+
+pub type Happening =
+  | cue(Action)                         // anything in the scenario other than a request
+  | held(OfficeId, Frozen<Engagement>)  // a request came to an office that's down
+  | filed(RequestId)
+  | waits(RequestId, Wait)  // for a new reason
+  | decided(RequestId, Verdict)
+
+pub data Event { time: Int, happening: Happening }  // The time is in milliseconds.
+
+// One direction between two offices.
+type Link {
+  delay: Delay = Delay { shortest: 20, longest: 80 },
+  loss: Loss = 0,
+  is_cut: Bool = false,
+  last_sent: Int? = none,
+  next_send: Int? = none,
+}
+
+// Tying this to the delay keeps only a few messages on a link at once, however slow it is.
+fn Link.send_interval(self) -> Int { max(@delay.longest / 4, 1) }
+
+type Job = play(Action) | send(OfficeId, OfficeId) | arrive(OfficeId, OfficeId, Ticket)
+type Appointment { time: Int, order: Int, job: Job }
+
+fn is_sooner(a: Appointment, b: Appointment) -> Bool { (a.time, a.order) < (b.time, b.order) }
+
+pub type Simulation {
+  pub readonly firm: Firm,
+  pub readonly events: List<Event> = [],
+  pub readonly is_up: List<Bool>,
+  held: List<List<Frozen<Engagement>>>,  // for each office, until it restarts
+  links: List<List<Link>>,               // by sender, and then by receiver
+  last_waits: Map<RequestId, Wait> = Map(),
+  agenda: Heap<Appointment> = Heap(),
+  appointments_made: Int = 0,
+  now: Int = 0,
+  rng: random.Rng,
+}
+
+// Runs until the scenario is over and no message could change anything more.
+pub fn run(scenario: Scenario, seed: u64) -> Simulation {
+  count = scenario.offices.size
+  var simulation = Simulation {
+    firm: Firm.new(count),
+    is_up: List.filled(count, true),
+    held: List.filled(count, []),
+    links: List.filled(count, List.filled(count, Link {})),
+    rng: random.new(seed),
+  }
+
+  for cue in scenario.cues { simulation.schedule(cue.time, :play(cue.action)) }
+  while simulation.agenda.pop(is_sooner) is some(appointment) {
+    simulation.now = appointment.time
+    match appointment.job {
+      :play(action) => simulation.play(action)
+      :send(from, to) => simulation.send(from, to)
+      :arrive(from, to, ticket) => simulation.arrive(from, to, ticket)
+    }
+  }
+
+  simulation
+}
+
+fn Simulation.schedule(edit self, time: Int, take job: Job) {
+  @agenda.push(Appointment { time, order: @appointments_made, job }, is_sooner)
+  @appointments_made += 1
+}
+
+fn Simulation.record(edit self, take happening: Happening) {
+  @events.push(Event { time: @now, happening })
+}
+
+fn Simulation.play(edit self, action: Action) {
+  if action is not :request(_, _) { @record(:cue(action)) }
+  match action {
+    :request(at, engagement) => @file(at, engagement)
+    :crash(at) => @is_up[at] = false
+    :restart(at) => @restart(at)
+    :cut(pair) => @change_links(pair, (edit link) => link.is_cut = true)
+    :heal(pair) => @change_links(pair, (edit link) => link.is_cut = false)
+    :delay(delay, scope) => @change_links(scope, (edit link) => link.delay = delay)
+    :loss(loss, scope) => @change_links(scope, (edit link) => link.loss = loss)
+  }
+}
+
+fn Simulation.change_links(edit self, scope: Pair?, change: fn(edit Link)) {
+  for from in 0..@links.size {
+    for to in 0..@links.size {
+      if scope is some(Pair { a, b }) and (from, to) != (a, b) and (from, to) != (b, a) { continue }
+      change(edit @links[from][to])
+      @wake(from, to)
+    }
+  }
+}
+
+fn Simulation.file(edit self, at: OfficeId, engagement: Frozen<Engagement>) {
+  if not @is_up[at] {
+    @held[at].push(engagement)
+    @record(:held(at, engagement))
+    return
+  }
+
+  // Stamps are in microseconds, so that a burst of requests doesn't run ahead of the clock.
+  id = @firm.file(at, engagement, @now * 1000)
+  @after_step(at, id.position)
+}
+
+fn Simulation.restart(edit self, at: OfficeId) {
+  @firm.restart(at)
+  @is_up[at] = true
+  @after_step(at, @log_size(at))
+  for engagement in replace(edit @held[at], []) { @file(at, engagement) }
+}
+
+fn Simulation.log_size(self, at: OfficeId) -> Size { @firm.offices[at].own_log().entries.size }
+
+// Records what an office has logged from `start` on, and each of its waits that has a new reason.
+fn Simulation.after_step(edit self, at: OfficeId, start: Position) {
+  for position in start..@log_size(at) {
+    match @firm.offices[at].own_log().entries[position] {
+      :request(request) => @record(:filed(request.id))
+      :outcome(decided, verdict) => {
+        id = RequestId { office: at, position: decided }
+        @last_waits.swap_remove(id)
+        @record(:decided(id, verdict))
+      }
+      :acknowledgment(_, _) => {}
+    }
+  }
+
+  for position in copy @firm.offices[at].pending {
+    id = RequestId { office: at, position }
+    wait = @firm.offices[at].wait(position)
+    if @last_waits.put(id, wait) != wait { @record(:waits(id, wait)) }
+  }
+
+  for peer in 0..@links.size {
+    @wake(at, peer)
+    @wake(peer, at)
+  }
+}
+
+pub fn Simulation.is_cut(self, from: OfficeId, to: OfficeId) -> Bool { @links[from][to].is_cut }
+
+// Offices send their logs all the time. The simulator skips the messages that are sure to be lost
+// or to change nothing, so that a long quiet spell costs nothing and a run comes to an end.
+fn Simulation.is_worth_sending(self, from: OfficeId, to: OfficeId) -> Bool {
+  if from == to or not @is_up[from] or not @is_up[to] or @is_cut(from, to) { return false }
+  sender = @firm.offices[from]
+  receiver = @firm.offices[to]
+  receiver.logs[from].entries.size != sender.own_log().entries.size
+    or receiver.wanted[from] != sender.logs[to].entries.size
+}
+
+// Schedules the link's next message, if one is worth sending.
+fn Simulation.wake(edit self, from: OfficeId, to: OfficeId) {
+  if not @is_worth_sending(from, to) { return }
+  edit link = @links[from][to]
+  time = if link.last_sent is some(last) { max(@now, last + link.send_interval()) } else { @now }
+  if link.next_send is some(planned) and planned <= time { return }
+  link.next_send = time
+  @schedule(time, :send(from, to))
+}
+
+fn Simulation.send(edit self, from: OfficeId, to: OfficeId) {
+  if @links[from][to].next_send != @now { return }  // It was brought forward.
+  @links[from][to].next_send = none
+  if not @is_worth_sending(from, to) { return }
+
+  @links[from][to].last_sent = @now
+  Link { delay, loss, .. } = @links[from][to]
+  if @rng.below(100) >= loss {
+    arrival = @now + @rng.between(delay.shortest, delay.longest)
+    ticket = @firm.send(from, to)
+    @schedule(arrival, :arrive(from, to, ticket))
+  }
+
+  @wake(from, to)
+}
+
+fn Simulation.arrive(edit self, from: OfficeId, to: OfficeId, ticket: Ticket) {
+  if @is_up[to] and not @is_cut(from, to) {
+    start = @log_size(to)
+    @firm.deliver(ticket)
+    @after_step(to, start)
+  }
+
+  @firm.discard(ticket)
+}
