@@ -38,8 +38,8 @@ pub type Simulation {
   pub readonly firm: Firm,
   pub readonly events: List<Event> = [],
   pub readonly is_up: List<Bool>,
-  held: List<List<Frozen<Engagement>>>,  // for each office, until it restarts
-  links: List<List<Link>>,               // by sender, and then by receiver
+  pub readonly held: List<List<Frozen<Engagement>>>,  // for each office, until it restarts
+  links: List<List<Link>>,                            // by sender, and then by receiver
   last_waits: Map<RequestId, Wait> = Map(),
   agenda: Heap<Appointment> = Heap(),
   appointments_made: Int = 0,
@@ -150,7 +150,7 @@ fn Simulation.after_step(edit self, at: OfficeId, start: Position) {
   }
 }
 
-pub fn Simulation.is_cut(self, from: OfficeId, to: OfficeId) -> Bool { @links[from][to].is_cut }
+fn Simulation.is_cut(self, from: OfficeId, to: OfficeId) -> Bool { @links[from][to].is_cut }
 
 // Offices send their logs all the time. The simulator skips the messages that are sure to be lost
 // or to change nothing, so that a long quiet spell costs nothing and a run comes to an end.

@@ -1,0 +1,160 @@
+// Explains a finished simulation in words.
+import unicode
+import ./decision { Wait }
+import ./log { OfficeId, RequestId, Rival, Verdict }
+import ./parties { Engagement, Party, Side }
+import ./scenario { Action, Pair, Scenario }
+import ./simulator { Event, Simulation }
+
+pub data Story { scenario: read Scenario, simulation: read Simulation }
+
+// Passes on a line for each event, in order.
+pub fn Story.tell<E>(self, add_line: fn(Str) fails E) {
+  last = @simulation.events.last() else return
+  time_width = seconds(last.time).size
+  office_width = @scenario.offices.map(name => unicode.display_width(name)).max() else 0
+  for event in @simulation.events {
+    (at, text) = @describe(event)
+    place = unicode.pad_end(if at is some(office) { @office(office) } else { "-" }, office_width)
+    add_line("{seconds(event.time).pad_start(time_width)}  {place}  {text}")
+  }
+}
+
+// The office where the event happened, unless it happened to the network, and what to say of it.
+fn Story.describe(self, event: Event) -> (OfficeId?, Text) {
+  match event.happening {
+    :cue(action) => @describe_cue(action)
+    :held(at, engagement) =>
+      (at, "{engagement.name} waits to be filed until {@office(at)} restarts")
+    :filed(id) => {
+      Engagement { name, clients, opponents } = @engagement(id)
+      (
+        id.office,
+        "files {name}, for {clients.named.join(" and ")} against {opponents.named.join(" and ")}",
+      )
+    }
+    :waits(id, wait) => (id.office, "{@engagement(id).name} waits {@explain_wait(id, wait)}")
+    :decided(id, verdict) => {
+      verb = if verdict is :accepted { "ACCEPTS" } else { "REFUSES" }
+      (id.office, "{verb} {@engagement(id).name}: {@explain_verdict(id, verdict)}")
+    }
+  }
+}
+
+fn Story.describe_cue(self, action: Action) -> (OfficeId?, Text) {
+  match action {
+    :request(_, _) => panic("a request is recorded as filed or held")
+    :crash(at) => (at, "goes down, and decides nothing until it restarts")
+    :restart(at) => (at, "restarts with only its own log, and has to read the others again")
+    :cut(pair) => (none, "{@links(pair)} is cut")
+    :heal(pair) => (none, "{@links(pair)} is healed")
+    :delay(delay, scope) => {
+      up_to = if delay.longest > delay.shortest { " to {seconds(delay.longest)}" } else { "" }
+      (none, "{@links(scope)} takes {seconds(delay.shortest)}{up_to}")
+    }
+    :loss(loss, scope) => (none, "{@links(scope)} loses {loss}% of its messages")
+  }
+}
+
+fn Story.explain_wait(self, id: RequestId, wait: Wait) -> Text {
+  match wait {
+    :unacknowledged(silent) =>
+      "for acknowledgment from {in_words(silent.map(peer => @office(peer)))}"
+    :behind(rival) =>
+      "for the outcome of {@rival(rival)}, which is ahead of it. {@explain_conflict(id, rival)}"
+  }
+}
+
+fn Story.explain_verdict(self, id: RequestId, verdict: Verdict) -> Text {
+  match verdict {
+    :accepted if @scenario.offices.size == 1 => "no rival ahead of it was accepted"
+    :accepted => "every office has acknowledged it, and no rival ahead of it was accepted"
+    :refused(rival) => "{@rival(rival)} was accepted. {@explain_conflict(id, rival)}"
+  }
+}
+
+// Says how each of the two requests is tied to the party that they're on opposite sides of.
+fn Story.explain_conflict(self, id: RequestId, rival: Rival) -> Text {
+  (ours, theirs, party) = (@engagement(id), @engagement(rival.id), rival.party)
+  (pro, con) = if theirs.clients.family.has(party) and ours.opponents.family.has(party) {
+    (theirs, ours)
+  } else {
+    (ours, theirs)
+  }
+
+  "They conflict over {party}: {pro.name} is for {@tie(pro.clients, party)}, "
+    + "and {con.name} is against {@tie(con.opponents, party)}"
+}
+
+// Such as "Tram (owned by Rail, owned by Acme)".
+fn Story.tie(self, side: Side, party: Party) -> Text {
+  chain = @scenario.parents.chain(side, party)
+  if chain.size == 1 { chain[0] } else { "{chain[0]} (owned by {chain[1..].join(", owned by ")})" }
+}
+
+// A table of how each request ended up, in the order in which they came, and then the totals.
+pub fn Story.summary(self) -> Text {
+  var rows = List<List<Text>>()
+  for event in @simulation.events {
+    if event.happening is :filed(id) {
+      (state, reason) = @final_state(id)
+      rows.push([@engagement(id).name, @office(id.office), state, reason])
+    }
+  }
+
+  for at, engagements in @simulation.held {
+    for engagement in engagements {
+      rows.push([engagement.name, @office(at), "waiting", "to be filed, as its office is down"])
+    }
+  }
+
+  totals =
+    ["accepted", "refused", "waiting"].map(state => "{rows.count(row => row[2] == state)} {state}")
+  "{unicode.format_table(rows, [])}{totals.join(", ")}\n"
+}
+
+fn Story.final_state(self, id: RequestId) -> (Text, Text) {
+  match @simulation.firm.verdict(id) {
+    some(:accepted) => ("accepted", "")
+    some(:refused(rival)) => ("refused", "conflicts with {@rival(rival)} over {rival.party}")
+    none => ("waiting", @final_wait(id))
+  }
+}
+
+fn Story.final_wait(self, id: RequestId) -> Text {
+  if not @simulation.is_up[id.office] { return "for its own office, which is down" }
+  match @simulation.firm.offices[id.office].wait(id.position) {
+    :unacknowledged(silent) => {
+      // The run would have gone on if the peer could be reached, so it's either down or cut off.
+      peers = silent.map(
+        peer => "{@office(peer)} ({if @simulation.is_up[peer] { "cut off" } else { "down" }})"
+      )
+      "for acknowledgment from {in_words(peers)}"
+    }
+    :behind(rival) => "for the outcome of {@rival(rival)}, its rival over {rival.party}"
+  }
+}
+
+fn Story.office(self, id: OfficeId) -> Text { @scenario.offices[id] }
+
+fn Story.engagement(self, id: RequestId) -> read Engagement {
+  request = @simulation.firm.request(id) else panic("events and rivals name filed requests")
+  request.engagement.value
+}
+
+fn Story.rival(self, rival: Rival) -> Text {
+  "{@engagement(rival.id).name} in {@office(rival.id.office)}"
+}
+
+fn Story.links(self, scope: Pair?) -> Text {
+  pair = scope else return "every link"
+  "the link between {@office(pair.a)} and {@office(pair.b)}"
+}
+
+fn seconds(millis: Int) -> Text { "{millis / 1000}.{(millis % 1000).zero_pad(3)}s" }
+
+// Such as "a, b and c".
+fn in_words(names: [Text]) -> Text {
+  last = names.size - 1
+  if last == 0 { names[0] } else { "{names[..last].join(", ")} and {names[last]}" }
+}
