@@ -2,6 +2,7 @@
 import cli
 import io
 import system
+import ./generator
 import ./scenario
 import ./simulator
 import ./story { Story }
@@ -10,7 +11,8 @@ import ./story { Story }
 data Options { command: Command }
 
 type Command =
-  | run(Run)  // play a scenario, and explain each acceptance, refusal and wait
+  | run(Run)            // play a scenario, and explain each acceptance, refusal and wait
+  | generate(Generate)  // print a random scenario
 
 data Run {
   file: cli.File?,  // the scenario, which is read from standard input if there's no file
@@ -18,8 +20,19 @@ data Run {
   summary: Bool,    // print only how each request ended up
 }
 
+data Generate {
+  offices: generator.OfficeCount = 3,  // how many offices the firm has
+  requests: Size = 8,                  // how many requests they get
+  faults: Size = 3,                    // how many crashes and bad links there are
+  seed: u64 = 1,                       // chooses the scenario
+}
+
 Options is cli.Cli { command as "COMMAND" }
 Run is cli.Cli { file as "FILE", seed as "--seed N" }
+
+Generate is cli.Cli {
+  offices as "--offices N", requests as "--requests N", faults as "--faults N", seed as "--seed N"
+}
 
 fn read_scenario(file: cli.File?) -> scenario.Scenario {
   var lines = List<Text>()
@@ -58,6 +71,13 @@ fn run(options: Run) -> u8 {
   0
 }
 
+fn generate(options: Generate) -> u8 {
+  Generate { offices, requests, faults, seed } = options
+  text = generator.generate(generator.Recipe { offices, requests, faults, seed })
+  io.with_stdout(add => add(text)) catch e { return report(3, "the output is incomplete: {e}") }
+  0
+}
+
 fn report(exit_code: u8, message: Str) -> u8 {
   io.report(exit_code, "conflicts: {system.unquoted_line(message)}")
 }
@@ -66,5 +86,6 @@ fn main() -> u8 {
   options = cli.read<Options>("conflicts") catch e { return cli.report(e) }
   match options.command {
     :run(run_options) => run(run_options)
+    :generate(generate_options) => generate(generate_options)
   }
 }

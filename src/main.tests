@@ -100,5 +100,70 @@ test "each exit code" with scenarios {
     expect run_command("run x")
       == CommandResult { exit_code: 2, stderr: "conflicts: \"x\": no such file or folder\n" }
     expect run_command("run race --seed soon").exit_code == 2
+    expect run_command("generate --offices 0").exit_code == 2
+  })
+}
+
+type FewOffices = Int where 1 <= it <= 5
+type Few = Int where 0 <= it <= 20
+
+// A generated request, with the groups that its parties belong to. A company's name begins with its
+// group's, so this needs none of the program's reasoning about parents.
+data Case { office: Text, client: Text, opponent: Text }
+
+fn cases_in(scenario_text: Str) -> Map<Text, Case> {
+  var cases = Map<Text, Case>()
+  for line in scenario_text.lines() {
+    words = line.words().list()
+    ["at", _, "request", name, "in", office, "for", client, ..] = words else continue
+    against = words.find("against") else panic("a request has an opponent")
+    cases[name] = Case { office, client, opponent: words[against + 1] }
+  }
+
+  cases
+}
+
+// The groups that the two cases are on opposite sides of.
+fn Case.contested_groups(self, other: Case) -> List<Text> {
+  var groups = List<Text>()
+  if @client == other.opponent { groups.push(@client) }
+  if @opponent == other.client { groups.push(@opponent) }
+  groups
+}
+
+test "in a generated scenario, every request is answered and every printed answer is right" (
+  offices: FewOffices,
+  requests: Few,
+  faults: Few,
+  seed: u64,
+) with scenarios {
+  with_tool(() => {
+    recipe = "--offices {offices} --requests {requests} --faults {faults} --seed {seed}"
+    input = run_command("generate {recipe}").stdout
+    cases = cases_in(input)
+    output = run_command("run --summary --seed {seed}", input: input).stdout
+    rows = output.lines().map(line => line.words().list())
+    expect cases.size == requests and rows.size == requests + 1
+
+    var accepted = Set<Text>()
+    for row in rows {
+      [name, _, "accepted"] = row else continue
+      for other in accepted { expect cases[name].contested_groups(cases[other]).is_empty() }
+      accepted.add(name)
+    }
+
+    for row in rows[..requests] {
+      expect row[1] == cases[row[0]].office
+      if accepted.has(row[0]) { continue }
+      expect row
+          is [name, _, "refused", "conflicts", "with", rival, "in", office, "over", group, ..]
+        and accepted.has(rival)
+        and cases[rival].office == office
+        and cases[name].contested_groups(cases[rival]).has(group)
+    }
+
+    expect output.ends_with(
+      "{accepted.size} accepted, {requests - accepted.size} refused, 0 waiting\n"
+    )
   })
 }
