@@ -48,8 +48,8 @@ pub spec fn justifies(logs: [Log], request: Request, verdict: Verdict) -> Bool {
   }
 }
 
-// The log's first rival to the request among those whose verdict is `verdict`.
-fn first_rival(log: Log, request: Request, verdict: Verdict?) -> Rival? {
+// One of the request's rivals in the log that has this verdict, or for none, that's undecided.
+fn find_rival(log: Log, request: Request, verdict: Verdict?) -> Rival? {
   claim match result {
     some(rival) => rival.id.office == log.office
       and log.verdict(rival.id.position) == verdict
@@ -61,7 +61,7 @@ fn first_rival(log: Log, request: Request, verdict: Verdict?) -> Rival? {
     }
   }
 
-  for position in 0..log.entries.size {
+  for position in log.opposing(request.engagement.value) {
     other = log.request(position) else continue
     if not other.precedes(request) or log.verdict(position) != verdict { continue }
     party = parties.contested_party(other.engagement.value, request.engagement.value) else continue
@@ -98,11 +98,11 @@ pub fn standing(logs: [Log], request: Request) -> Standing {
   if not silent.is_empty() { return :waiting(:unacknowledged(silent)) }
 
   for log in logs {
-    if first_rival(log, request, :accepted) is some(rival) { return :decided(:refused(rival)) }
+    if find_rival(log, request, :accepted) is some(rival) { return :decided(:refused(rival)) }
   }
 
   for log in logs {
-    if first_rival(log, request, none) is some(rival) { return :waiting(:behind(rival)) }
+    if find_rival(log, request, none) is some(rival) { return :waiting(:behind(rival)) }
   }
 
   :decided(:accepted)

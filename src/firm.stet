@@ -91,6 +91,10 @@ pub proof fn rivals_are_never_both_accepted(firm: Firm, a: RequestId, b: Request
   claim firm.request(a) is some(first)
     and firm.request(b) is some(second)
     and not parties.conflict(first.engagement.value, second.engagement.value)
+
+  // One of the two takes its turn first, and accepting the other needed it to be no rival.
+  earlier_rivals_were_refused(firm, a, b.office)
+  earlier_rivals_were_refused(firm, b, a.office)
 }
 
 // A request has no verdict until each of the other offices has logged an acknowledgment of it.
@@ -142,4 +146,11 @@ proof fn step_keeps_verdicts_justified(before: [Office], after: [Office], id: Of
       }
     }
   }
+}
+
+proof fn earlier_rivals_were_refused(firm: Firm, id: RequestId, office: OfficeId) {
+  require firm.verdict(id) is some(:accepted), office < firm.offices.size
+
+  claim firm.request(id) is some(request)
+    and decision.clears(firm.offices[office].own_log(), request)
 }

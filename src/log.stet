@@ -1,5 +1,6 @@
 // An office's log of requests, outcomes and acknowledgments. It only ever grows.
 import ./parties { Engagement, Party }
+import ./party_index { PartyIndex }
 
 // An office's place in the firm's list of offices.
 pub type OfficeId = Size
@@ -53,6 +54,8 @@ pub type Log {
   pub readonly clock: Stamp = -1,               // the highest stamp
   seen_through: Map<OfficeId, Stamp> = Map(),   // the highest stamp for each office
   outcome_at: Map<Position, Position> = Map(),  // where each decided request's outcome is
+  by_client: PartyIndex = PartyIndex.new(),
+  by_opponent: PartyIndex = PartyIndex.new(),
 }
   // A request is stamped after everything that its log had already filed or acknowledged.
   claim every later, entry in @entries {
@@ -87,6 +90,13 @@ pub type Log {
     }
   }
 
+  claim every position, entry in @entries {
+    if entry is :request(request) {
+      @by_client.has_side(request.engagement.clients, position)
+        and @by_opponent.has_side(request.engagement.opponents, position)
+    }
+  }
+
 pub fn Log.new(office: OfficeId) -> Log {
   claim result.office == office and result.entries.size == 0
 
@@ -101,6 +111,18 @@ pub fn Log.request(self, position: Position) -> read Request? {
 pub fn Log.verdict(self, position: Position) -> read Verdict? {
   at = try @outcome_at.get(position)
   if @entries[at] is :outcome(_, verdict) { verdict } else { none }
+}
+
+// The positions of the requests that conflict with an engagement, whatever became of them.
+pub fn Log.opposing(self, engagement: Engagement) -> List<Position> {
+  claim every position in 0..@entries.size {
+    if @request(position) is some(request)
+        and parties.conflict(request.engagement.value, engagement) {
+      result.has(position)
+    }
+  }
+
+  @by_client.find(engagement.opponents) + @by_opponent.find(engagement.clients)
 }
 
 // Whether the log has acknowledged the request, or filed it itself.
@@ -132,7 +154,11 @@ pub fn Log.append(edit self, take entry: Entry) {
 
   var seen: (OfficeId, Stamp)? = none
   match entry {
-    :request(request) => seen = (@office, request.stamp)
+    :request(request) => {
+      seen = (@office, request.stamp)
+      @by_client.add(request.engagement.clients, @entries.size)
+      @by_opponent.add(request.engagement.opponents, @entries.size)
+    }
     :outcome(position, _) => @outcome_at[position] = @entries.size
     :acknowledgment(peer, through) => seen = (peer, through)
   }

@@ -34,3 +34,10 @@ test "a request can't be stamped at or before one that the log has acknowledged"
   expect not log.admits(:request(request_at(0, 1, 7)))
   expect log.admits(:request(request_at(0, 1, 8)))
 }
+
+test "a log finds the requests that oppose an engagement, on either side" {
+  var log = Log.new(0)
+  log.append(:request(request_at(0, 0, 5)))
+  expect log.opposing(suit("Crux", "Acme")) == [0] and log.opposing(suit("Bolt", "Crux")) == [0]
+  expect log.opposing(suit("Acme", "Bolt")).is_empty()
+}
