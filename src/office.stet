@@ -109,7 +109,10 @@ pub fn Office.receive(edit self, message: Message) {
   // This goes down when the peer has restarted. If the message is just stale, the next corrects it.
   @wanted[message.from] = message.wants
 
+  size_before = @logs[message.from].entries.size
   newest = read_into(edit @logs[message.from], message)
+  if @logs[message.from].entries.size == size_before { return }
+
   if newest is some(request) and not @own_log().has_seen(request) {
     @logs[@id].append(:acknowledgment(message.from, request.stamp))
   }
@@ -142,15 +145,23 @@ fn read_into(edit peer_log: Log, message: Message) -> Request? {
   newest
 }
 
+fn Office.pending_request(self, position: Position) -> read Request {
+  @own_log().request(position) else panic("only requests are pending")
+}
+
 fn Office.standing(self, position: Position) -> decision.Standing {
-  request = @own_log().request(position) else panic("only requests are pending")
-  decision.standing(@logs, request)
+  decision.standing(@logs, @pending_request(position))
 }
 
 // Why one of the pending requests hasn't been decided.
 pub fn Office.wait(self, position: Position) -> Wait {
   :waiting(wait) = @standing(position) else panic("each step decides all that it can")
   wait
+}
+
+// How many of the pending requests a peer has acknowledged. They're always the oldest ones.
+pub fn Office.count_acknowledged(self, peer: OfficeId) -> Int {
+  @pending.partition_point(position => @logs[peer].has_seen(@pending_request(position)))
 }
 
 // A request only depends on earlier ones, so one pass decides all that can be decided.
@@ -164,11 +175,36 @@ fn Office.decide_pending(edit self) {
     position = @pending[next]
     match @standing(position) {
       :decided(verdict) => {
+        spec before = self
         @logs[@id].append(:outcome(position, verdict))
+        proof outcome_keeps_evidence(before, self, (old self).own_log().entries.size)
         _ = @pending.remove(next)
       }
       :waiting(:behind(_)) => next += 1
       :waiting(:unacknowledged(_)) => break  // The later ones are unacknowledged too.
+    }
+  }
+}
+
+// Adding an outcome that's justified leaves the earlier ones justified too.
+proof fn outcome_keeps_evidence(before: Office, after: Office, start: Int) {
+  require after.id == before.id, decision.all_grow_into(before.logs, after.logs)
+  require before.has_evidence_from(start)
+  require after.own_log().entries.size == before.own_log().entries.size + 1
+  require after.own_log().entries.last() is some(:outcome(position, verdict))
+    and before.own_log().request(position) is some(request)
+    and decision.justifies(before.logs, request, verdict)
+
+  claim after.has_evidence_from(start)
+
+  prove every at, entry in after.own_log().entries {
+    if at >= start and entry is :outcome(position, verdict) {
+      after.own_log().request(position) is some(request)
+        and decision.justifies(after.logs, request, verdict)
+    }
+  } by {
+    if entry is :outcome(position, verdict) and after.own_log().request(position) is some(request) {
+      decision.evidence_lasts(before.logs, after.logs, request, verdict)
     }
   }
 }

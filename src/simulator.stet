@@ -49,6 +49,12 @@ pub type Simulation {
 
 // Runs until the scenario is over and no message could change anything more.
 pub fn run(scenario: Scenario, seed: u64) -> Simulation {
+  var simulation = Simulation.new(scenario, seed)
+  while simulation.do_next_job() {}
+  simulation
+}
+
+fn Simulation.new(scenario: Scenario, seed: u64) -> Simulation {
   count = scenario.offices.size
   var simulation = Simulation {
     firm: Firm.new(count),
@@ -59,16 +65,20 @@ pub fn run(scenario: Scenario, seed: u64) -> Simulation {
   }
 
   for cue in scenario.cues { simulation.schedule(cue.time, :play(cue.action)) }
-  while simulation.agenda.pop(is_sooner) is some(appointment) {
-    simulation.now = appointment.time
-    match appointment.job {
-      :play(action) => simulation.play(action)
-      :send(from, to) => simulation.send(from, to)
-      :arrive(from, to, ticket) => simulation.arrive(from, to, ticket)
-    }
+  simulation
+}
+
+// Returns false if there was nothing left to do.
+fn Simulation.do_next_job(edit self) -> Bool {
+  appointment = @agenda.pop(is_sooner) else return false
+  @now = appointment.time
+  match appointment.job {
+    :play(action) => @play(action)
+    :send(from, to) => @send(from, to)
+    :arrive(from, to, ticket) => @arrive(from, to, ticket)
   }
 
-  simulation
+  true
 }
 
 fn Simulation.schedule(edit self, time: Int, take job: Job) {
@@ -112,20 +122,26 @@ fn Simulation.file(edit self, at: OfficeId, engagement: Frozen<Engagement>) {
 
   // Stamps are in microseconds, so that a burst of requests doesn't run ahead of the clock.
   id = @firm.file(at, engagement, @now * 1000)
-  @after_step(at, id.position)
+  @record_entries(at, id.position)
+  if @firm.verdict(id) is none { @record_wait(id) }
+  @wake_office(at)
 }
 
 fn Simulation.restart(edit self, at: OfficeId) {
   @firm.restart(at)
   @is_up[at] = true
-  @after_step(at, @log_size(at))
+  for position in copy @firm.offices[at].pending {
+    @record_wait(RequestId { office: at, position })
+  }
+
+  @wake_office(at)
   for engagement in replace(edit @held[at], []) { @file(at, engagement) }
 }
 
 fn Simulation.log_size(self, at: OfficeId) -> Size { @firm.offices[at].own_log().entries.size }
 
-// Records what an office has logged from `start` on, and each of its waits that has a new reason.
-fn Simulation.after_step(edit self, at: OfficeId, start: Position) {
+// Records what an office has logged from `start` on.
+fn Simulation.record_entries(edit self, at: OfficeId, start: Position) {
   for position in start..@log_size(at) {
     match @firm.offices[at].own_log().entries[position] {
       :request(request) => @record(:filed(request.id))
@@ -137,13 +153,20 @@ fn Simulation.after_step(edit self, at: OfficeId, start: Position) {
       :acknowledgment(_, _) => {}
     }
   }
+}
 
-  for position in copy @firm.offices[at].pending {
-    id = RequestId { office: at, position }
-    wait = @firm.offices[at].wait(position)
-    if @last_waits.put(id, wait) != wait { @record(:waits(id, wait)) }
-  }
+// Records why a pending request waits, if the reason is new.
+fn Simulation.record_wait(edit self, id: RequestId) -> ignorable Wait {
+  wait = @firm.offices[id.office].wait(id.position)
+  if @last_waits.put(id, wait) != wait { @record(:waits(id, wait)) }
+  wait
+}
 
+fn Simulation.pending_id(self, at: OfficeId, index: Int) -> RequestId {
+  RequestId { office: at, position: @firm.offices[at].pending[index] }
+}
+
+fn Simulation.wake_office(edit self, at: OfficeId) {
   for peer in 0..@links.size {
     @wake(at, peer)
     @wake(peer, at)
@@ -189,11 +212,43 @@ fn Simulation.send(edit self, from: OfficeId, to: OfficeId) {
 }
 
 fn Simulation.arrive(edit self, from: OfficeId, to: OfficeId, ticket: Ticket) {
-  if @is_up[to] and not @is_cut(from, to) {
-    start = @log_size(to)
-    @firm.deliver(ticket)
-    @after_step(to, start)
+  if @is_up[to] and not @is_cut(from, to) { @deliver(from, to, ticket) }
+  @firm.discard(ticket)
+}
+
+fn Simulation.deliver(edit self, from: OfficeId, to: OfficeId, ticket: Ticket) {
+  office = @firm.offices[to]
+  (own_size, copy_size) = (@log_size(to), office.logs[from].entries.size)
+  first_unacknowledged = office.pending.get(office.count_acknowledged(from)) else own_size
+
+  @firm.deliver(ticket)
+  @record_entries(to, own_size)
+  if @firm.offices[to].logs[from].entries.size > copy_size {
+    @record_new_waits(from, to, first_unacknowledged)
   }
 
-  @firm.discard(ticket)
+  if @log_size(to) > own_size {
+    @wake_office(to)
+  } else {
+    @wake(to, from)
+    @wake(from, to)
+  }
+}
+
+// A message only changes the waits of requests that are behind a rival, which are the oldest, and
+// of those that it acknowledges. Leaving the rest alone keeps a long backlog cheap.
+fn Simulation.record_new_waits(
+  edit self,
+  from: OfficeId,
+  to: OfficeId,
+  first_unacknowledged: Position,
+) {
+  for index in 0..@firm.offices[to].pending.size {
+    if @record_wait(@pending_id(to, index)) is :unacknowledged(_) { break }
+  }
+
+  start = @firm.offices[to].pending.partition_point(position => position < first_unacknowledged)
+  for index in start..@firm.offices[to].count_acknowledged(from) {
+    @record_wait(@pending_id(to, index))
+  }
 }

@@ -1,5 +1,16 @@
+// Runs a scenario, and checks after each job that every pending request's wait has been recorded.
 fn simulate_text(text: Str, seed: u64 = 1) -> Simulation {
-  run(scenario.parse(text.lines().map(line => copy line)), seed)
+  var simulation = Simulation.new(scenario.parse(text.lines().map(line => copy line)), seed)
+  while simulation.do_next_job() {
+    for office in simulation.firm.offices {
+      for position in office.pending {
+        id = RequestId { office: office.id, position }
+        expect simulation.last_waits.get(id) == office.wait(position)
+      }
+    }
+  }
+
+  simulation
 }
 
 // The time, the request's name and whether it was accepted, for each decision.
