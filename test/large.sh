@@ -1,0 +1,35 @@
+#!/bin/sh
+# Runs large scenarios through the built program, $PROGRAM, and checks their totals.
+set -eu
+
+expect_totals() {
+  "$PROGRAM" run "$1" > out
+  tail -n 1 out | grep -qE "$2" || { echo "$1: expected '$2', but got: $(tail -n 1 out)"; exit 1; }
+}
+
+"$PROGRAM" generate --offices 5 --requests 5000 --faults 100 > busy
+expect_totals busy ' refused, 0 waiting$'
+
+"$PROGRAM" generate --offices 40 --requests 50 > wide
+expect_totals wide ' refused, 0 waiting$'
+
+# One silent office holds up everything, until it comes back a year later.
+"$PROGRAM" generate --offices 5 --requests 5000 --faults 0 > outage
+echo 'crash tokyo' >> outage
+expect_totals outage '^0 accepted, 0 refused, 5000 waiting$'
+echo 'at 365d restart tokyo' >> outage
+expect_totals outage ' refused, 0 waiting$'
+
+# Each request is a rival of the one before it, on the slowest and worst links that are allowed.
+awk 'BEGIN {
+  print "offices o0 o1 o2\ndelay 0ms to 365d\nloss 99%"
+  for (i = 0; i < 1000; i++) printf "at %dms request r%d in o%d for P%d against P%d\n", i, i, i % 3, i, i + 1
+}' > chain
+expect_totals chain '^500 accepted, 500 refused, 0 waiting$'
+
+# The only conflict is through 50,000 levels of parents.
+awk 'BEGIN {
+  print "offices a b\nrequest one in a for C0 against X\nrequest two in b for Y against C50000"
+  for (i = 0; i < 50000; i++) printf "parent C%d owns C%d\n", i + 1, i
+}' > deep
+expect_totals deep '^1 accepted, 1 refused, 0 waiting$'
