@@ -46,6 +46,8 @@ pub fn Firm.new(office_count: Size) -> Firm {
 }
 
 pub fn Firm.file(edit self, at: OfficeId, engagement: Frozen<Engagement>, now: Stamp) -> RequestId {
+  claim @request(result) is some(request) and identical(request.engagement, engagement)
+
   spec before = @offices
   id = @offices[at].file(engagement, now)
   proof step_keeps_verdicts_justified(before, @offices, at)
