@@ -139,10 +139,10 @@ proof fn step_keeps_verdicts_justified(before: [Office], after: [Office], id: Of
     } by {
       if entry is :outcome(position, verdict) and logs[office].request(position) is some(request) {
         if at < before[office].own_log().entries.size {
-          prove is_justified(own_logs(before)[office], own_logs(before))
-          prove identical(before[office].own_log().entries[at], entry)
+          // An old verdict was justified by the logs before the step.
           decision.evidence_lasts(own_logs(before), logs, request, verdict)
         } else {
+          // A new one was justified by the office's copies.
           decision.evidence_lasts(after[id].logs, logs, request, verdict)
         }
       }

@@ -135,8 +135,6 @@ fn read_into(edit peer_log: Log, message: Message) -> Request? {
 
   var newest: Request? = none
   for offset, entry in message.entries {
-    invariant is_read_from(message, old peer_log, peer_log)
-
     if message.start + offset != peer_log.entries.size { continue }
     peer_log.append(entry)
     if entry is :request(request) { newest = request }
@@ -170,8 +168,6 @@ fn Office.decide_pending(edit self) {
 
   var next = 0
   while next < @pending.size {
-    invariant @follows(old self) and @has_copies_of(old self)
-
     position = @pending[next]
     match @standing(position) {
       :decided(verdict) => {

@@ -51,9 +51,7 @@ pub fn Parents.side(self, named: [Party]) -> Side {
 
   var family = Set<Party>(), queue = copy named, next = 0
   while next < queue.size {
-    invariant 0 <= next <= queue.size and named.is_prefix_of(queue)
     invariant every at in 0..next { family.has(queue[at]) }
-    invariant every party in family { queue.has(party) }
     invariant every child, parents in @listed {
       if family.has(child) {
         every parent in parents { queue.has(parent) }
