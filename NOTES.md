@@ -11,6 +11,8 @@
   Taken as never, so an accepted engagement blocks its rivals for good.
 - **May a request be refused before every office has answered,** if its rival is already known to be
   accepted? That would be safe, but the spec says that it waits and is then checked, so it waits.
+- **What of a request whose own two sides are related,** as when a company sues its parent? It has no
+  rival request for a refusal to name, so it's reported as a mistake in the scenario.
 
 ## Rules that must always hold
 1. The firm never accepts two conflicting engagements, whatever is delayed, lost or restarted.
@@ -20,3 +22,20 @@
 5. A decision is final, and a restart loses no request and no decision.
 6. Once every office is up and can reach the others, every request gets its answer.
 7. Every acceptance, refusal and wait is explained.
+
+## Other rules
+- Between rivals filed in the same millisecond, the office that's listed first wins. Each further
+  request that an office files in that millisecond is stamped a microsecond later.
+- If a request has several accepted rivals, its refusal names one of them.
+- A request that comes to an office that's down is held, and takes its turn when the office restarts.
+- After a restart, an office's undecided requests wait until it has read their acknowledgments again.
+- `restart` of an office that's up is a crash and a restart at once.
+- Offices don't pass on each other's logs, so a cut link holds up the requests at both of its ends.
+- A message is lost if, when it's sent or when it arrives, its link is cut or its receiver is down.
+- An office sends a peer at most one message in each quarter of their link's longest delay.
+- A run ends when no message could change anything more.
+- The list of parents is the same in every office, and doesn't change during a run.
+- Parties' names match whatever their case and spacing, but punctuation and accents count. A party
+  needn't be listed, so a misspelled name is a different party. Offices and requests match exactly.
+- Every request names at least one client and one opponent, and has a name of its own.
+- Times and delays are whole milliseconds, up to 365 days. Loss is at most 99%.
