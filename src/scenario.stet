@@ -1,7 +1,7 @@
 // Reads a scenario: the firm's offices, its list of parent companies, and what happens when.
-import shlex
 import time
 import unicode
+import ./lexer { Problem, Word }
 import ./log { OfficeId }
 import ./parties { Engagement, Parents, Party }
 
@@ -27,7 +27,6 @@ pub data Cue { time: Millis, action: Action }
 pub data Scenario { offices: List<Text>, parents: Parents, cues: List<Cue> }  // in order of time
 
 pub data Mistake { line: Int?, message: Text }
-data Problem { message: Text }
 
 type Reader {
   offices: List<Text> = [],
@@ -50,7 +49,7 @@ pub fn parse(lines: [Text]) -> Scenario {
   Scenario { offices: reader.offices, parents: reader.parents, cues: reader.cues }
 }
 
-fn each_line(lines: [Text], handle: fn([Text]) fails Problem) {
+fn each_line(lines: [Text], handle: fn([Word]) fails Problem) {
   for index, line in lines {
     words_of_line(line, handle) catch problem {
       fail Mistake { line: index + 1, message: problem.message }
@@ -58,28 +57,31 @@ fn each_line(lines: [Text], handle: fn([Text]) fails Problem) {
   }
 }
 
-fn words_of_line(line: Str, handle: fn([Text]) fails Problem) {
-  words = shlex.split(line, skip_comments: true) else fail Problem {
-    message: "a quote is left open (put a name with an apostrophe in double quotes)",
-  }
-
-  for word in words {
-    if unicode.trim(word).is_empty() or word.char_list().any(c => c.is_unsafe_to_print()) {
-      fail Problem { message: "a name is blank, or has a control character" }
+fn words_of_line(text: Str, handle: fn([Word]) fails Problem) {
+  line = lexer.split(text)
+  if line.has_doubtful_comment() and ends_with_party(line.words) {
+    fail Problem {
+      message: "put a name with a # in quotes, or begin the comment with #, a space and a word",
     }
   }
 
-  if not words.is_empty() { handle(words) }
+  if not line.words.is_empty() { handle(line.words) }
+}
+
+fn texts(words: [Word]) -> List<Str> { words.map(word => word.text[..]) }
+
+fn ends_with_party(words: [Word]) -> Bool {
+  texts(words) is ["parent" | "request", ..] | ["at", _, "request", ..]
 }
 
 fn expected(form: Str) -> Problem { Problem { message: "expected: {form}" } }
 
-fn is_declaration(words: [Text]) -> Bool { words is ["offices" | "parent", ..] }
+fn is_declaration(words: [Word]) -> Bool { texts(words) is ["offices" | "parent", ..] }
 
-fn Reader.read_declaration(edit self, words: [Text]) {
-  match words {
+fn Reader.read_declaration(edit self, words: [Word]) {
+  match texts(words) {
     ["offices"] => fail expected("offices NAME...")
-    ["offices", ..] => for name in words[1..] {
+    ["offices", ..] => for name in texts(words[1..]) {
       if @offices.has(name) {
         fail Problem { message: "the office {name} is listed twice" }
       }
@@ -88,7 +90,8 @@ fn Reader.read_declaration(edit self, words: [Text]) {
     }
     ["parent", ..] => {
       form = "parent COMPANY owns COMPANY [and COMPANY]..."
-      [owners, owned] = words[1..].split_where(word => word == "owns") else fail expected(form)
+      [owners, owned] =
+        words[1..].split_where(word => word.is_keyword("owns")) else fail expected(form)
       children = @read_parties(owned)
       for parent in @read_parties(owners) {
         for child in children { @parents.add(child, parent) }
@@ -99,23 +102,23 @@ fn Reader.read_declaration(edit self, words: [Text]) {
 }
 
 // Reads names that are joined by "and". Spellings that differ in case or spacing are one party.
-fn Reader.read_parties(edit self, words: [Text]) -> List<Party> {
-  if words.any(word => word.ends_with(",")) {
+fn Reader.read_parties(edit self, words: [Word]) -> List<Party> {
+  if words.any(word => not word.is_quoted and word.text.has(',')) {
     fail Problem { message: "join parties with \"and\", and put a name with a comma in quotes" }
   }
 
   var named = List<Party>()
-  for part in words.split_where(word => word == "and") {
+  for part in words.split_where(word => word.is_keyword("and")) {
     if part.is_empty() { fail Problem { message: "a party's name is missing" } }
-    name = unicode.words(part.join(" ")).join(" ")
+    name = unicode.words(texts(part).join(" ")).join(" ")
     named.push_unique(@spellings.get_or_insert(unicode.name_key(name), name))
   }
 
   named
 }
 
-fn Reader.read_cue(edit self, words: [Text]) {
-  cue = match words {
+fn Reader.read_cue(edit self, words: [Word]) {
+  cue = match texts(words) {
     ["at", when, _, ..] => Cue { time: read_time(when), action: @read_action(words[2..]) }
     ["at", ..] => fail expected("at TIME ACTION")
     else => Cue { time: 0, action: @read_action(words) }
@@ -124,29 +127,30 @@ fn Reader.read_cue(edit self, words: [Text]) {
   @cues.push(cue)
 }
 
-fn Reader.read_action(edit self, words: [Text]) -> Action {
-  match words {
+fn Reader.read_action(edit self, words: [Word]) -> Action {
+  match texts(words) {
     ["request", ..] => @read_request(words)
     ["crash", office] => :crash(@office(office))
     ["restart", office] => :restart(@office(office))
-    ["crash" | "restart", ..] => fail expected("{words[0]} OFFICE")
+    ["crash" | "restart", ..] => fail expected("{words[0].text} OFFICE")
     ["cut", a, b] => :cut(@pair(a, b))
     ["heal", a, b] => :heal(@pair(a, b))
-    ["cut" | "heal", ..] => fail expected("{words[0]} OFFICE OFFICE")
+    ["cut" | "heal", ..] => fail expected("{words[0].text} OFFICE OFFICE")
     ["delay", low, "to", high, ..] => :delay(read_delay(low, high), @scope(words[4..]))
     ["delay", fixed, ..] => :delay(read_delay(fixed, fixed), @scope(words[2..]))
     ["loss", share, ..] => :loss(read_loss(share), @scope(words[2..]))
     ["delay"] => fail expected("delay TIME [to TIME]")
     ["loss"] => fail expected("loss PERCENT")
-    ["offices" | "parent", ..] => fail Problem { message: "{words[0]} can't be given a time" }
+    ["offices" | "parent", ..] => fail Problem { message: "{words[0].text} can't be given a time" }
     else => fail expected("offices, parent, request, crash, restart, cut, heal, delay or loss")
   }
 }
 
-fn Reader.read_request(edit self, words: [Text]) -> Action {
+fn Reader.read_request(edit self, words: [Word]) -> Action {
   form = "request NAME in OFFICE for PARTY against PARTY"
-  [_, name, "in", office, "for", ..] = words else fail expected(form)
-  [ours, theirs] = words[5..].split_where(word => word == "against") else fail expected(form)
+  [_, name, "in", office, "for", ..] = texts(words) else fail expected(form)
+  [ours, theirs] =
+    words[5..].split_where(word => word.is_keyword("against")) else fail expected(form)
   if not @request_names.add(name) { fail Problem { message: "{name} is requested twice" } }
 
   client_names = @read_parties(ours)
@@ -173,8 +177,8 @@ fn Reader.pair(self, first: Text, second: Text) -> Pair {
   Pair { a, b }
 }
 
-fn Reader.scope(self, words: [Text]) -> Pair? {
-  match words {
+fn Reader.scope(self, words: [Word]) -> Pair? {
+  match texts(words) {
     [] => none
     ["between", a, b] => @pair(a, b)
     else => fail expected("the end of the line, or between OFFICE OFFICE")

@@ -77,7 +77,8 @@ test "a request that could be misread is a mistake" {
   expect complaint("request r in paris for A against B against C").starts_with("expected: request")
   expect complaint("request r in paris for A and against B") == "a party's name is missing"
   expect complaint("request r in paris for A, B against C").starts_with("join parties with")
-  expect complaint("request r in paris for O'Neil against B").starts_with("a quote is left open")
+  expect complaint("request r in paris for O'Neil against B").starts_with("put a name with an apos")
+  expect complaint("request r in paris for \"A against B") == "a quote is left open"
   expect complaint("request r in paris for \"\" against B").starts_with("a name is blank")
   expect complaint("request r in paris for A\u{1b} against B").starts_with("a name is blank")
   expect complaint("request r in paris for A against B\nparent P owns A and B")
@@ -90,9 +91,29 @@ test "a request that could be misread is a mistake" {
   }
 }
 
+test "no party is dropped for an apostrophe, a comma or a #" {
+  start = each(
+    "parent A owns",
+    "request r in paris for A against",
+    "at 1s request r in paris for A against",
+  )
+  expect complaint("{start} Macy's and Kohl's").starts_with("put a name with an apostrophe")
+  expect complaint("{start} Fund {each("#2", "# 2")} and Y").starts_with("put a name with a #")
+  expect complaint("{start} X,Y").starts_with("join parties with")
+}
+
+test "quotes make anything part of a name" {
+  scenario = parse_text("""
+    offices paris #1 has no party to cut short
+    request r in paris for "Macy's" and Marks "and" Sparks against "Fund #2" and "against" # a note
+    """)
+  expect scenario.engagement(0).clients.named == ["Macy's", "Marks and Sparks"]
+  expect scenario.engagement(0).opponents.named == ["Fund #2", "against"]
+}
+
 const vocabulary: List<Text> = [
   "at", "1s", "request", "in", "x", "y", "for", "against", "and", "parent", "owns", "crash",
-  "restart", "cut", "heal", "delay", "to", "between", "loss", "5%", "offices", "'", "\n",
+  "restart", "cut", "heal", "delay", "to", "between", "loss", "5%", "offices", "'", "\n", "\"", "#",
 ]
 
 test "no jumble of words makes the reader panic" (choices: List<u8>) {
