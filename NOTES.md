@@ -35,7 +35,9 @@
 - An office sends a peer at most one message in each quarter of their link's longest delay.
 - A run ends when no message could change anything more.
 - The list of parents is the same in every office, and doesn't change during a run.
-- Parties' names match whatever their case and spacing, but punctuation and accents count. A party
-  needn't be listed, so a misspelled name is a different party. Offices and requests match exactly.
+- Parties' names match whatever their case, spacing and invisible characters, but punctuation and
+  accents count. A party needn't be listed, so a misspelled name is a different party. Offices and
+  requests match exactly.
+- Only `and` joins parties, so `X & Y` is one. `X AND Y`, `X,Y` and `"X" "Y"` are mistakes.
 - Every request names at least one client and one opponent, and has a name of its own.
 - Times and delays are whole milliseconds, up to 365 days. Loss is at most 99%.

@@ -1,9 +1,9 @@
 // Reads a scenario: the firm's offices, its list of parent companies, and what happens when.
 import time
-import unicode
 import ./lexer { Problem, Word }
 import ./log { OfficeId }
-import ./parties { Engagement, Parents, Party }
+import ./names { Spellings }
+import ./parties { Engagement, Parents }
 
 // The limit keeps the simulator's sums of times far from overflowing.
 pub type Millis = Int where 0 <= it <= 365 * 24 * 60 * 60 * 1000
@@ -31,7 +31,7 @@ pub data Mistake { line: Int?, message: Text }
 type Reader {
   offices: List<Text> = [],
   parents: Parents = Parents.new(),
-  spellings: Map<Text, Party> = Map(),  // the first spelling of each party, by its key
+  spellings: Spellings = Spellings.new(),
   request_names: Set<Text> = Set(),
   cues: List<Cue> = [],
 }
@@ -92,29 +92,13 @@ fn Reader.read_declaration(edit self, words: [Word]) {
       form = "parent COMPANY owns COMPANY [and COMPANY]..."
       [owners, owned] =
         words[1..].split_where(word => word.is_keyword("owns")) else fail expected(form)
-      children = @read_parties(owned)
-      for parent in @read_parties(owners) {
+      children = @spellings.read_parties(owned)
+      for parent in @spellings.read_parties(owners) {
         for child in children { @parents.add(child, parent) }
       }
     }
     else => {}
   }
-}
-
-// Reads names that are joined by "and". Spellings that differ in case or spacing are one party.
-fn Reader.read_parties(edit self, words: [Word]) -> List<Party> {
-  if words.any(word => not word.is_quoted and word.text.has(',')) {
-    fail Problem { message: "join parties with \"and\", and put a name with a comma in quotes" }
-  }
-
-  var named = List<Party>()
-  for part in words.split_where(word => word.is_keyword("and")) {
-    if part.is_empty() { fail Problem { message: "a party's name is missing" } }
-    name = unicode.words(texts(part).join(" ")).join(" ")
-    named.push_unique(@spellings.get_or_insert(unicode.name_key(name), name))
-  }
-
-  named
 }
 
 fn Reader.read_cue(edit self, words: [Word]) {
@@ -153,8 +137,8 @@ fn Reader.read_request(edit self, words: [Word]) -> Action {
     words[5..].split_where(word => word.is_keyword("against")) else fail expected(form)
   if not @request_names.add(name) { fail Problem { message: "{name} is requested twice" } }
 
-  client_names = @read_parties(ours)
-  opponent_names = @read_parties(theirs)
+  client_names = @spellings.read_parties(ours)
+  opponent_names = @spellings.read_parties(theirs)
   clients = @parents.side(client_names)
   opponents = @parents.side(opponent_names)
   if clients.shared_party(opponents) is some(party) {

@@ -1,0 +1,51 @@
+// Reads a list of parties' names, and tells which spellings are the same party.
+import unicode
+import ./lexer { Problem, Word }
+import ./parties { Party }
+
+// The name that some words spell, with single spaces.
+fn spell(words: [Word]) -> Text {
+  unicode.words(words.map(word => word.text[..]).join(" ")).join(" ")
+}
+
+// Names have the same key if they differ only in case, spacing or characters that don't show.
+pub fn key(name: [Word]) -> Text {
+  spelling = spell(name)
+  if spelling.is_ascii() { return spelling.lower_ascii() }
+  visible = unicode.split_where(spelling, unicode.is_default_ignorable).join("")
+  unicode.name_key(unicode.words(visible).join(" "))
+}
+
+// The first spelling of each party, by its key.
+pub type Spellings { by_key: Map<Text, Party> = Map() }
+
+pub fn Spellings.new() -> Spellings { Spellings {} }
+
+// Reads names that are joined by "and".
+pub fn Spellings.read_parties(edit self, words: [Word]) -> List<Party> {
+  var named = List<Party>()
+  for name in words.split_where(word => word.is_keyword("and")) {
+    check_is_one_name(name)
+    named.push_unique(@by_key.get_or_insert_by(key(name), () => spell(name)))
+  }
+
+  named
+}
+
+// Two parties that were read as one name would both go unchecked.
+fn check_is_one_name(name: [Word]) {
+  if key(name).is_empty() { fail Problem { message: "a party's name is missing" } }
+  for at, word in name {
+    if word.is_quoted {
+      if at > 0 and name[at - 1].is_quoted {
+        fail Problem { message: "join parties with \"and\", and put each in one pair of quotes" }
+      }
+    } else if word.text.has(',') {
+      fail Problem { message: "join parties with \"and\", and put a name with a comma in quotes" }
+    } else if key(name[at..at + 1]) == "and" or word.text is "against" | "owns" {
+      fail Problem {
+        message: "join parties with \"and\", and put a name with \"{word.text}\" in quotes",
+      }
+    }
+  }
+}

@@ -1,0 +1,30 @@
+fn parties_in(text: Str) -> List<Party> {
+  var spellings = Spellings.new()
+  spellings.read_parties(lexer.split(text).words)
+}
+
+test "names that differ only in case, spacing or what doesn't show are one party" {
+  again = each(
+    "CAFÉ  rail",
+    "\" Café\u{a0}Rail \"",
+    "Cafe\u{301} Rail",
+    "Ca\u{ad}fé \u{200b} Rail\u{feff}",
+  )
+  expect parties_in("Café Rail and Bolt and {again}") == ["Café Rail", "Bolt"]
+  expect parties_in("Bolt and BOLT and bolt\u{200b}") == ["Bolt"]
+}
+
+test "punctuation and accents tell parties apart" {
+  expect parties_in("Cafe and Café and Cafe. and Ca fe") == ["Cafe", "Café", "Cafe.", "Ca fe"]
+}
+
+test "what may be two parties is never read as one" {
+  text = each("X AND Y", "X And Y", "X and\u{200b} Y", "X,Y", `"X" "Y"`, "X against Y", "X owns Y")
+  expect parties_in(text) fails Problem { .. }
+}
+
+test "a name has to have something that shows" {
+  expect parties_in(each("", "X and", "and X", "X and \u{200b}")) fails Problem {
+    message: "a party's name is missing",
+  }
+}
