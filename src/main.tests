@@ -48,6 +48,25 @@ test "a refusal says which of the two requests acts for the party" with scenario
   })
 }
 
+test "every client, opponent, owner and subsidiary counts, wherever it is in its list"
+    with scenarios {
+  list = each("P and X and Y", "X and P and Y", "X and Y and P")
+  (parent, first, second, party) = each(
+    ("", "for {list} against A", "for B against P", "P"),
+    ("", "for A against {list}", "for P against B", "P"),
+    ("parent {list} owns J", "for J against A", "for B against P", "P"),
+    ("parent H owns {list}", "for P against A", "for B against H", "H"),
+  )
+  input = "offices a b\n{parent}\nrequest one in a {first}\nrequest two in b {second}"
+  with_tool(() => {
+    expect run_command("run --summary", input: input) == printed([
+      "one  a  accepted",
+      "two  b  refused   conflicts with one in a over {party}",
+      "1 accepted, 1 refused, 0 waiting",
+    ])
+  })
+}
+
 test "the summary says what each undecided request is still waiting for" with scenarios {
   input = """
     offices a b c
