@@ -21,10 +21,41 @@ pub type Spellings { by_key: Map<Text, Party> = Map() }
 
 pub fn Spellings.new() -> Spellings { Spellings {} }
 
+// The party that a name stands for, once it has been read in any spelling.
+pub spec fn Spellings.party(self, name: [Word]) -> Party? { @by_key.get(key(name)) }
+
+// Whether each name that had been read still stands for the same party in `later`.
+pub spec fn Spellings.grows_into(self, later: Spellings) -> Bool {
+  every name_key, party in @by_key { later.by_key.get(name_key) == party }
+}
+
+// The names in a list such as: Acme Rail and "Marks and Sparks".
+pub spec fn names_in(list: [Word]) -> List<List<Word>> {
+  list.split_where(word => not word.is_quoted and word.text == "and")
+}
+
+// Whether `named` has the party for each name in the list, and no others.
+pub spec fn Spellings.resolves(self, list: [Word], named: [Party]) -> Bool {
+  (every name in names_in(list) { @party(name) is some(party) and named.has(party) })
+    and (every party in named {
+      any name in names_in(list) { @party(name) == party }
+    })
+}
+
 // Reads names that are joined by "and".
-pub fn Spellings.read_parties(edit self, words: [Word]) -> List<Party> {
+pub fn Spellings.read_parties(edit self, list: [Word]) -> List<Party> {
+  claim (old self).grows_into(self)
+  claim if succeeds { @resolves(list, result) }
+
   var named = List<Party>()
-  for name in words.split_where(word => word.is_keyword("and")) {
+  names = list.split_where(word => word.is_keyword("and"))
+  for done, name in names {
+    invariant (old self).grows_into(self)
+    invariant every at in 0..done { @party(names[at]) is some(party) and named.has(party) }
+    invariant every party in named {
+      any at in 0..done { @party(names[at]) == party }
+    }
+
     check_is_one_name(name)
     named.push_unique(@by_key.get_or_insert_by(key(name), () => spell(name)))
   }
