@@ -21,6 +21,36 @@ pub fn Parents.add(edit self, take child: Party, take parent: Party) {
   @listed.get_or_insert(child, []).push(parent)
 }
 
+pub spec fn Parents.grows_into(self, later: Parents) -> Bool {
+  every child: Party, parent: Party {
+    if @lists(child, parent) { later.lists(child, parent) }
+  }
+}
+
+pub fn Parents.add_all(edit self, children: [Party], parents: [Party]) {
+  claim every below: Party, above: Party {
+    @lists(below, above)
+      == ((old self).lists(below, above) or (children.has(below) and parents.has(above)))
+  }
+
+  for i, parent in parents {
+    invariant every below: Party, above: Party {
+      @lists(below, above)
+        == ((old self).lists(below, above) or (children.has(below) and parents[..i].has(above)))
+    }
+
+    spec before = self
+    for j, child in children {
+      invariant every below: Party, above: Party {
+        @lists(below, above)
+          == (before.lists(below, above) or (children[..j].has(below) and above == parent))
+      }
+
+      @add(child, parent)
+    }
+  }
+}
+
 // One side of an engagement.
 pub type Side {
   pub readonly named: List<Party>,

@@ -2,6 +2,7 @@
 import time
 import ./lexer { Problem, Word }
 import ./log { OfficeId }
+import ./meaning { asks_for, begins_with, is_listed }
 import ./names { Spellings }
 import ./parties { Engagement, Parents }
 
@@ -88,17 +89,22 @@ fn Reader.read_declaration(edit self, words: [Word]) {
 
       @offices.push(name)
     }
-    ["parent", ..] => {
-      form = "parent COMPANY owns COMPANY [and COMPANY]..."
-      [owners, owned] =
-        words[1..].split_where(word => word.is_keyword("owns")) else fail expected(form)
-      children = @spellings.read_parties(owned)
-      for parent in @spellings.read_parties(owners) {
-        for child in children { @parents.add(child, parent) }
-      }
-    }
+    ["parent", ..] => @read_ownership(words)
     else => {}
   }
+}
+
+fn Reader.read_ownership(edit self, words: [Word]) {
+  proved require begins_with(words, "parent")
+
+  claim if succeeds { is_listed(words, @spellings, @parents) }
+  claim (old @spellings).grows_into(@spellings) and (old @parents).grows_into(@parents)
+
+  form = "parent COMPANY owns COMPANY [and COMPANY]..."
+  [owners, owned] = words[1..].split_where(word => word.is_keyword("owns")) else fail expected(form)
+  children = @spellings.read_parties(owned)
+  parents = @spellings.read_parties(owners)
+  @parents.add_all(children, parents)
 }
 
 fn Reader.read_cue(edit self, words: [Word]) {
@@ -131,6 +137,14 @@ fn Reader.read_action(edit self, words: [Word]) -> Action {
 }
 
 fn Reader.read_request(edit self, words: [Word]) -> Action {
+  proved require begins_with(words, "request")
+
+  claim if succeeds {
+    result is :request(_, engagement) and asks_for(words, engagement.value, @spellings, @parents)
+  }
+
+  claim (old @spellings).grows_into(@spellings)
+
   form = "request NAME in OFFICE for PARTY against PARTY"
   [_, name, "in", office, "for", ..] = texts(words) else fail expected(form)
   [ours, theirs] =
