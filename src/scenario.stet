@@ -2,7 +2,7 @@
 import time
 import ./lexer { Problem, Word }
 import ./log { OfficeId }
-import ./meaning { asks_for, begins_with, is_listed }
+import ./meaning { action_in, asks_for, begins_with, is_listed }
 import ./names { Spellings }
 import ./parties { Engagement, Parents }
 
@@ -25,7 +25,36 @@ pub type Action =
   | loss(Loss, Pair?)
 
 pub data Cue { time: Millis, action: Action }
-pub data Scenario { offices: List<Text>, parents: Parents, cues: List<Cue> }  // in order of time
+
+pub data Scenario {
+  offices: List<Text>,
+  spellings: Spellings,
+  parents: Parents,
+  cues: List<Cue>,  // in order of time
+}
+
+// Whether the cue is the request that the line makes.
+pub spec fn Cue.is_from(self, line: [Word], spellings: Spellings, parents: Parents) -> Bool {
+  @action is :request(_, engagement)
+    and asks_for(action_in(line), engagement.value, spellings, parents)
+}
+
+// Whether the scenario has every parent and request in the lines, and no other request.
+pub spec fn Scenario.agrees_with(self, lines: [List<Word>]) -> Bool {
+  (every line in lines {
+    if begins_with(line, "parent") { is_listed(line, @spellings, @parents) }
+  })
+    and (every line in lines {
+      if begins_with(action_in(line), "request") {
+        any cue in @cues { cue.is_from(line, @spellings, @parents) }
+      }
+    })
+    and (every cue in @cues {
+      if cue.action is :request(_, _) {
+        any line in lines { cue.is_from(line, @spellings, @parents) }
+      }
+    })
+}
 
 pub data Mistake { line: Int?, message: Text }
 
@@ -34,31 +63,104 @@ type Reader {
   parents: Parents = Parents.new(),
   spellings: Spellings = Spellings.new(),
   request_names: Set<Text> = Set(),
-  cues: List<Cue> = [],
 }
 
-pub fn parse(lines: [Text]) -> Scenario {
+pub fn parse(text: [Text]) -> Scenario {
+  claim if succeeds and split_lines(text) returns lines { result.agrees_with(lines) }
+
+  read_lines(split_lines(text))
+}
+
+pub fn split_lines(text: [Text]) -> List<List<Word>> {
+  claim if succeeds {
+    result.size == text.size and every at, words in result { words == lexer.split(text[at]).words }
+  }
+
+  var lines = List<List<Word>>()
+  for index, line in text {
+    lines.push(words_of_line(line) catch problem { fail mistake_at(index, problem) })
+  }
+
+  lines
+}
+
+fn read_lines(lines: [List<Word>]) -> Scenario {
+  claim if succeeds { result.agrees_with(lines) }
+
   // The offices and parents are read first, since they hold from the start wherever they're listed.
   var reader = Reader {}
-  each_line(lines, words => reader.read_declaration(words))
+  reader.read_declarations(lines)
   if reader.offices.is_empty() {
     fail Mistake { line: none, message: "there's no line such as: offices london paris" }
   }
 
-  each_line(lines, words => if not is_declaration(words) { reader.read_cue(words) })
-  reader.cues.sort_by(cue => cue.time)
-  Scenario { offices: reader.offices, parents: reader.parents, cues: reader.cues }
+  var cues = reader.read_cues(lines)
+  cues.sort_by(cue => cue.time)
+  Scenario { offices: reader.offices, spellings: reader.spellings, parents: reader.parents, cues }
 }
 
-fn each_line(lines: [Text], handle: fn([Word]) fails Problem) {
-  for index, line in lines {
-    words_of_line(line, handle) catch problem {
-      fail Mistake { line: index + 1, message: problem.message }
+fn Reader.read_declarations(edit self, lines: [List<Word>]) {
+  claim if succeeds {
+    every line in lines {
+      if begins_with(line, "parent") { is_listed(line, @spellings, @parents) }
     }
+  }
+
+  for index, line in lines {
+    invariant every at in 0..index {
+      if begins_with(lines[at], "parent") { is_listed(lines[at], @spellings, @parents) }
+    }
+
+    @read_declaration(line) catch problem { fail mistake_at(index, problem) }
   }
 }
 
-fn words_of_line(text: Str, handle: fn([Word]) fails Problem) {
+fn Reader.read_cues(edit self, lines: [List<Word>]) -> List<Cue> {
+  claim (old @spellings).grows_into(@spellings) and identical(@parents, old @parents)
+  claim if succeeds {
+    every line in lines {
+      if begins_with(action_in(line), "request") {
+        any cue in result { cue.is_from(line, @spellings, @parents) }
+      }
+    }
+  }
+
+  claim if succeeds {
+    every cue in result {
+      if cue.action is :request(_, _) {
+        any line in lines { cue.is_from(line, @spellings, @parents) }
+      }
+    }
+  }
+
+  var cues = List<Cue>()
+  for index, line in lines {
+    invariant (old @spellings).grows_into(@spellings) and identical(@parents, old @parents)
+    invariant every at in 0..index {
+      if begins_with(action_in(lines[at]), "request") {
+        any cue in cues { cue.is_from(lines[at], @spellings, @parents) }
+      }
+    }
+
+    invariant every cue in cues {
+      if cue.action is :request(_, _) {
+        any at in 0..index { cue.is_from(lines[at], @spellings, @parents) }
+      }
+    }
+
+    if line.is_empty() or is_declaration(line) { continue }
+    cue = @read_cue(line) catch problem { fail mistake_at(index, problem) }
+    cues.push(cue)
+  }
+
+  cues
+}
+
+fn mistake_at(index: Int, problem: Problem) -> Mistake {
+  Mistake { line: index + 1, message: problem.message }
+}
+
+fn words_of_line(text: Str) -> List<Word> {
   line = lexer.split(text)
   if line.has_doubtful_comment() and ends_with_party(line.words) {
     fail Problem {
@@ -66,7 +168,7 @@ fn words_of_line(text: Str, handle: fn([Word]) fails Problem) {
     }
   }
 
-  if not line.words.is_empty() { handle(line.words) }
+  line.words
 }
 
 fn texts(words: [Word]) -> List<Str> { words.map(word => word.text[..]) }
@@ -80,6 +182,9 @@ fn expected(form: Str) -> Problem { Problem { message: "expected: {form}" } }
 fn is_declaration(words: [Word]) -> Bool { texts(words) is ["offices" | "parent", ..] }
 
 fn Reader.read_declaration(edit self, words: [Word]) {
+  claim if succeeds and begins_with(words, "parent") { is_listed(words, @spellings, @parents) }
+  claim (old @spellings).grows_into(@spellings) and (old @parents).grows_into(@parents)
+
   match texts(words) {
     ["offices"] => fail expected("offices NAME...")
     ["offices", ..] => for name in texts(words[1..]) {
@@ -107,17 +212,26 @@ fn Reader.read_ownership(edit self, words: [Word]) {
   @parents.add_all(children, parents)
 }
 
-fn Reader.read_cue(edit self, words: [Word]) {
-  cue = match texts(words) {
+fn Reader.read_cue(edit self, words: [Word]) -> Cue {
+  claim (old @spellings).grows_into(@spellings)
+  claim if succeeds
+      and (begins_with(action_in(words), "request") or result.action is :request(_, _)) {
+    result.is_from(words, @spellings, @parents)
+  }
+
+  match texts(words) {
     ["at", when, _, ..] => Cue { time: read_time(when), action: @read_action(words[2..]) }
     ["at", ..] => fail expected("at TIME ACTION")
     else => Cue { time: 0, action: @read_action(words) }
   }
-
-  @cues.push(cue)
 }
 
 fn Reader.read_action(edit self, words: [Word]) -> Action {
+  claim (old @spellings).grows_into(@spellings)
+  claim if succeeds and (begins_with(words, "request") or result is :request(_, _)) {
+    result is :request(_, engagement) and asks_for(words, engagement.value, @spellings, @parents)
+  }
+
   match texts(words) {
     ["request", ..] => @read_request(words)
     ["crash", office] => :crash(@office(office))
