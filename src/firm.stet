@@ -39,7 +39,18 @@ spec fn is_justified(log: Log, logs: [Log]) -> Bool {
   }
 }
 
+// Whether every request but `added` was already in the firm, just as it is now.
+pub spec fn Firm.adds_only(self, before: Firm, added: RequestId?) -> Bool {
+  every id: RequestId {
+    if id != added and @request(id) is some(request) {
+      before.request(id) is some(earlier) and identical(earlier, request)
+    }
+  }
+}
+
 pub fn Firm.new(office_count: Size) -> Firm {
+  claim every id: RequestId { result.request(id) is none }
+
   var offices = List<Office>()
   for id in 0..office_count { offices.push(Office.start(Log.new(id), office_count)) }
   Firm { offices }
@@ -47,6 +58,7 @@ pub fn Firm.new(office_count: Size) -> Firm {
 
 pub fn Firm.file(edit self, at: OfficeId, engagement: Frozen<Engagement>, now: Stamp) -> RequestId {
   claim @request(result) is some(request) and identical(request.engagement, engagement)
+  claim result.office == at and @adds_only(old self, result)
 
   spec before = @offices
   id = @offices[at].file(engagement, now)
@@ -65,6 +77,8 @@ pub fn Firm.send(edit self, from: OfficeId, to: OfficeId) -> Ticket {
 
 // The message stays in flight until it's discarded, so it can be delivered more than once.
 pub fn Firm.deliver(edit self, ticket: Ticket) {
+  claim @adds_only(old self, none)
+
   message = @in_flight[ticket]
   spec before = @offices
   @offices[message.to].receive(message)
@@ -75,6 +89,9 @@ pub fn Firm.discard(edit self, ticket: Ticket) { @in_flight.swap_remove(ticket) 
 
 // The office forgets everything but its own log.
 pub fn Firm.restart(edit self, id: OfficeId) {
+  claim every peer, log in @offices[id].logs { peer == id or log.entries.size == 0 }
+  claim @adds_only(old self, none)
+
   @offices[id] = Office.start(@offices[id].own_log(), @offices.size)
 }
 

@@ -107,6 +107,10 @@ pub fn Log.request(self, position: Position) -> read Request? {
   if @entries.get(position) is some(:request(request)) { request } else { none }
 }
 
+pub spec fn Log.has_request_stamped(self, stamp: Stamp) -> Bool {
+  any entry in @entries { entry is :request(request) and request.stamp == stamp }
+}
+
 // The verdict on the request at a position, if the log has one yet.
 pub fn Log.verdict(self, position: Position) -> read Verdict? {
   at = try @outcome_at.get(position)

@@ -72,10 +72,16 @@ pub spec fn Office.has_copies_of(self, before: Office) -> Bool {
   every office, log in @logs { office == @id or identical(log, before.logs[office]) }
 }
 
+// Whether its own log has nothing but outcomes from `start` on.
+pub spec fn Office.only_decides_from(self, start: Int) -> Bool {
+  every at, entry in @own_log().entries { at < start or entry is :outcome(_, _) }
+}
+
 // Files a new request. `now` only sets its turn, so a wrong clock is unfair but never unsafe.
 pub fn Office.file(edit self, take engagement: Frozen<Engagement>, now: Stamp) -> RequestId {
   claim @follows(old self) and @has_copies_of(old self)
-  claim result.office == @id
+  claim result.office == @id and result.position == (old self).own_log().entries.size
+  claim @only_decides_from(result.position + 1)
   claim @own_log().request(result.position) is some(request)
     and identical(request.engagement, old engagement)
 
@@ -106,6 +112,16 @@ pub fn Office.receive(edit self, message: Message) {
 
   claim is_read_from(message, (old @logs)[message.from], @logs[message.from])
 
+  // It files nothing, and only acknowledges a request that it has read.
+  claim every at in (old self).own_log().entries.size..@own_log().entries.size {
+    match @own_log().entries[at] {
+      :request(_) => false
+      :outcome(_, _) => true
+      :acknowledgment(peer, stamp) =>
+        peer == message.from and @logs[peer].has_request_stamped(stamp)
+    }
+  }
+
   // This goes down when the peer has restarted. If the message is just stale, the next corrects it.
   @wanted[message.from] = message.wants
 
@@ -132,6 +148,9 @@ pub spec fn is_read_from(message: Message, before: Log, after: Log) -> Bool {
 // A copy never has a gap, since a request could hide in it.
 fn read_into(edit peer_log: Log, message: Message) -> Request? {
   claim is_read_from(message, old peer_log, peer_log)
+  claim if result is some(request) {
+    peer_log.request(request.id.position)?.stamp == request.stamp
+  }
 
   var newest: Request? = none
   for offset, entry in message.entries {
@@ -165,6 +184,7 @@ pub fn Office.count_acknowledged(self, peer: OfficeId) -> Int {
 // A request only depends on earlier ones, so one pass decides all that can be decided.
 fn Office.decide_pending(edit self) {
   claim @follows(old self) and @has_copies_of(old self)
+  claim @only_decides_from((old self).own_log().entries.size)
 
   var next = 0
   while next < @pending.size {
