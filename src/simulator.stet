@@ -6,7 +6,7 @@ import ./decision { Wait }
 import ./firm { Firm, Ticket }
 import ./log { OfficeId, Position, RequestId, Verdict }
 import ./parties { Engagement }
-import ./scenario { Action, Delay, Loss, Pair, Scenario }
+import ./scenario { Action, Cue, Delay, Loss, Pair, Scenario }
 
 pub type Happening =
   | cue(Action)                         // anything in the scenario other than a request
@@ -45,16 +45,44 @@ pub type Simulation {
   appointments_made: Int = 0,
   now: Int = 0,
   rng: random.Rng,
+  pub readonly cues: ProofOnly<List<Cue>>,
+}
+  // Every request, whether it's filed, held or still to come, is one of the scenario's, unchanged.
+  claim every id: RequestId {
+    if @firm.request(id) is some(request) {
+      is_requested(@cues, id.office, request.engagement.value)
+    }
+  }
+
+  claim every at, engagements in @held {
+    every engagement in engagements { is_requested(@cues, at, engagement.value) }
+  }
+
+  claim every appointment in @agenda.items() { appointment.job.is_from(@cues) }
+  claim every method { identical(@cues, old @cues) }
+
+pub spec fn is_requested(cues: [Cue], at: Int, engagement: Engagement) -> Bool {
+  any cue in cues {
+    cue.action is :request(office, asked) and office == at and identical(asked.value, engagement)
+  }
+}
+
+spec fn Job.is_from(self, cues: [Cue]) -> Bool {
+  if self is :play(:request(at, engagement)) { is_requested(cues, at, engagement.value) }
 }
 
 // Runs until the scenario is over and no message could change anything more.
 pub fn run(scenario: Scenario, seed: u64) -> Simulation {
+  claim identical(result.cues, scenario.cues)
+
   var simulation = Simulation.new(scenario, seed)
   while simulation.do_next_job() {}
   simulation
 }
 
 fn Simulation.new(scenario: Scenario, seed: u64) -> Simulation {
+  claim identical(result.cues, scenario.cues)
+
   count = scenario.offices.size
   var simulation = Simulation {
     firm: Firm.new(count),
@@ -62,6 +90,7 @@ fn Simulation.new(scenario: Scenario, seed: u64) -> Simulation {
     held: List.filled(count, []),
     links: List.filled(count, List.filled(count, Link {})),
     rng: random.new(seed),
+    cues: proof_only(scenario.cues),
   }
 
   for cue in scenario.cues { simulation.schedule(cue.time, :play(cue.action)) }
@@ -82,6 +111,8 @@ fn Simulation.do_next_job(edit self) -> Bool {
 }
 
 fn Simulation.schedule(edit self, time: Int, take job: Job) {
+  proved require job.is_from(@cues)
+
   @agenda.push(Appointment { time, order: @appointments_made, job }, is_sooner)
   @appointments_made += 1
 }
@@ -91,6 +122,8 @@ fn Simulation.record(edit self, take happening: Happening) {
 }
 
 fn Simulation.play(edit self, action: Action) {
+  proved require Job.play(action).is_from(@cues)
+
   if action is not :request(_, _) { @record(:cue(action)) }
   match action {
     :request(at, engagement) => @file(at, engagement)
@@ -114,6 +147,8 @@ fn Simulation.change_links(edit self, scope: Pair?, change: fn(edit Link)) {
 }
 
 fn Simulation.file(edit self, at: OfficeId, engagement: Frozen<Engagement>) {
+  proved require is_requested(@cues, at, engagement.value)
+
   if not @is_up[at] {
     @held[at].push(engagement)
     @record(:held(at, engagement))
