@@ -25,6 +25,21 @@ pub spec fn request_lists(action: [Word]) -> List<List<Word>> {
   action[5..].split_where(word => not word.is_quoted and word.text == "against")
 }
 
+// The name of the request that the line makes, if it makes one.
+pub spec fn request_name(line: [Word]) -> Text? {
+  action = action_in(line)
+  if action.size > 1 and begins_with(action, "request") { action[1].text } else { none }
+}
+
+pub spec fn has_distinct_names(lines: [List<Word>]) -> Bool {
+  every later in 0..lines.size {
+    every earlier in 0..later {
+      request_name(lines[later]) is none
+        or request_name(lines[earlier]) != request_name(lines[later])
+    }
+  }
+}
+
 // Whether each of the line's owners is listed as a parent of each company that it owns.
 pub spec fn is_listed(line: [Word], spellings: Spellings, parents: Parents) -> Bool {
   ownership_lists(line) is [owners, owned] and every above in names_in(owners) {

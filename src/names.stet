@@ -21,8 +21,10 @@ pub type Spellings { by_key: Map<Text, Party> = Map() }
 
 pub fn Spellings.new() -> Spellings { Spellings {} }
 
+pub spec fn Spellings.party_with_key(self, name_key: Text) -> Party? { @by_key.get(name_key) }
+
 // The party that a name stands for, once it has been read in any spelling.
-pub spec fn Spellings.party(self, name: [Word]) -> Party? { @by_key.get(key(name)) }
+pub spec fn Spellings.party(self, name: [Word]) -> Party? { @party_with_key(key(name)) }
 
 // Whether each name that had been read still stands for the same party in `later`.
 pub spec fn Spellings.grows_into(self, later: Spellings) -> Bool {

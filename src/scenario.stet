@@ -2,7 +2,7 @@
 import time
 import ./lexer { Problem, Word }
 import ./log { OfficeId }
-import ./meaning { action_in, asks_for, begins_with, is_listed }
+import ./meaning { action_in, asks_for, begins_with, has_distinct_names, is_listed, request_name }
 import ./names { Spellings }
 import ./parties { Engagement, Parents }
 
@@ -41,9 +41,10 @@ pub spec fn Cue.is_from(self, line: [Word], spellings: Spellings, parents: Paren
 
 // Whether the scenario has every parent and request in the lines, and no other request.
 pub spec fn Scenario.agrees_with(self, lines: [List<Word>]) -> Bool {
-  (every line in lines {
-    if begins_with(line, "parent") { is_listed(line, @spellings, @parents) }
-  })
+  has_distinct_names(lines)
+    and (every line in lines {
+      if begins_with(line, "parent") { is_listed(line, @spellings, @parents) }
+    })
     and (every line in lines {
       if begins_with(action_in(line), "request") {
         any cue in @cues { cue.is_from(line, @spellings, @parents) }
@@ -62,7 +63,6 @@ type Reader {
   offices: List<Text> = [],
   parents: Parents = Parents.new(),
   spellings: Spellings = Spellings.new(),
-  request_names: Set<Text> = Set(),
 }
 
 pub fn parse(text: [Text]) -> Scenario {
@@ -133,8 +133,15 @@ fn Reader.read_cues(edit self, lines: [List<Word>]) -> List<Cue> {
     }
   }
 
-  var cues = List<Cue>()
+  claim if succeeds { has_distinct_names(lines) }
+
+  var cues = List<Cue>(), request_names = Set<Text>()
   for index, line in lines {
+    invariant has_distinct_names(lines[..index])
+    invariant every at in 0..index {
+      if request_name(lines[at]) is some(name) { request_names.has(name) }
+    }
+
     invariant (old @spellings).grows_into(@spellings) and identical(@parents, old @parents)
     invariant every at in 0..index {
       if begins_with(action_in(lines[at]), "request") {
@@ -150,6 +157,10 @@ fn Reader.read_cues(edit self, lines: [List<Word>]) -> List<Cue> {
 
     if line.is_empty() or is_declaration(line) { continue }
     cue = @read_cue(line) catch problem { fail mistake_at(index, problem) }
+    if cue.action is :request(_, engagement) and not request_names.add(engagement.name) {
+      fail mistake_at(index, Problem { message: "{engagement.name} is requested twice" })
+    }
+
     cues.push(cue)
   }
 
@@ -263,7 +274,6 @@ fn Reader.read_request(edit self, words: [Word]) -> Action {
   [_, name, "in", office, "for", ..] = texts(words) else fail expected(form)
   [ours, theirs] =
     words[5..].split_where(word => word.is_keyword("against")) else fail expected(form)
-  if not @request_names.add(name) { fail Problem { message: "{name} is requested twice" } }
 
   client_names = @spellings.read_parties(ours)
   opponent_names = @spellings.read_parties(theirs)
