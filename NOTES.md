@@ -24,15 +24,18 @@
 7. Every acceptance, refusal and wait is explained.
 
 ## Other rules
-- Between rivals filed in the same millisecond, the office that's listed first wins. Each further
-  request that an office files in that millisecond is stamped a microsecond later.
+- Within one millisecond, every office's first request takes its turn, in the order in which the
+  offices are listed, then every office's second, and so on. Each is stamped a microsecond after the
+  last, so an office's 1,001st counts as its first of the next millisecond.
 - If a request has several accepted rivals, its refusal names one of them.
 - A request that comes to an office that's down is held, and takes its turn when the office restarts.
 - After a restart, an office's undecided requests wait until it has read their acknowledgments again.
 - `restart` of an office that's up is a crash and a restart at once.
 - Offices don't pass on each other's logs, so a cut link holds up the requests at both of its ends.
 - A message is lost if, when it's sent or when it arrives, its link is cut or its receiver is down.
-- An office sends a peer at most one message in each quarter of their link's longest delay.
+- An office that's down sends nothing, but what it sent before still arrives.
+- An office sends a peer at most one message in each quarter of their link's longest delay. That's
+  rounded down to whole milliseconds, and a message that's already due isn't put off by a new delay.
 - A run ends when no message could change anything more.
 - The list of parents is the same in every office, and doesn't change during a run.
 - Parties' names match whatever their case, spacing and invisible characters, but punctuation and

@@ -1,6 +1,8 @@
+fn parse_text(text: Str) -> Scenario { scenario.parse(text.lines().map(line => copy line)) }
+
 // Runs a scenario, and checks after each job that every pending request's wait has been recorded.
 fn simulate_text(text: Str, seed: u64 = 1) -> Simulation {
-  var simulation = Simulation.new(scenario.parse(text.lines().map(line => copy line)), seed)
+  var simulation = Simulation.new(parse_text(text), seed)
   while simulation.do_next_job() {
     for office in simulation.firm.offices {
       for position in office.pending {
@@ -49,6 +51,95 @@ test "a request that comes to an office that's down takes its turn at the restar
     at 3s restart a
     """)
   expect simulation.decisions() is [(_, "late", true), (_, "early", false)]
+}
+
+test "a restart forgets an acknowledgment, which has to be read again" {
+  // Office a hears from b at 20ms, and from c at 200ms.
+  before = "{one_request}delay 100ms between a c\nat 50ms cut a b\n"
+  expect simulate_text(before).decisions() == [(200, "r", true)]
+
+  restarted = "{before}{each("", "at 55ms crash a\n")}at 60ms restart a\n"
+  simulation = simulate_text(restarted)
+  expect simulation.decisions() == []
+  expect simulation.firm.offices[0].wait(0) == :unacknowledged([1])
+  expect simulate_text("{restarted}at 1s heal a b").decisions() == [(1020, "r", true)]
+}
+
+// The request reaches b at 10ms, and its acknowledgment is back at 20ms.
+const two_offices = "offices a b\ndelay 10ms\nrequest r in a for X against Y\n"
+
+test "an office that's down sends neither its request nor its acknowledgment again" {
+  unheard = simulate_text("{two_offices}at 5ms cut a b\nat 5ms crash a\nat 1s heal a b")
+  expect unheard.firm.offices[1].logs[0].entries.is_empty()
+
+  unanswered = simulate_text("{two_offices}at 15ms cut a b\nat 15ms crash b\nat 1s heal a b")
+  expect unanswered.firm.offices[1].own_log().entries == [:acknowledgment(0, 0)]
+  expect unanswered.decisions() == []
+}
+
+test "a message outlives its sender's crash, but not its receiver's or a cut" {
+  expect simulate_text("{two_offices}at 15ms crash b").decisions() == [(20, "r", true)]
+  expect simulate_text("{two_offices}at 15ms {each("crash a", "cut a b", "cut b a")}").decisions()
+    == []
+}
+
+test "a message that's sent during a fault is lost, even if that ends before it would arrive" {
+  (fault, repair) =
+    each(("crash a", "restart a"), ("crash b", "restart b"), ("cut a b", "heal a b"))
+  expect simulate_text("{two_offices}{fault}\nat 5ms {repair}").decisions() == [(25, "r", true)]
+}
+
+fn Simulation.accepted(self) -> List<Text> {
+  @decisions().filter(decision => decision.2).map(decision => copy decision.1).sorted()
+}
+
+// Requests in office a that are refused for a rival of their own, and so block nobody.
+fn burst(count: Int) -> Text {
+  "request first in a for P against Q\n"
+    + List.filled_by(count - 1, n => "request n{n} in a for Q against P\n").join("")
+}
+
+test "within a millisecond, every office's first request goes before any office's second" {
+  rivals = "request in-b in b for X against Y\nrequest in-a in a for Y against X"
+  expect simulate_text("offices a b\n{rivals}").accepted() == ["in-a"]
+  expect simulate_text("offices b a\n{rivals}").accepted() == ["in-b"]
+  expect simulate_text("offices a b\n{burst(1)}{rivals}").accepted() == ["first", "in-b"]
+}
+
+test "up to 1,000 requests in one millisecond all go before those of the next" {
+  (ahead, winner) = each((2, "in-a"), (999, "in-a"), (1000, "in-b"))
+  rivals = "request in-a in a for Y against X\nat 1ms request in-b in b for X against Y"
+  expect run(parse_text("offices b a\n{burst(ahead)}{rivals}"), 1).accepted() == ["first", winner]
+}
+
+test "a link sends again after each quarter of its longest delay" {
+  var simulation = Simulation.new(parse_text("{two_offices}delay 390ms to 400ms"), 1)
+  var times = List<Int>()
+  while simulation.do_next_job() and simulation.now < 390 {
+    if simulation.links[0][1].last_sent is some(time) { times.push_unique(time) }
+  }
+
+  expect times == [0, 100, 200, 300]
+}
+
+test "delays cover their whole range, and stay inside it" {
+  var times = Set<Int>()
+  for seed in 0..100 {
+    times.add(simulate_text("{two_offices}delay 40ms to 42ms", u64(seed)).decisions()[0].0)
+  }
+
+  expect times.keys().sorted() == [80, 81, 82, 83, 84]
+}
+
+test "a link loses about its share of the messages in each direction" {
+  // A request only takes 20ms if neither the first message nor the first reply is lost.
+  (loss, fewest, most) = each((0, 400, 400), (50, 70, 130))
+  var on_time = 0
+  for seed in 0..400 {
+    if simulate_text("{two_offices}loss {loss}%", u64(seed)).decisions()[0].0 == 20 { on_time += 1 }
+  }
+
+  expect fewest <= on_time <= most
 }
 
 test "a link that speeds up doesn't wait for its slow messages" {
