@@ -175,10 +175,8 @@ type Step =
   | delay(Place, Short, Short)
   | loss(Place, Loss)
 
-test "once the faults are mended, each request is decided once, and each wait was explained" (
-  steps: List<Step>,
-  seed: u64,
-) {
+// The scenario's text, the time at which it ends, and how many requests it has.
+fn write_steps(steps: [Step]) -> (Text, Int, Int) {
   var text = "offices a b c\n", time = 0, request_count = 0
   for step in steps {
     line = match step {
@@ -202,6 +200,60 @@ test "once the faults are mended, each request is decided once, and each wait wa
     text.add("at {time}ms {line}\n")
   }
 
+  (text, time, request_count)
+}
+
+// Mending a fault wakes its links, which would hide one that had wrongly gone quiet. So this test
+// mends nothing.
+test "a run only ends once every office has read all of each log that can reach it" (
+  steps: List<Step>,
+  seed: u64,
+) {
+  simulation = simulate_text(write_steps(steps).0, seed)
+  var down = Set<Place>(), cuts = Set<Place>()
+  for step in steps {
+    match step {
+      :crash(at) => down.add(at)
+      :restart(at) => down.swap_remove(at)
+      :cut(at) => cuts.add(at)
+      :heal(at) => cuts.swap_remove(at)
+      else => {}
+    }
+  }
+
+  for at in Place.all {
+    other = Place.from_name(at.other) else panic("it's one of the places")
+    if down.has(at) or down.has(other) or cuts.has(at) { continue }
+    (one, two) = (simulation.firm.offices[Int(at)], simulation.firm.offices[Int(other)])
+    expect one.logs[two.id].entries == two.own_log().entries
+    expect two.logs[one.id].entries == one.own_log().entries
+  }
+}
+
+test "while an office is down, it doesn't change and it sends nothing" (
+  steps: List<Step>,
+  seed: u64,
+) {
+  var simulation = Simulation.new(parse_text(write_steps(steps).0), seed)
+  loop {
+    down = simulation.firm.offices.filter(office => not simulation.is_up[office.id])
+    made_before = simulation.appointments_made
+    if not simulation.do_next_job() { break }
+    for office in down {
+      if simulation.is_up[office.id] { continue }
+      expect simulation.firm.offices[office.id] == office
+      expect not simulation.agenda.unordered().any(
+        next => next.order >= made_before and next.job is :arrive(from, _, _) and from == office.id
+      )
+    }
+  }
+}
+
+test "once the faults are mended, each request is decided once, and each wait was explained" (
+  steps: List<Step>,
+  seed: u64,
+) {
+  var (text, time, request_count) = write_steps(steps)
   for at in Place.all {
     text.add("at {time}ms restart {at.name}\nat {time}ms heal {at.name} {at.other}\n")
   }
