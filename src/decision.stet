@@ -82,15 +82,20 @@ pub fn standing(logs: [Log], request: Request) -> Standing {
       and every office in silent { office < logs.size and not logs[office].vouches_for(request) }
   }
 
+  // A wait names every office that hasn't acknowledged the request.
+  claim every office, log in logs {
+    if not log.vouches_for(request) {
+      result is :waiting(:unacknowledged(silent)) and silent.has(office)
+    }
+  }
+
   claim if result is :waiting(:behind(rival)) {
     is_rival(logs, rival, request) and logs[rival.id.office].verdict(rival.id.position) is none
   }
 
   var silent = List<OfficeId>()
   for done, log in logs {
-    invariant if silent.is_empty() {
-      every office in 0..done { logs[office].vouches_for(request) }
-    }
+    invariant every office in 0..done { logs[office].vouches_for(request) or silent.has(office) }
 
     if not log.has_seen(request) { silent.push(log.office) }
   }

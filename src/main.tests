@@ -39,6 +39,50 @@ test "each wait, acceptance and refusal is explained" with scenarios {
   })
 }
 
+test "each fault is told, and so is each wait that it causes" with scenarios {
+  input = """
+    offices a b c d
+    delay 10ms
+    delay 30ms between a c
+    request one in a for X against Y
+    at 25ms crash a
+    at 26ms request two in a for P against Q
+    at 1s crash b
+    at 1s cut c a
+    at 2s restart a
+    at 3s delay 1s to 1m between b d
+    at 3s loss 5%
+    at 10s heal b c
+    """
+  with_tool(() => {
+    expect run_command("run", input: input) == printed([
+      " 0.000s  -  every link takes 0.010s",
+      " 0.000s  -  the link between a and c takes 0.030s",
+      " 0.000s  a  files one, for X against Y",
+      " 0.000s  a  one waits for acknowledgment from b, c and d",
+      " 0.020s  a  one waits for acknowledgment from c and d",
+      " 0.020s  a  one waits for acknowledgment from c",
+      " 0.025s  a  goes down, and decides nothing until it restarts",
+      " 0.026s  a  two waits to be filed until a restarts",
+      " 1.000s  b  goes down, and decides nothing until it restarts",
+      " 1.000s  -  the link between c and a is cut",
+      " 2.000s  a  restarts with only its own log, and has to read the others again",
+      " 2.000s  a  one waits for acknowledgment from b, c and d",
+      " 2.000s  a  files two, for P against Q",
+      " 2.000s  a  two waits for acknowledgment from b, c and d",
+      " 2.020s  a  one waits for acknowledgment from b and c",
+      " 2.020s  a  two waits for acknowledgment from b and c",
+      " 3.000s  -  the link between b and d takes 1.000s to 60.000s",
+      " 3.000s  -  every link loses 5% of its messages",
+      "10.000s  -  the link between b and c is healed",
+      "",
+      "one  a  waiting  for acknowledgment from b (down) and c (cut off)",
+      "two  a  waiting  for acknowledgment from b (down) and c (cut off)",
+      "0 accepted, 0 refused, 2 waiting",
+    ])
+  })
+}
+
 test "a refusal says which of the two requests acts for the party" with scenarios {
   input = "offices a\nrequest one in a for X against Y\nrequest two in a for Y against Z"
   with_tool(() => {

@@ -114,6 +114,8 @@ pub fn Story.summary(self) -> Text {
 }
 
 fn Story.final_state(self, id: RequestId) -> (Text, Text) {
+  claim (result.0 == "accepted") == (@simulation.firm.verdict(id) is some(:accepted))
+
   match @simulation.firm.verdict(id) {
     some(:accepted) => ("accepted", "")
     some(:refused(rival)) => ("refused", "conflicts with {@rival(rival)} over {rival.party}")
