@@ -41,6 +41,7 @@
 - Parties' names match whatever their case, spacing and invisible characters, but punctuation and
   accents count. A party needn't be listed, so a misspelled name is a different party. Offices and
   requests match exactly.
-- Only `and` joins parties, so `X & Y` is one. `X AND Y`, `X,Y` and `"X" "Y"` are mistakes.
+- Only `and` joins parties, so `X & Y` is one. `X AND Y`, `X,Y` and `"X" "Y"` are mistakes, and so
+  are `X and for Y` and `Y at 5s`.
 - Every request names at least one client and one opponent, and has a name of its own.
 - Times and delays are whole milliseconds, up to 365 days. Loss is at most 99%.

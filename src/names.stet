@@ -1,4 +1,5 @@
 // Reads a list of parties' names, and tells which spellings are the same party.
+import time
 import unicode
 import ./lexer { Problem, Word }
 import ./parties { Party }
@@ -59,10 +60,24 @@ pub fn Spellings.read_parties(edit self, list: [Word]) -> List<Party> {
     }
 
     check_is_one_name(name)
+    check_has_no_stray_words(name)
     named.push_unique(@by_key.get_or_insert_by(key(name), () => spell(name)))
   }
 
   named
+}
+
+// "for Y" and "Y at 5s" would each be a party that has nothing to do with Y.
+fn check_has_no_stray_words(name: [Word]) {
+  if name is [first, _, ..] and first.is_keyword("for") {
+    fail Problem { message: "write \"for\" once, and put a name that begins with it in quotes" }
+  }
+
+  for at in 1..name.size {
+    if name[at - 1].is_keyword("at") and time.parse_duration(name[at].text) is not none {
+      fail Problem { message: "put the time at the start of the line, or the name in quotes" }
+    }
+  }
 }
 
 // Two parties that were read as one name would both go unchecked.

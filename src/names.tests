@@ -23,6 +23,12 @@ test "what may be two parties is never read as one" {
   expect parties_in(text) fails Problem { .. }
 }
 
+test "a misplaced time or a second 'for' doesn't become part of a name" {
+  expect parties_in(each("Y at 5s", "Y at 5s and Z", "X and for Y")) fails Problem { .. }
+  expect parties_in(`Inn at Bath and Food for All and "Tea at 5s"`)
+    == ["Inn at Bath", "Food for All", "Tea at 5s"]
+}
+
 test "a name has to have something that shows" {
   expect parties_in(each("", "X and", "and X", "X and \u{200b}")) fails Problem {
     message: "a party's name is missing",
