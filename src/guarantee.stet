@@ -40,7 +40,7 @@ pub proof fn written_rivals_are_never_both_accepted(
   lines: [List<Word>],
   script: Scenario,
   simulation: Simulation,
-  ours: (Size, RequestId),
+  ours: (Size, RequestId),  // a line's index, and the id that its request was given
   theirs: (Size, RequestId),
   from_client: [Text],
   from_opponent: [Text],
@@ -57,8 +57,13 @@ pub proof fn written_rivals_are_never_both_accepted(
 
   claim from_client.last() != from_opponent.last()
 
+  // Our engagement is the one that its line asks for.
   is_filed_as_written(lines, script, simulation, ours.0, ours.1)
+
+  // So is theirs.
   is_filed_as_written(lines, script, simulation, theirs.0, theirs.1)
+
+  // The two don't conflict, and each one's side has the top of its chain.
   firm.rivals_are_never_both_accepted(simulation.firm, ours.1, theirs.1)
   if simulation.firm.request(ours.1) is some(request) {
     list = request_lists(action_in(lines[ours.0]))[0]

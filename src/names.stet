@@ -53,7 +53,6 @@ pub fn Spellings.read_parties(edit self, list: [Word]) -> List<Party> {
   var named = List<Party>()
   names = list.split_where(word => word.is_keyword("and"))
   for done, name in names {
-    invariant (old self).grows_into(self)
     invariant every at in 0..done { @party(names[at]) is some(party) and named.has(party) }
     invariant every party in named {
       any at in 0..done { @party(names[at]) == party }

@@ -33,12 +33,7 @@ pub fn Parents.add_all(edit self, children: [Party], parents: [Party]) {
       == ((old self).lists(below, above) or (children.has(below) and parents.has(above)))
   }
 
-  for i, parent in parents {
-    invariant every below: Party, above: Party {
-      @lists(below, above)
-        == ((old self).lists(below, above) or (children.has(below) and parents[..i].has(above)))
-    }
-
+  for parent in parents {
     spec before = self
     for j, child in children {
       invariant every below: Party, above: Party {

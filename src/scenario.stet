@@ -39,7 +39,8 @@ pub spec fn Cue.is_from(self, line: [Word], spellings: Spellings, parents: Paren
     and asks_for(action_in(line), engagement.value, spellings, parents)
 }
 
-// Whether the scenario has every parent and request in the lines, and no other request.
+// Whether the scenario has every parent and request in the lines, and no other request, and
+// each request has a name of its own.
 pub spec fn Scenario.agrees_with(self, lines: [List<Word>]) -> Bool {
   has_distinct_names(lines)
     and (every line in lines {
