@@ -62,22 +62,35 @@ office's log is on its disk before it's sent.
 - Every refusal names a request that was accepted, and a party that's on opposite sides of the two.
 - Nothing is taken out of an office's own log, and no verdict changes.
 
+The first is also proved of a scenario's own words, through the reader and the simulator
+(src/guarantee.stet). If two `request` lines are both accepted, no client of one is an opponent of
+the other, or leads up to the same company as one through `parent` lines. That counts every name in
+every list. The proof starts once the lines are split into words, takes the rule for matching two
+spellings as given, and stops at the verdicts in the offices' logs.
+
 And of the parts:
 
+- A scenario that's read has every ownership and every request in its lines, and no other request.
+  Each side names just the parties that its line gives (src/meaning.stet, src/scenario.stet).
+- The simulator files only the scenario's requests, unchanged (src/simulator.stet).
 - A side of an engagement counts the parties that it names, every listed company above them, and no
-  others. So a client and an opponent that lead up to the same company conflict (src/parties.stet).
-- The rule only tells a request to wait for an office whose acknowledgment hasn't been read, or for
-  a rival ahead of it whose outcome hasn't been read (src/decision.stet).
+  others (src/parties.stet).
+- An office only acknowledges a request that it has read (src/office.stet).
+- The rule only tells a request to wait for the offices whose acknowledgments haven't been read,
+  naming them all, or for a rival ahead of it whose outcome hasn't been read (src/decision.stet).
 
 ## What's only tested
-- That every request gets an answer once the faults are mended, and that the answers are those of
-  one clerk who takes the requests in turn.
-- Reading a scenario, which includes matching the spellings of a name and building every request
-  from the same list of parents.
-- The simulator, the generator, and the printed explanations.
+- That every request is filed and gets an answer once the faults are mended, and that the printed
+  answers are those of one clerk who takes the requests in turn (src/clerk.tests).
+- Splitting a line into words and a comment, matching the spellings of a name, and refusing what
+  could be misread (src/lexer.tests, src/names.tests).
+- The rest of the reader: that it accepts a sound scenario, adds no ownership of its own, and reads
+  offices, times and faults.
+- What the simulator does for a delay, a loss, a cut, a crash or a restart, and how it stamps requests.
+- The generator, and the printed explanations and summary.
 
 That each entry may come next in its log is checked as it's added. It isn't proved that the program
-never panics.
+never panics, and the proofs are about runs that finish.
 
 ## Size
 With 5 offices and 100 faults, 5,000 generated requests take under a second. With 1,000 faults,
