@@ -34,3 +34,16 @@ test "a name has to have something that shows" {
     message: "a party's name is missing",
   }
 }
+
+test "a name is the same party however its apostrophe, hyphen or letters were typed" {
+  (first, again) = each(
+    ("Macy's", "Macy’s"),
+    ("Coca-Cola", "Coca\u{2011}Cola"),
+    ("Coca-Cola", "Coca–Cola"),
+    (`Toys \"R\" Us`, "Toys “R” Us"),
+    ("NTT", "ＮＴＴ"),
+    ("Işık", "IŞIK"),
+    ("İpek", "ipek"),
+  )
+  expect parties_in("\"{first}\" and \"{again}\"").size == 1
+}
