@@ -47,3 +47,30 @@ test "a name is the same party however its apostrophe, hyphen or letters were ty
   )
   expect parties_in("\"{first}\" and \"{again}\"").size == 1
 }
+
+fn key_around(middle: Str) -> Text { key([Word { text: "a{middle}z" }]) }
+
+// Every character that has one of Unicode's properties.
+fn chars_with(property: Str) -> List<Char> {
+  ranges = unicode.property_ranges(property) else panic("it's a property")
+  var chars = List<Char>()
+  for range in ranges.chunks(2) {
+    for code in range[0]..=range[1] { chars.push(Char.of(u32(code)) else continue) }
+  }
+
+  chars
+}
+
+test "no letter's case or typeset form makes another party" {
+  for c in chars_with("Cased_Letter") {
+    letter = "{c}"
+    for form in [unicode.upper(letter), unicode.lower(letter), unicode.nfkd(letter)] {
+      expect key_around(form) == key_around(letter)
+    }
+  }
+}
+
+test "every dash matches a hyphen, and every quotation mark an apostrophe" {
+  (property, plain) = each(("Dash", "-"), ("Quotation_Mark", "'"))
+  for c in chars_with(property) { expect key_around("{c}") == key_around(plain) }
+}
