@@ -13,6 +13,9 @@
   accepted? That would be safe, but the spec says that it waits and is then checked, so it waits.
 - **What of a request whose own two sides are related,** as when a company sues its parent? It has no
   rival request for a refusal to name, so it's reported as a mistake in the scenario.
+- **Must every party be on a list?** Taken as no, since the spec only lists parent companies. So a
+  misspelled name is a different party, as are `Acme Inc` and `Acme Inc.`, and `X or Y` is a party
+  of its own. Their conflicts go unseen. A required list of parties would catch them all.
 
 ## Rules that must always hold
 1. The firm never accepts two conflicting engagements, whatever is delayed, lost or restarted.
@@ -38,9 +41,9 @@
   rounded down to whole milliseconds, and a message that's already due isn't put off by a new delay.
 - A run ends when no message could change anything more.
 - The list of parents is the same in every office, and doesn't change during a run.
-- Parties' names match whatever their case, spacing and invisible characters, but punctuation and
-  accents count. A party needn't be listed, so a misspelled name is a different party. Offices and
-  requests match exactly.
+- Parties' names match whatever their case, spacing, invisible characters and typesetting: all
+  apostrophes and quotes are alike, as are all dashes, wide and narrow letters, and i with or without
+  its dot. Other punctuation and accents count. Offices and requests match exactly.
 - Only `and` joins parties, so `X & Y` is one. `X AND Y`, `X,Y` and `"X" "Y"` are mistakes, and so
   are `X and for Y` and `Y at 5s`.
 - Every request names at least one client and one opponent, and has a name of its own.

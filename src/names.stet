@@ -9,12 +9,27 @@ fn spell(words: [Word]) -> Text {
   unicode.words(words.map(word => word.text[..]).join(" ")).join(" ")
 }
 
-// Names have the same key if they differ only in case, spacing or characters that don't show.
+// Names have the same key if they differ only in case, spacing, typesetting or what doesn't show.
 pub fn key(name: [Word]) -> Text {
-  spelling = spell(name)
-  if spelling.is_ascii() { return spelling.lower_ascii() }
+  // An accent that's typed for an apostrophe goes first, since NFKC would put a space before it.
+  spelling = spell(name).replace("´", "'")
   visible = unicode.split_where(spelling, unicode.is_default_ignorable).join("")
-  unicode.name_key(unicode.words(visible).join(" "))
+  var plain = ""
+  for c in unicode.nfkc(visible).chars { plain.push_char(plain_form(c)) }
+
+  // The lower case of the Turkish İ is an i with a second dot.
+  unicode.name_key(unicode.words(plain).join(" ")).replace("i\u{307}", "i")
+}
+
+// The one character that stands for all those that people and word processors type in its place.
+fn plain_form(c: Char) -> Char {
+  match c {
+    '"' | '`' | 'ʻ' | 'ʼ' | '′' | '\u{2018}'..='\u{201f}' | '«' | '»' | '‹' | '›' | '⹂' => '\''
+    '「'..='』' | '\u{301d}'..='\u{301f}' => '\''
+    '−' | '⁓' => '-'
+    'ı' => 'i'
+    else => if unicode.category(c) is :dash_punctuation { '-' } else { c }
+  }
 }
 
 // The first spelling of each party, by its key.
