@@ -74,3 +74,22 @@ test "every dash matches a hyphen, and every quotation mark an apostrophe" {
   (property, plain) = each(("Dash", "-"), ("Quotation_Mark", "'"))
   for c in chars_with(property) { expect key_around("{c}") == key_around(plain) }
 }
+
+test "other ways to quote, join or annotate names are refused" {
+  text = each(
+    "‘Marks and Sparks’",
+    "«Y»",
+    "`Y`",
+    "X & Y",
+    `"X" & "Y"`,
+    "X; Y",
+    "X / Y",
+    "X and/or Y",
+    "X、Y",
+    "Y# note",
+    "Y // note",
+    "Y -- note",
+    "Y (the defendant)",
+  )
+  expect parties_in(text) fails Problem { .. }
+}
