@@ -93,3 +93,18 @@ test "other ways to quote, join or annotate names are refused" {
   )
   expect parties_in(text) fails Problem { .. }
 }
+
+test "outside quotes, no punctuation or symbol beside a party can hide it" {
+  (before, after) = each(("X ", " Y"), ("X ", "Y"), ("X", " Y"), ("X", "Y"))
+  for c in chars_with("Punctuation") + chars_with("Symbol") {
+    // These are the marks of St. Ives, Booking.com, Coca-Cola and AT&T.
+    if before == "X" and (c == '.' or (after == "Y" and c is '-' | '&')) { continue }
+    if before == "X " and c == '#' { continue }  // It begins a comment.
+    expect parties_in("{before}{c}{after}") fails Problem { .. }
+  }
+}
+
+test "a plain name needs no quotes, in any script" {
+  name = each("3M Co.", "S.A. Booking.com", "Coca-Cola", "AT&T", "ソニー", "टाटा", "أرامكو", "ปตท.")
+  expect parties_in(name) == [name]
+}
