@@ -9,13 +9,16 @@ fn spell(words: [Word]) -> Text {
   unicode.words(words.map(word => word.text[..]).join(" ")).join(" ")
 }
 
+fn visible(text: Str) -> Text {
+  unicode.split_where(text, unicode.is_default_ignorable).join("")
+}
+
 // Names have the same key if they differ only in case, spacing, typesetting or what doesn't show.
 pub fn key(name: [Word]) -> Text {
   // An accent that's typed for an apostrophe goes first, since NFKC would put a space before it.
-  spelling = spell(name).replace("´", "'")
-  visible = unicode.split_where(spelling, unicode.is_default_ignorable).join("")
+  spelling = visible(spell(name)).replace("´", "'")
   var plain = ""
-  for c in unicode.nfkc(visible).chars { plain.push_char(plain_form(c)) }
+  for c in unicode.nfkc(spelling).chars { plain.push_char(plain_form(c)) }
 
   // The lower case of the Turkish İ is an i with a second dot.
   unicode.name_key(unicode.words(plain).join(" ")).replace("i\u{307}", "i")
@@ -102,12 +105,26 @@ fn check_is_one_name(name: [Word]) {
       if at > 0 and name[at - 1].is_quoted {
         fail Problem { message: "join parties with \"and\", and put each in one pair of quotes" }
       }
-    } else if word.text.has(',') {
-      fail Problem { message: "join parties with \"and\", and put a name with a comma in quotes" }
-    } else if key(name[at..at + 1]) == "and" or word.text is "against" | "owns" {
+    } else if not is_plain(word.text)
+        or key(name[at..at + 1]) == "and"
+        or word.text is "against" | "owns" {
       fail Problem {
         message: "join parties with \"and\", and put a name with \"{word.text}\" in quotes",
       }
     }
   }
 }
+
+// Whether a word is like Acme, Inc., Coca-Cola or AT&T. Any other mark may be meant to quote a
+// name, to join two, or to begin a note.
+fn is_plain(word: Str) -> Bool {
+  text = visible(word)
+  text.is_empty() or unicode.split_where(text, c => c is '-' | '&').all(part => {
+    not part.is_empty()
+      and not part.starts_with(".")
+      and part.chars.all(c => c == '.' or is_letter_or_number(c))
+  })
+}
+
+// Category M has the accents and vowel signs that are written on a letter.
+fn is_letter_or_number(c: Char) -> Bool { unicode.category(c).label[0] is 'L' | 'M' | 'N' }
