@@ -108,3 +108,8 @@ test "a plain name needs no quotes, in any script" {
   name = each("3M Co.", "S.A. Booking.com", "Coca-Cola", "AT&T", "ソニー", "टाटा", "أرامكو", "ปตท.")
   expect parties_in(name) == [name]
 }
+
+test "a misplaced keyword or time is refused in capitals too, or with its unit apart" {
+  text = each("X and For Y", "Y AT 5s", "Y at 5 s", "X AGAINST Y", "X Owns Y", `"X" or "Y"`)
+  expect parties_in(text) fails Problem { .. }
+}
