@@ -113,3 +113,21 @@ test "a misplaced keyword or time is refused in capitals too, or with its unit a
   text = each("X and For Y", "Y AT 5s", "Y at 5 s", "X AGAINST Y", "X Owns Y", `"X" or "Y"`)
   expect parties_in(text) fails Problem { .. }
 }
+
+type Respelling = same | capitals | invisible_inside | invisible_before
+
+test "a list that's refused is refused in every spelling" (respellings: [Respelling; 4]) {
+  list =
+    each("X and for Y", "Y at 5s", "Y at 5 s", "X against Y", "X owns Y", `"X" "Y"`, `"X" or "Y"`)
+  var text = ""
+  for at, word in list.words().list() {
+    text.add(match respellings[at] {
+      :same => "{word} "
+      :capitals => "{word.upper_ascii()} "
+      :invisible_inside => "{word[..1]}\u{ad}{word[1..]} "
+      :invisible_before => "\u{200b} {word} "
+    })
+  }
+
+  expect parties_in(text) fails Problem { .. }
+}
