@@ -45,6 +45,6 @@
   apostrophes and quotes are alike, as are all dashes, wide and narrow letters, and i with or without
   its dot. Other punctuation and accents count. Offices and requests match exactly.
 - Only `and` joins parties. `X & Y`, `X AND Y`, `X,Y` and `"X" "Y"` are mistakes, and so are
-  `X and for Y` and `Y at 5s`.
+  `X and for Y` and `Y at 5s`, in any case.
 - Every request names at least one client and one opponent, and has a name of its own.
 - Times and delays are whole milliseconds, up to 365 days. Loss is at most 99%.

@@ -1,5 +1,4 @@
 // Reads a list of parties' names, and tells which spellings are the same party.
-import time
 import unicode
 import ./lexer { Problem, Word }
 import ./parties { Party }
@@ -86,12 +85,13 @@ pub fn Spellings.read_parties(edit self, list: [Word]) -> List<Party> {
 
 // "for Y" and "Y at 5s" would each be a party that has nothing to do with Y.
 fn check_has_no_stray_words(name: [Word]) {
-  if name is [first, _, ..] and first.is_keyword("for") {
+  words = name.map(word => Word { ..word, text: key([word]) }).filter(word => word.text != "")
+  if words is [first, _, ..] and first.is_keyword("for") {
     fail Problem { message: "write \"for\" once, and put a name that begins with it in quotes" }
   }
 
-  for at in 1..name.size {
-    if name[at - 1].is_keyword("at") and time.parse_duration(name[at].text) is not none {
+  for at in 1..words.size {
+    if words[at - 1].is_keyword("at") and words[at].text.chars.any(c => c.is_digit()) {
       fail Problem { message: "put the time at the start of the line, or the name in quotes" }
     }
   }
@@ -100,14 +100,13 @@ fn check_has_no_stray_words(name: [Word]) {
 // Two parties that were read as one name would both go unchecked.
 fn check_is_one_name(name: [Word]) {
   if key(name).is_empty() { fail Problem { message: "a party's name is missing" } }
-  for at, word in name {
-    if word.is_quoted {
-      if at > 0 and name[at - 1].is_quoted {
-        fail Problem { message: "join parties with \"and\", and put each in one pair of quotes" }
-      }
-    } else if not is_plain(word.text)
-        or key(name[at..at + 1]) == "and"
-        or word.text is "against" | "owns" {
+  if name.count(word => word.is_quoted) > 1 {
+    fail Problem { message: "join parties with \"and\", and put each in one pair of quotes" }
+  }
+
+  for word in name {
+    if word.is_quoted { continue }
+    if not is_plain(word.text) or key([word]) is "and" | "against" | "owns" {
       fail Problem {
         message: "join parties with \"and\", and put a name with \"{word.text}\" in quotes",
       }
