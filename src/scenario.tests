@@ -120,3 +120,9 @@ test "no jumble of words makes the reader panic" (choices: List<u8>) {
   line = choices.map(choice => copy vocabulary[Int(choice) % vocabulary.size]).join(" ")
   _ = parse_text("offices x y\n{line}") catch _ { return }
 }
+
+test "a comment hides no party and no line" {
+  expect complaint("request r in paris for A against Fund # B and Y") != "no complaint"
+  expect complaint("parent H owns Fund # B") != "no complaint"
+  expect complaint("# a note{each("\r", "\u{2028}")}parent H owns X") != "no complaint"
+}
