@@ -37,3 +37,10 @@ test "any names read back the same from between quotes" (choices: List<List<u8>>
   line = names.map(name => `"` + name.replace(`\`, `\\`).replace(`"`, `\"`) + `"`).join(" ")
   expect split(line) == Line { words: names.map(text => Word { text, is_quoted: true }) }
 }
+
+test "whatever Unicode counts as a line break is refused, wherever in a line it is" {
+  line_break = each("\n", "\u{b}", "\u{c}", "\r", "\u{85}", "\u{2028}", "\u{2029}")
+  line = `ab "c d"  # e f`
+  at = each(0..line.size)
+  expect split("{line[..at]}{line_break}{line[at..]}") fails Problem { .. }
+}

@@ -126,3 +126,19 @@ test "a comment hides no party and no line" {
   expect complaint("parent H owns Fund # B") != "no complaint"
   expect complaint("# a note{each("\r", "\u{2028}")}parent H owns X") != "no complaint"
 }
+
+type Piece = word | number | hash | hash_word
+
+test "a list with a # anywhere in a name is refused, or else keeps every party" (
+  pieces: List<Piece>,
+) {
+  name = "Fund" + pieces.map(piece => [" B", " 2", " #", " #B"][Int(piece)]).join("")
+  opponents: List<Text> = each([name], [name, "Y"], ["Y", name])
+  line = "request r in a for X against {opponents.join(" and ")}"
+  scenario = parse_text("offices a\n{line}") catch _ {
+    expect name.has('#')
+    return
+  }
+
+  expect scenario.engagement(0).opponents.named == opponents
+}
