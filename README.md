@@ -51,7 +51,7 @@ unless they end with `between`. NOTES.md has the finer points.
 Put a name in plain double quotes if it has one of the words `and`, `against` and `owns`, or any mark
 but those of `Inc.`, `Coca-Cola` and `AT&T`, as in `"Macy's" and "Fund #2" and "Smith & Sons"`. Inside
 quotes, write a quote as `\"`. A comment that follows a party needs a space after its `#`, and can't
-begin with a number.
+begin with a number. Unless that party is in quotes, it also needs two spaces or a tab before it.
 
 ## What's proved
 These hold for any number of offices, with any messages delayed, lost, repeated or reordered, any

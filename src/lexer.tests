@@ -26,8 +26,13 @@ test "marks that could pair up and swallow the words between them are refused" {
 }
 
 test "a comment is doubtful unless a space follows its #, and then something other than a number" {
-  expect split("Fund {each("#2", "#B", "# 2", "##2")}").has_doubtful_comment()
-  expect not split("Fund {each("", "#", "# ", "# no 2", "## note")}").has_doubtful_comment()
+  expect split("Fund{each(" ", "  ")}{each("#2", "#B", "# 2", "##2")}").has_doubtful_comment
+  expect not split("Fund  {each("", "#", "# ", "# no 2", "## note")}").has_doubtful_comment
+}
+
+test "a comment is doubtful if only one space parts it from a word that isn't in quotes" {
+  expect split("Fund{each(" ", "\u{a0}")}{each("#", "# B", "## note")}").has_doubtful_comment
+  expect not split(each("Fund ", "Fund\t# B", `"Fund" # B`, " # B")).has_doubtful_comment
 }
 
 const pieces: List<Text> = ["a", " ", "and", "#", "'", "\"", "\\", ",", "é", "“"]

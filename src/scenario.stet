@@ -174,9 +174,9 @@ fn mistake_at(index: Int, problem: Problem) -> Mistake {
 
 fn words_of_line(text: Str) -> List<Word> {
   line = lexer.split(text)
-  if line.has_doubtful_comment() and ends_with_party(line.words) {
+  if line.has_doubtful_comment and ends_with_party(line.words) {
     fail Problem {
-      message: "put a name with a # in quotes, or begin the comment with #, a space and a word",
+      message: "put a name with a # in quotes, or begin a comment with two spaces, \"# \" and a word",
     }
   }
 
