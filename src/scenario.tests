@@ -142,3 +142,8 @@ test "a list with a # anywhere in a name is refused, or else keeps every party" 
 
   expect scenario.engagement(0).opponents.named == opponents
 }
+
+test "a listed name isn't split in two where its quotes were forgotten" {
+  text = "request r in paris for Marks and Sparks against X\nparent H owns \"Marks and Sparks\""
+  expect complaint(text) != "no complaint"
+}
