@@ -147,3 +147,24 @@ test "a listed name isn't split in two where its quotes were forgotten" {
   text = "request r in paris for Marks and Sparks against X\nparent H owns \"Marks and Sparks\""
   expect complaint(text) != "no complaint"
 }
+
+test "wherever a name with 'and' is written, it's one party or the scenario is refused" {
+  name = each("Marks and Sparks", "J and J", "Big Tom and Dick and Old Harry")
+  list = each(name, "P and {name}", "{name} and P", "P and {name} and Q")
+  line = each(
+    "parent {list} owns X",
+    "parent X owns {list}",
+    "request r in a for {list} against X",
+    "at 1s request r in a for {list} against X",
+    "at 1s request r in a for X against {list}",
+  )
+  quoted = "\"{name.upper_ascii()}\""
+  other = each("parent H owns {quoted}", "request s in a for Y against {quoted}")
+  text = each("offices a\n{line}\n{other}", "{other}\n{line}\noffices a")
+  expect parse_text(text) fails Mistake { line: some(2), .. }
+}
+
+test "the parts of a name with 'and' can still be parties of their own" {
+  list = each(`"Marks" and "Sparks"`, "Sparks and Marks", "Karl Marks and Sparks")
+  expect complaint("parent G owns {list}\nparent H owns \"Marks and Sparks\"") == "no complaint"
+}
