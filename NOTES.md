@@ -46,5 +46,7 @@
   its dot. Other punctuation and accents count. Offices and requests match exactly.
 - Only `and` joins parties. `X & Y`, `X AND Y`, `X,Y` and `"X" "Y"` are mistakes, and so are
   `X and for Y` and `Y at 5s`, in any case.
+- If `"X and Y"` is a party anywhere in a scenario, `X and Y` without quotes is a mistake. The two
+  parties are then written `"X" and "Y"`.
 - Every request names at least one client and one opponent, and has a name of its own.
 - Times and delays are whole milliseconds, up to 365 days. Loss is at most 99%.

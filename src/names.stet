@@ -83,6 +83,24 @@ pub fn Spellings.read_parties(edit self, list: [Word]) -> List<Party> {
   named
 }
 
+// The most pieces that a party's name would fall into without its quotes.
+pub fn Spellings.most_pieces(self) -> Int {
+  @by_key.map((name_key, _) => name_key.count(" and ") + 1).max() else 1
+}
+
+// Without its quotes, "Marks and Sparks" would be two parties that have nothing to do with it.
+pub fn Spellings.check_splits_no_name(self, list: [Word], most_pieces: Int) {
+  pieces = list.split_where(word => word.is_keyword("and"))
+  for start in 0..pieces.size {
+    for end in start + 2..=min(start + most_pieces, pieces.size) {
+      run = pieces[start..end]
+      if run.all(piece => piece.all(word => word.is_quoted)) { continue }
+      party = @by_key.get(run.map(piece => key(piece)).join(" and ")) else continue
+      fail Problem { message: "put {party} in quotes here too, or each of its parts in its own" }
+    }
+  }
+}
+
 // "for Y" and "Y at 5s" would each be a party that has nothing to do with Y.
 fn check_has_no_stray_words(name: [Word]) {
   words = name.map(word => Word { ..word, text: key([word]) }).filter(word => word.text != "")

@@ -96,6 +96,7 @@ fn read_lines(lines: [List<Word>]) -> Scenario {
   }
 
   var cues = reader.read_cues(lines)
+  check_splits_no_name(lines, reader.spellings)
   cues.sort_by(cue => cue.time)
   Scenario { offices: reader.offices, spellings: reader.spellings, parents: reader.parents, cues }
 }
@@ -166,6 +167,27 @@ fn Reader.read_cues(edit self, lines: [List<Word>]) -> List<Cue> {
   }
 
   cues
+}
+
+// This comes last, since the line that has a name in quotes may follow the one that splits it.
+fn check_splits_no_name(lines: [List<Word>], spellings: Spellings) {
+  most_pieces = spellings.most_pieces()
+  for index, line in lines {
+    for list in party_lists(line) {
+      spellings.check_splits_no_name(list, most_pieces) catch problem {
+        fail mistake_at(index, problem)
+      }
+    }
+  }
+}
+
+fn party_lists(line: [Word]) -> List<[Word]> {
+  match texts(line) {
+    ["at", _, ..] => party_lists(line[2..])
+    ["parent", ..] => line[1..].split_where(word => word.is_keyword("owns"))
+    ["request", _, _, _, _, ..] => line[5..].split_where(word => word.is_keyword("against"))
+    else => []
+  }
 }
 
 fn mistake_at(index: Int, problem: Problem) -> Mistake {
