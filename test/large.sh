@@ -3,7 +3,7 @@
 set -eu
 
 expect_totals() {
-  "$PROGRAM" run "$1" > out
+  timeout 60 "$PROGRAM" run "$1" > out || { echo "$1: failed, or took over a minute"; exit 1; }
   tail -n 1 out | grep -qE "$2" || { echo "$1: expected '$2', but got: $(tail -n 1 out)"; exit 1; }
 }
 
@@ -33,3 +33,10 @@ awk 'BEGIN {
   for (i = 0; i < 50000; i++) printf "parent C%d owns C%d\n", i + 1, i
 }' > deep
 expect_totals deep '^1 accepted, 1 refused, 0 waiting$'
+
+# Both sides of one dispute pile up in b, behind a request that a cut keeps undecided.
+awk 'BEGIN {
+  print "offices a b c\ncut a c\nrequest first in a for P0 against P1\nat 1d heal a c"
+  for (i = 1; i <= 4000; i++) printf "at %ds request r%d in b for P%d against P%d\n", i, i, i % 2, 1 - i % 2
+}' > backlog
+expect_totals backlog '^2001 accepted, 2000 refused, 0 waiting$'
