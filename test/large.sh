@@ -40,3 +40,15 @@ awk 'BEGIN {
   for (i = 1; i <= 4000; i++) printf "at %ds request r%d in b for P%d against P%d\n", i, i, i % 2, 1 - i % 2
 }' > backlog
 expect_totals backlog '^2001 accepted, 2000 refused, 0 waiting$'
+
+# Checking a request mustn't cost more for each rival that it has, whether those were decided long
+# ago, are waiting ahead of it or are waiting behind it. The last 2,000 come after the fault.
+for fault in 'heal a c' 'cut a c' 'crash c' 'delay 1h between a c'; do
+  awk -v fault="$fault" 'BEGIN {
+    print "offices b d a c\nat 148000s " fault "\nat 148000s request first in a for P0 against P1"
+    print "at 2d heal a c\nat 2d restart c"
+    for (i = 0; i < 150000; i++)
+      printf "at %ds request r%d in %s for P%d against P%d\n", i, i, i < 149000 ? "d" : "b", i % 2, 1 - i % 2
+  }' > "dispute, $fault"
+  expect_totals "dispute, $fault" '^75001 accepted, 75000 refused, 0 waiting$'
+done
