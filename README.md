@@ -95,6 +95,6 @@ never panics, and the proofs are about runs that finish.
 
 ## Size
 With 5 offices and 100 faults, 5,000 generated requests take under a second. With 1,000 faults,
-50,000 take about 30 s and 400 MB, since an office reads every log again after a restart. Time grows
-with the square of the number of requests that conflict with one another: 5,000 on the two sides of
-one dispute take under a second, and 50,000 take over a minute.
+50,000 take about 25 s and 320 MB, since an office reads every log again after a restart. 150,000 on
+the two sides of one dispute take a few seconds. Time grows with the square of the number of requests
+that wait behind rivals at once: 5,000 take about 5 s.

@@ -3,7 +3,7 @@
 // Requests take their turns in the order of their stamps. An office that has acknowledged a request
 // stamps all of its later ones after it. So once every log has acknowledged it, those logs already
 // hold every request whose turn comes first, and it only has to be checked against them.
-import ./log { Log, OfficeId, Position, Request, Rival, Verdict }
+import ./log { Blocking, Log, OfficeId, Position, Request, Rival, Verdict }
 import ./parties
 
 pub type Wait =
@@ -48,23 +48,25 @@ pub spec fn justifies(logs: [Log], request: Request, verdict: Verdict) -> Bool {
   }
 }
 
-// One of the request's rivals in the log that has this verdict, or for none, that's undecided.
-fn find_rival(log: Log, request: Request, verdict: Verdict?) -> Rival? {
+// One of the request's rivals in the log that's in this state. Stamps rise through a log, so if a
+// party's first request doesn't come ahead of this one, none of its others do.
+fn find_rival(log: Log, request: Request, state: Blocking) -> Rival? {
   claim match result {
     some(rival) => rival.id.office == log.office
-      and log.verdict(rival.id.position) == verdict
+      and log.is_in_state(rival.id.position, state)
       and log.request(rival.id.position) is some(other)
       and other.precedes(request)
       and parties.is_on_both_sides(rival.party, other.engagement.value, request.engagement.value)
     none => every position in 0..log.entries.size {
-      if has_rival_at(log, position, request) { log.verdict(position) != verdict }
+      if has_rival_at(log, position, request) { not log.is_in_state(position, state) }
     }
   }
 
-  for position in log.opposing(request.engagement.value) {
-    other = log.request(position) else continue
-    if not other.precedes(request) or log.verdict(position) != verdict { continue }
-    party = parties.contested_party(other.engagement.value, request.engagement.value) else continue
+  for position in log.opposing(request.engagement.value, state) {
+    other = log.request(position) else panic("only requests are indexed")
+    if not other.precedes(request) { continue }
+    party = parties.contested_party(other.engagement.value, request.engagement.value)
+      else panic("the index only finds rivals")
     return Rival { id: other.id, party }
   }
 
@@ -107,7 +109,7 @@ pub fn standing(logs: [Log], request: Request) -> Standing {
   }
 
   for log in logs {
-    if find_rival(log, request, none) is some(rival) { return :waiting(:behind(rival)) }
+    if find_rival(log, request, :undecided) is some(rival) { return :waiting(:behind(rival)) }
   }
 
   :decided(:accepted)

@@ -54,8 +54,8 @@ pub type Log {
   pub readonly clock: Stamp = -1,               // the highest stamp
   seen_through: Map<OfficeId, Stamp> = Map(),   // the highest stamp for each office
   outcome_at: Map<Position, Position> = Map(),  // where each decided request's outcome is
-  by_client: PartyIndex = PartyIndex.new(),
-  by_opponent: PartyIndex = PartyIndex.new(),
+  undecided: PartyIndex = PartyIndex.new(),
+  accepted: PartyIndex = PartyIndex.new(),
 }
   // A request is stamped after everything that its log had already filed or acknowledged.
   claim every later, entry in @entries {
@@ -90,10 +90,22 @@ pub type Log {
     }
   }
 
-  claim every position, entry in @entries {
-    if entry is :request(request) {
-      @by_client.has_side(request.engagement.clients, position)
-        and @by_opponent.has_side(request.engagement.opponents, position)
+  // Each index has just the requests that it's named for.
+  claim every position: Position {
+    if @entries.get(position) is some(:request(request)) and not @outcome_at.has(position) {
+      @undecided.lists(position, request.engagement.value)
+    } else {
+      @undecided.omits(position)
+    }
+  }
+
+  claim every position: Position {
+    if @entries.get(position) is some(:request(request))
+        and @outcome_at.get(position) is some(at)
+        and @entries.get(at) is some(:outcome(_, :accepted)) {
+      @accepted.lists(position, request.engagement.value)
+    } else {
+      @accepted.omits(position)
     }
   }
 
@@ -117,16 +129,36 @@ pub fn Log.verdict(self, position: Position) -> read Verdict? {
   if @entries[at] is :outcome(_, verdict) { verdict } else { none }
 }
 
-// The positions of the requests that conflict with an engagement, whatever became of them.
-pub fn Log.opposing(self, engagement: Engagement) -> List<Position> {
+// The states in which a request can stand in another's way.
+pub type Blocking = undecided | accepted
+
+pub spec fn Log.is_in_state(self, position: Position, state: Blocking) -> Bool {
+  match state {
+    :undecided => @verdict(position) is none
+    :accepted => @verdict(position) is some(:accepted)
+  }
+}
+
+pub spec fn Log.opposes(self, position: Position, engagement: Engagement, state: Blocking) -> Bool {
+  @request(position) is some(request)
+    and parties.conflict(request.engagement.value, engagement)
+    and @is_in_state(position, state)
+}
+
+// The positions of requests in this state that conflict with an engagement: the first for each of
+// its parties.
+pub fn Log.opposing(self, engagement: Engagement, state: Blocking) -> List<Position> {
+  claim every first in result { @opposes(first, engagement, state) }
   claim every position in 0..@entries.size {
-    if @request(position) is some(request)
-        and parties.conflict(request.engagement.value, engagement) {
-      result.has(position)
+    if @opposes(position, engagement, state) {
+      any first in result { first <= position }
     }
   }
 
-  @by_client.find(engagement.opponents) + @by_opponent.find(engagement.clients)
+  match state {
+    :undecided => @undecided.first_opposing(engagement)
+    :accepted => @accepted.first_opposing(engagement)
+  }
 }
 
 // Whether the log has acknowledged the request, or filed it itself.
@@ -160,10 +192,14 @@ pub fn Log.append(edit self, take entry: Entry) {
   match entry {
     :request(request) => {
       seen = (@office, request.stamp)
-      @by_client.add(request.engagement.clients, @entries.size)
-      @by_opponent.add(request.engagement.opponents, @entries.size)
+      @undecided.add(@entries.size, request.engagement.value)
     }
-    :outcome(position, _) => @outcome_at[position] = @entries.size
+    :outcome(position, verdict) => {
+      :request(request) = @entries[position] else panic("an outcome follows its request")
+      @outcome_at[position] = @entries.size
+      @undecided.remove(position, request.engagement.value)
+      if verdict is :accepted { @accepted.add(position, request.engagement.value) }
+    }
     :acknowledgment(peer, through) => seen = (peer, through)
   }
 

@@ -38,6 +38,21 @@ test "a request can't be stamped at or before one that the log has acknowledged"
 test "a log finds the requests that oppose an engagement, on either side" {
   var log = Log.new(0)
   log.append(:request(request_at(0, 0, 5)))
-  expect log.opposing(suit("Crux", "Acme")) == [0] and log.opposing(suit("Bolt", "Crux")) == [0]
-  expect log.opposing(suit("Acme", "Bolt")).is_empty()
+  state = each(Blocking.all)
+  if state is :accepted { log.append(:outcome(0, :accepted)) }
+  expect log.opposing(suit("Crux", "Acme"), state) == [0]
+  expect log.opposing(suit("Bolt", "Crux"), state) == [0]
+  expect log.opposing(suit("Acme", "Bolt"), state).is_empty()
+}
+
+test "a log finds only a party's first request in each state, whatever order they're decided in" {
+  var log = Log.new(0)
+  for position in 0..4 { log.append(:request(request_at(0, position, position))) }
+  rival = suit("Crux", "Acme")
+  expect log.opposing(rival, :undecided) == [0] and log.opposing(rival, :accepted).is_empty()
+
+  log.append(:outcome(3, :accepted))
+  log.append(:outcome(1, :accepted))
+  log.append(:outcome(0, :refused(Rival { id: request_at(1, 0, 0).id, party: "Acme" })))
+  expect log.opposing(rival, :undecided) == [2] and log.opposing(rival, :accepted) == [1]
 }

@@ -1,40 +1,112 @@
-// Finds a log's requests by the parties on one of their sides.
+// Finds a log's requests by the parties on their sides.
 import ./log { Position }
-import ./parties { Party, Side }
+import ./parties { Engagement, Party, Side }
 
-pub type PartyIndex { positions: Map<Party, List<Position>> = Map() }
+type SideIndex { positions: Map<Party, List<Position>> = Map() }
+  claim every _, positions in @positions { positions.is_sorted() }
 
-pub fn PartyIndex.new() -> PartyIndex { PartyIndex {} }
-
-pub spec fn PartyIndex.has(self, party: Party, position: Position) -> Bool {
+spec fn SideIndex.has(self, party: Party, position: Position) -> Bool {
   @positions.get(party) is some(positions) and positions.has(position)
 }
 
-pub spec fn PartyIndex.has_side(self, side: Side, position: Position) -> Bool {
-  every party in side.family { @has(party, position) }
-}
-
-pub fn PartyIndex.add(edit self, side: Side, position: Position) {
-  claim @has_side(side, position)
-  claim every party: Party, earlier: Position {
-    if (old self).has(party, earlier) { @has(party, earlier) }
+fn SideIndex.add(edit self, party: Party, position: Position) {
+  claim every other: Party, at: Position {
+    @has(other, at) == ((old self).has(other, at) or (other == party and at == position))
   }
 
-  for party in side.family { @positions.get_or_insert(party, []).push(position) }
+  edit positions = @positions.get_or_insert(party, [])
+  positions.insert(positions.partition_point(at => at < position), position)
 }
 
-// The positions of the requests that share a party with the side. One may come more than once.
-pub fn PartyIndex.find(self, side: Side) -> List<Position> {
+fn SideIndex.remove(edit self, party: Party, position: Position) {
+  claim every other: Party, at: Position {
+    @has(other, at) == ((old self).has(other, at) and not (other == party and at == position))
+  }
+
+  edit positions = @positions[party]
+  positions.retain(at => at != position)
+  if positions.is_empty() { @positions.swap_remove(party) }
+}
+
+// For each of the side's parties, the position of the first request that has it.
+fn SideIndex.firsts(self, side: Side) -> List<Position> {
+  claim every first in result {
+    any party in side.family { @has(party, first) }
+  }
+
   claim every party in side.family {
     every position: Position {
-      if @has(party, position) { result.has(position) }
+      if @has(party, position) {
+        any first in result { first <= position }
+      }
     }
   }
 
   var found = List<Position>()
   for party in side.family {
-    if @positions.get(party) is some(positions) { found.extend(positions) }
+    if @positions.get(party) is some([first, ..]) { found.push(first) }
   }
 
   found
+}
+
+pub type PartyIndex { by_client: SideIndex = SideIndex {}, by_opponent: SideIndex = SideIndex {} }
+
+pub fn PartyIndex.new() -> PartyIndex { PartyIndex {} }
+
+// Whether the position is listed under just this engagement's parties.
+pub spec fn PartyIndex.lists(self, position: Position, engagement: Engagement) -> Bool {
+  every party: Party {
+    @by_client.has(party, position) == engagement.clients.family.has(party)
+      and @by_opponent.has(party, position) == engagement.opponents.family.has(party)
+  }
+}
+
+pub spec fn PartyIndex.omits(self, position: Position) -> Bool {
+  every party: Party {
+    not @by_client.has(party, position) and not @by_opponent.has(party, position)
+  }
+}
+
+pub spec fn PartyIndex.differs_only_at(self, position: Position, before: PartyIndex) -> Bool {
+  every party: Party, at: Position {
+    if at != position {
+      @by_client.has(party, at) == before.by_client.has(party, at)
+        and @by_opponent.has(party, at) == before.by_opponent.has(party, at)
+    }
+  }
+}
+
+pub fn PartyIndex.add(edit self, position: Position, engagement: Engagement) {
+  claim if (old self).omits(position) { @lists(position, engagement) }
+  claim @differs_only_at(position, old self)
+
+  for party in engagement.clients.family { @by_client.add(party, position) }
+  for party in engagement.opponents.family { @by_opponent.add(party, position) }
+}
+
+pub fn PartyIndex.remove(edit self, position: Position, engagement: Engagement) {
+  claim if (old self).lists(position, engagement) { @omits(position) }
+  claim @differs_only_at(position, old self)
+
+  for party in engagement.clients.family { @by_client.remove(party, position) }
+  for party in engagement.opponents.family { @by_opponent.remove(party, position) }
+}
+
+// Whether the position is listed under a party that's on the engagement's other side.
+pub spec fn PartyIndex.opposes(self, position: Position, engagement: Engagement) -> Bool {
+  (any party in engagement.opponents.family { @by_client.has(party, position) })
+    or (any party in engagement.clients.family { @by_opponent.has(party, position) })
+}
+
+// For each of the engagement's parties, the position of the first request on its other side.
+pub fn PartyIndex.first_opposing(self, engagement: Engagement) -> List<Position> {
+  claim every first in result { @opposes(first, engagement) }
+  claim every position: Position {
+    if @opposes(position, engagement) {
+      any first in result { first <= position }
+    }
+  }
+
+  @by_client.firsts(engagement.opponents) + @by_opponent.firsts(engagement.clients)
 }
