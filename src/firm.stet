@@ -123,6 +123,11 @@ pub proof fn silence_is_never_consent(firm: Firm, id: RequestId, peer: OfficeId)
   claim firm.request(id) is some(request) and any entry in firm.offices[peer].own_log().entries {
     entry is :acknowledgment(office, through) and office == id.office and through >= request.stamp
   }
+
+  // The peer's log vouches for the request, and can't do so by having filed it.
+  prove firm.request(id) is some(request)
+    and request.id.office == id.office
+    and own_logs(firm.offices)[peer].vouches_for(request)
 }
 
 // A refusal names an accepted request, and a party that's on opposite sides of the two.

@@ -16,8 +16,7 @@ fn visible(text: Str) -> Text {
 pub fn key(name: [Word]) -> Text {
   // An accent that's typed for an apostrophe goes first, since NFKC would put a space before it.
   spelling = visible(spell(name)).replace("´", "'")
-  var plain = ""
-  for c in unicode.nfkc(spelling).chars { plain.push_char(plain_form(c)) }
+  plain = unicode.nfkc(spelling).char_list().map(c => "{plain_form(c)}").join("")
 
   // The lower case of the Turkish İ is an i with a second dot.
   unicode.name_key(unicode.words(plain).join(" ")).replace("i\u{307}", "i")
