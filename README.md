@@ -73,10 +73,12 @@ And of the parts:
 
 - A scenario that's read has every ownership and every request in its lines, and no other request.
   Each side names just the parties that its line gives (src/meaning.stet, src/scenario.stet).
-- The simulator files only the scenario's requests, unchanged (src/simulator.stet).
+- The simulator runs all of the scenario's offices, and files only its requests, unchanged
+  (src/simulator.stet).
 - A side of an engagement counts the parties that it names, every listed company above them, and no
   others (src/parties.stet).
-- An office only acknowledges a request that it has read (src/office.stet).
+- An office reads all of a message that leaves no gap in its copy of a log. It acknowledges every
+  request that it reads, and no other (src/office.stet).
 - The rule only tells a request to wait for the offices whose acknowledgments haven't been read,
   naming them all, or for a rival ahead of it whose outcome hasn't been read (src/decision.stet).
 

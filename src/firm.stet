@@ -49,6 +49,7 @@ pub spec fn Firm.adds_only(self, before: Firm, added: RequestId?) -> Bool {
 }
 
 pub fn Firm.new(office_count: Size) -> Firm {
+  claim result.offices.size == office_count
   claim every id: RequestId { result.request(id) is none }
 
   var offices = List<Office>()

@@ -112,6 +112,15 @@ pub fn Office.receive(edit self, message: Message) {
 
   claim is_read_from(message, (old @logs)[message.from], @logs[message.from])
 
+  // It reads all of a message that leaves no gap, and acknowledges every request that it reads.
+  claim if message.start <= (old @logs)[message.from].entries.size {
+    @logs[message.from].entries.size >= message.start + message.entries.size
+  }
+
+  claim every at in (old @logs)[message.from].entries.size..@logs[message.from].entries.size {
+    if @logs[message.from].request(at) is some(request) { @own_log().vouches_for(request) }
+  }
+
   // It files nothing, and only acknowledges a request that it has read.
   claim every at in (old self).own_log().entries.size..@own_log().entries.size {
     match @own_log().entries[at] {
@@ -150,6 +159,16 @@ fn read_into(edit peer_log: Log, message: Message) -> Request? {
   claim is_read_from(message, old peer_log, peer_log)
   claim if result is some(request) {
     peer_log.request(request.id.position)?.stamp == request.stamp
+  }
+
+  claim if message.start <= (old peer_log).entries.size {
+    peer_log.entries.size >= message.start + message.entries.size
+  }
+
+  claim every at in (old peer_log).entries.size..peer_log.entries.size {
+    if peer_log.request(at) is some(request) {
+      result is some(last) and last.id.office == peer_log.office and last.stamp >= request.stamp
+    }
   }
 
   var newest: Request? = none

@@ -61,6 +61,9 @@ pub type Simulation {
   claim every appointment in @agenda.items() { appointment.job.is_from(@cues) }
   claim every method { identical(@cues, old @cues) }
 
+  // No office is left out of the firm, where its silence would count for nothing.
+  claim every method { @firm.offices.size == (old @firm).offices.size }
+
 pub spec fn is_requested(cues: [Cue], at: Int, engagement: Engagement) -> Bool {
   any cue in cues {
     cue.action is :request(office, asked) and office == at and identical(asked.value, engagement)
@@ -73,7 +76,7 @@ spec fn Job.is_from(self, cues: [Cue]) -> Bool {
 
 // Runs until the scenario is over and no message could change anything more.
 pub fn run(scenario: Scenario, seed: u64) -> Simulation {
-  claim identical(result.cues, scenario.cues)
+  claim identical(result.cues, scenario.cues) and result.firm.offices.size == scenario.offices.size
 
   var simulation = Simulation.new(scenario, seed)
   while simulation.do_next_job() {}
@@ -81,7 +84,7 @@ pub fn run(scenario: Scenario, seed: u64) -> Simulation {
 }
 
 fn Simulation.new(scenario: Scenario, seed: u64) -> Simulation {
-  claim identical(result.cues, scenario.cues)
+  claim identical(result.cues, scenario.cues) and result.firm.offices.size == scenario.offices.size
 
   count = scenario.offices.size
   var simulation = Simulation {
