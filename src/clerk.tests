@@ -25,6 +25,10 @@ fn write(mentions: Mentions) -> Text {
     .join(" and ")
 }
 
+fn printed(mentions: Mentions) -> Text {
+  Set.of(mentions.map(one => one.company)).map(company => company.printed).join(" and ")
+}
+
 data Ownership { owners: Mentions, owned: Mentions }
 type Ownerships = List<Ownership> where it.size <= 3  // With more, nearly everyone is related.
 
@@ -66,48 +70,64 @@ fn Clerk.restart(edit self, place: Place) {
   for case in cases { @file(case) }
 }
 
-// The summary's rows that would be right for each request. A refusal may name any accepted rival.
-fn Clerk.right_rows(self) -> List<List<Text>> {
-  var accepted = List<Case>(), rows = List<List<Text>>()
+// An accepted rival, and a company that it's on the other side of.
+data Cause { rival: Case, company: Company }
+
+// Each request, and the causes that its refusal may name. If it has none, it's accepted.
+fn Clerk.answers(self) -> List<(Case, List<Cause>)> {
+  var accepted = List<Case>(), answers = List<(Case, List<Cause>)>()
   for Filing { case, .. } in @filings.sorted_by(one => (one.time, one.rank, Int(one.case.place))) {
-    start = "{case.name} {case.place.name}"
-    var refusals = List<Text>()
+    var causes = List<Cause>()
     for rival in accepted {
-      for company in case.contested(rival) {
-        cause = "{rival.name} in {rival.place.name} over {company.printed}"
-        refusals.push("{start} refused conflicts with {cause}")
-      }
+      for company in case.contested(rival) { causes.push(Cause { rival, company }) }
     }
 
-    if refusals.is_empty() {
-      accepted.push(case)
-      rows.push(["{start} accepted"])
-    } else {
-      rows.push(refusals)
-    }
+    if causes.is_empty() { accepted.push(case) }
+    answers.push((case, causes))
   }
 
-  rows
+  answers
+}
+
+fn Cause.row(self, case: Case) -> Text {
+  "{case.name} {case.place.name} refused conflicts with "
+    + "{@rival.name} in {@rival.place.name} over {@company.printed}"
+}
+
+// Whether the line tells the refusal, and ties the right side of each request to the company.
+fn Cause.is_told(self, case: Case, line: Str) -> Bool {
+  party = @company.printed
+  (pro, con) = if case.clients.has(@company) { (case, @rival) } else { (@rival, case) }
+  (first, some(second)) = line.cut_text(", and {con.name} is against ") else return false
+  start = "s {case.place.name} refuses {case.name}: {@rival.name} in {@rival.place.name} "
+    + "was accepted. they conflict over {party}: {pro.name} is for "
+  first.contains(start) and [first, second].all(tie => tie.trim_suffix(")").ends_with(party))
 }
 
 fn parse(text: Str) -> scenario.Scenario { scenario.parse(text.lines().map(line => copy line)) }
 
-// The summary's lines, with single spaces and in lower case.
-fn summary_rows(text: Str, seed: u64) -> List<Text> {
-  script = parse(text)
-  simulation = simulator.run(script, seed)
-  summary = Story { scenario: script, simulation }.summary()
-  unicode.lower(summary).lines().map(line => line.words().list().join(" "))
+fn plain_lines(text: Str) -> List<Text> {
+  unicode.lower(text).lines().map(line => line.words().list().join(" "))
 }
 
-test "from a scenario's text to its summary, every answer is the clerk's" (
+// The lines of the events and of the summary, with single spaces and in lower case.
+fn output(text: Str, seed: u64) -> (List<Text>, List<Text>) {
+  script = parse(text)
+  simulation = simulator.run(script, seed)
+  story = Story { scenario: script, simulation }
+  var told = ""
+  story.tell(line => told.add("{line}\n"))
+  (plain_lines(told), plain_lines(story.summary()))
+}
+
+test "from a scenario's text to its output, every answer is the clerk's" (
   ownerships: Ownerships,
   steps: List<Step>,
   seed: u64,
 ) {
   declarations = "offices a b c\n"
     + ownerships.map(one => "parent {write(one.owners)} owns {write(one.owned)}\n").join("")
-  var clerk = Clerk {}, text = "delay 0ms to 200ms\nloss 30%\n"
+  var clerk = Clerk {}, text = "delay 0ms to 200ms\nloss 30%\n", filing_lines = List<Text>()
   for index, step in steps + Place.all.map(place => Step.restart(place)) {
     match step {
       :request(place, ours, theirs) => {
@@ -119,6 +139,9 @@ test "from a scenario's text to its summary, every answer is the clerk's" (
         }
 
         text.add("at {clerk.now}ms {line}  # a comment\n")
+        filing_lines.push(
+          "s {place.name} files r{index}, for {printed(ours)} against {printed(theirs)}"
+        )
         clerk.file(Case { name: "r{index}", place, clients, opponents })
       }
       :pause(length) => clerk.now += length
@@ -133,7 +156,19 @@ test "from a scenario's text to its summary, every answer is the clerk's" (
     }
   }
 
-  rows = summary_rows(text + declarations, seed)
+  (told, rows) = output(text + declarations, seed)
   expect rows.size == clerk.filings.size + 1
-  for choices in clerk.right_rows() { expect choices.any(row => rows.has(row)) }
+  expect told.count(line => line.words().get(2) is some("accepts" | "refuses"))
+    == clerk.filings.size
+  for filing in filing_lines { expect told.any(line => line.ends_with(filing)) }
+  for (case, causes) in clerk.answers() {
+    if causes.is_empty() {
+      expect rows.has("{case.name} {case.place.name} accepted")
+      expect told.any(line => line.contains("s {case.place.name} accepts {case.name}: "))
+    } else {
+      expect causes.any(
+        cause => rows.has(cause.row(case)) and told.any(line => cause.is_told(case, line))
+      )
+    }
+  }
 }
