@@ -16,7 +16,8 @@ over a bad network and explains every acceptance, refusal and wait.
     0.181s  paris   REFUSES air-claim: rail-claim in london was accepted. They conflict over Acme: rail-claim is for Acme Rail (owned by Acme), and air-claim is against Acme Air (owned by Acme)
 
 It exits with 0 after any run, even if requests are left waiting, with 1 for a mistake in the
-scenario, and with 2 for a wrong option or a file that can't be read.
+scenario, with 2 for a wrong option or a file that can't be read, with 3 if its output can't be
+written, and with 141 if that goes to a pipe which closes.
 
 ## How an office decides
 Two engagements conflict if one acts for a party and the other opposes it, counting every listed

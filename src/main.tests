@@ -154,6 +154,14 @@ test "the sample scenarios end the same way under any delays" (seed: u64) with s
   })
 }
 
+test "each command follows its seed" with scenarios {
+  command = each("run race", "generate")
+  with_tool(() => {
+    expect run_command("{command} --seed 7") == run_command("{command} --seed 7")
+    expect run_command("{command} --seed 7") != run_command("{command} --seed 8")
+  })
+}
+
 test "each exit code" with scenarios {
   with_tool(() => {
     expect run_command("run --summary", input: "offices a")
@@ -207,6 +215,8 @@ test "in a generated scenario, every request is answered and every printed answe
     output = run_command("run --summary --seed {seed}", input: input).stdout
     rows = output.lines().map(line => line.words().list())
     expect cases.size == requests and rows.size == requests + 1
+    expect input.lines()[0].words().count() == offices + 1
+    expect input.count("\nat ") == requests + 2 * faults
 
     var accepted = Set<Text>()
     for row in rows {

@@ -1,6 +1,7 @@
 fn parse_text(text: Str) -> Scenario { scenario.parse(text.lines().map(line => copy line)) }
 
-// Runs a scenario, and checks after each job that every pending request's wait has been recorded.
+// Runs a scenario, and checks after each job that every pending request's wait has been recorded,
+// and that every link with something to say has a message due.
 fn simulate_text(text: Str, seed: u64 = 1) -> Simulation {
   var simulation = Simulation.new(parse_text(text), seed)
   while simulation.do_next_job() {
@@ -8,6 +9,10 @@ fn simulate_text(text: Str, seed: u64 = 1) -> Simulation {
       for position in office.pending {
         id = RequestId { office: office.id, position }
         expect simulation.last_waits.get(id) == office.wait(position)
+      }
+
+      for peer, link in simulation.links[office.id] {
+        if simulation.is_worth_sending(office.id, peer) { expect link.next_send is not none }
       }
     }
   }
@@ -144,6 +149,12 @@ test "a link loses about its share of the messages in each direction" {
 
 test "a link that speeds up doesn't wait for its slow messages" {
   expect simulate_text("{one_request}delay 1h\nat 1s delay 10ms").decisions() == [(1020, "r", true)]
+}
+
+test "a link that has gone quiet sends again when a stale message misleads its receiver" {
+  // The first message arrives after an hour, and asks for b's log from its start.
+  simulation = simulate_text("{two_offices}delay 1h\nat 1s delay 10ms")
+  expect simulation.firm.offices[1].wanted[0] == simulation.log_size(1)
 }
 
 test "a seed repeats its run, and other seeds vary the delays" {

@@ -35,5 +35,10 @@ expect_text err "line 2: it isn't UTF-8"
 expect_exit 2 "$PROGRAM" run missing
 expect_text err 'no such file or folder'
 
+for command in 'run in' generate; do
+  expect_exit 3 sh -c '"$0" $1 > /dev/full' "$PROGRAM" "$command"
+  expect_text err 'the output is incomplete'
+done
+
 expect_exit 0 "$PROGRAM" --help
 expect_text out usage
