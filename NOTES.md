@@ -48,5 +48,6 @@
   `X and for Y` and `Y at 5s`, in any case.
 - If `"X and Y"` is a party anywhere in a scenario, `X and Y` without quotes is a mistake. The two
   parties are then written `"X" and "Y"`.
+- Every word after `offices` is an office, even `and`.
 - Every request names at least one client and one opponent, and has a name of its own.
 - Times and delays are whole milliseconds, up to 365 days. Loss is at most 99%.

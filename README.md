@@ -91,7 +91,8 @@ And of the parts:
 - The rest of the reader: that it accepts a sound scenario, adds no ownership of its own, and reads
   offices, times and faults.
 - What the simulator does for a delay, a loss, a cut, a crash or a restart, and how it stamps requests.
-- The generator, and the printed explanations and summary.
+- The generator, and the printed explanations and summary. The proof about refusals is of what's
+  logged, so it's only tested that the printed line names the same request and party.
 
 That each entry may come next in its log is checked as it's added. It isn't proved that the program
 never panics, and the proofs are about runs that finish.
