@@ -49,10 +49,11 @@ Any line but `offices` and `parent` may begin with `at TIME`, and happens at 0 o
 takes one time or a range, and is 20ms to 80ms at first. `delay` and `loss` apply to every link
 unless they end with `between`. NOTES.md has the finer points.
 
-Put a name in plain double quotes if it has one of the words `and`, `against` and `owns`, or any mark
-but those of `Inc.`, `Coca-Cola` and `AT&T`, as in `"Macy's" and "Fund #2" and "Smith & Sons"`. Inside
-quotes, write a quote as `\"`. A comment that follows a party needs a space after its `#`, and can't
-begin with a number. Unless that party is in quotes, it also needs two spaces or a tab before it.
+Without quotes, a name may have letters, digits, full stops, and a `-` or an `&` inside a word, as in
+`Coca-Cola Inc.` and `AT&T`. Put it in plain double quotes if it has any other mark, or one of the
+words `and`, `against` and `owns`, as in `"Macy's" and "Fund #2" and "Smith & Sons"`. Inside them, a
+quote is written `\"`. A comment that follows a party needs a space after its `#`, and can't begin
+with a number. Unless that party is in quotes, it also needs two spaces or a tab before it.
 
 ## What's proved
 These hold for any number of offices, with any messages delayed, lost, repeated or reordered, any
