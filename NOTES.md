@@ -1,18 +1,6 @@
 # Notes
 
 ## Open questions about the spec
-- **Do two requests have to be about the same matter to conflict?** Taken as no, which is safer,
-  since two offices may give one matter different names. They conflict whenever one acts for a
-  party that the other opposes.
-- **How far does a parent company reach?** Taken widely. Two parties are related if one is above
-  the other at any distance, or if some company is above both, so sister companies are related. The
-  two owners of a joint venture are each related to it, but not to each other.
-- **Does an engagement ever end?** The spec says both "at the same time" and "never both accepted".
-  Taken as never, so an accepted engagement blocks its rivals for good.
-- **May a request be refused before every office has answered,** if its rival is already known to be
-  accepted? That would be safe, but the spec says that it waits and is then checked, so it waits.
-- **What of a request whose own two sides are related,** as when a company sues its parent? It has no
-  rival request for a refusal to name, so it's reported as a mistake in the scenario.
 - **Must every party be on a list?** Taken as no, since the spec only lists parent companies. So a
   misspelled name is a different party, as are `Acme Inc` and `Acme Inc.`, and `X or Y` is a party
   of its own. Their conflicts go unseen. A required list of parties would catch them all.
@@ -27,6 +15,13 @@
 7. Every acceptance, refusal and wait is explained.
 
 ## Other rules
+- Conflicts go by parties, whatever the matter: two requests conflict whenever one acts for a party
+  that the other opposes.
+- Two parties are related if one is above the other at any distance, or if some company is above
+  both. So sister companies are related, and the two owners of a joint venture aren't.
+- A refusal waits for every acknowledgment, even if the rival is already known to be accepted.
+- A request whose own two sides are related is a mistake in the scenario.
+- An accepted engagement doesn't end, for now, so it blocks its rivals for good.
 - Within one millisecond, every office's first request takes its turn, in the order in which the
   offices are listed, then every office's second, and so on. Each is stamped a microsecond after the
   last, so an office's 1,001st counts as its first of the next millisecond.
