@@ -240,3 +240,51 @@ test "in a generated scenario, every request is answered and every printed answe
     )
   })
 }
+
+test "a full stop, a comma, a dash or a space hides no conflict" with scenarios {
+  in_requests = """
+    offices london paris
+    request claim in london for Acme Inc against Bolt
+    at 1s request reply in paris for Crux against Acme Inc.
+    at 2s request third in paris for Dyna against "Acme, Inc."
+    """
+  in_parents = """
+    offices london paris
+    parent J. P. Crux owns Sky-Line and "Tilly's"
+    request loan in london for JPCrux against Bolt
+    at 1s request crash-claim in paris for Dyna against Sky Line
+    at 2s request lease in paris for Echo against Tillys
+    """
+  with_tool(() => {
+    expect run_command("run --summary", input: in_requests) == printed([
+      "claim  london  accepted",
+      "reply  paris   refused   conflicts with claim in london over Acme Inc",
+      "third  paris   refused   conflicts with claim in london over Acme Inc",
+      "1 accepted, 2 refused, 0 waiting",
+    ])
+
+    expect run_command("run --summary", input: in_parents) == printed([
+      "loan         london  accepted",
+      "crash-claim  paris   refused   conflicts with loan in london over J. P. Crux",
+      "lease        paris   refused   conflicts with loan in london over J. P. Crux",
+      "1 accepted, 2 refused, 0 waiting",
+    ])
+  })
+}
+
+test "accents, other marks and what's between two digits still tell parties apart" with scenarios {
+  input = """
+    offices london paris
+    request one in london for Fund 1.5 and Café Rouge and AT&T against Bolt
+    at 1s request two in paris for Crux against Fund 15 and Cafe Rouge and ATT
+    at 2s request three in paris for Dyna against Fund-1.5
+    """
+  with_tool(() => {
+    expect run_command("run --summary", input: input) == printed([
+      "one    london  accepted",
+      "two    paris   accepted",
+      "three  paris   refused   conflicts with one in london over Fund 1.5",
+      "2 accepted, 1 refused, 0 waiting",
+    ])
+  })
+}
