@@ -5,28 +5,42 @@ import ./scenario
 import ./simulator
 import ./story { Story }
 
-table Company | written: Str         | respelled: Str       | printed: Str {
-  acme        | "Acme"               | "ACME"               | "acme"
-  rail        | "Acme Rail"          | "acme \t rail"       | "acme rail"
-  macy        | `"Macy's"`           | `" MACY'S "`         | "macy's"
-  kohl        | `"Kohl's"`           | `"kohl's"`           | "kohl's"
-  fund        | `"Fund #2"`          | `Fund "#2"`          | "fund #2"
-  marks       | `"Marks and Sparks"` | `Marks "AND" Sparks` | "marks and sparks"
-  sparks      | "Sparks"             | `"Sparks"`           | "sparks"
-  cafe        | `"Café, Inc."`       | `"CAFÉ,  INC."`      | "café, inc."
+table Company | written: Str         | respelled: Str       | repunctuated: Str {
+  acme        | "Acme"               | "ACME"               | "A.C.M.E."
+  rail        | "Acme Rail"          | "acme \t rail"       | "Acme-Rail"
+  macy        | `"Macy's"`           | `" MACY'S "`         | "Macys"
+  kohl        | `"Kohl's"`           | `"kohl's"`           | `"‘Kohl s’"`
+  fund        | `"Fund #2"`          | `Fund "#2"`          | `"Fund# 2."`
+  marks       | `"Marks and Sparks"` | `Marks "AND" Sparks` | "Marks-and-Sparks"
+  sparks      | "Sparks"             | `"Sparks"`           | `"Spark's"`
+  cafe        | `"Café, Inc."`       | `"CAFÉ,  INC."`      | "CaféInc"
 }
 
-data Mention { company: Company, is_respelled: Bool }
+type Spelling = written | respelled | repunctuated
+data Mention { company: Company, spelling: Spelling }
 type Mentions = List<Mention> where 1 <= it.size <= 3
 
-fn write(mentions: Mentions) -> Text {
-  mentions
-    .map(one => if one.is_respelled { one.company.respelled } else { one.company.written })
-    .join(" and ")
+fn Mention.text(self) -> Str {
+  match @spelling {
+    :written => @company.written
+    :respelled => @company.respelled
+    :repunctuated => @company.repunctuated
+  }
 }
 
-fn printed(mentions: Mentions) -> Text {
-  Set.of(mentions.map(one => one.company)).map(company => company.printed).join(" and ")
+fn write(mentions: Mentions) -> Text { mentions.map(one => one.text()).join(" and ") }
+
+// How each company is printed, which is as it was first read.
+type Names { printed: Map<Company, Text> = Map() }
+
+fn Names.read(edit self, mentions: [Mention]) {
+  for one in mentions {
+    _ = @printed.get_or_insert(one.company, plain(one.text().replace(`"`, "")))
+  }
+}
+
+fn Names.joined(self, mentions: Mentions) -> Text {
+  Set.of(mentions.map(one => one.company)).map(company => copy @printed[company]).join(" and ")
 }
 
 data Ownership { owners: Mentions, owned: Mentions }
@@ -89,14 +103,14 @@ fn Clerk.answers(self) -> List<(Case, List<Cause>)> {
   answers
 }
 
-fn Cause.row(self, case: Case) -> Text {
+fn Cause.row(self, case: Case, names: Names) -> Text {
   "{case.name} {case.place.name} refused conflicts with "
-    + "{@rival.name} in {@rival.place.name} over {@company.printed}"
+    + "{@rival.name} in {@rival.place.name} over {names.printed[@company]}"
 }
 
 // Whether the line tells the refusal, and ties the right side of each request to the company.
-fn Cause.is_told(self, case: Case, line: Str) -> Bool {
-  party = @company.printed
+fn Cause.is_told(self, case: Case, names: Names, line: Str) -> Bool {
+  party = names.printed[@company]
   (pro, con) = if case.clients.has(@company) { (case, @rival) } else { (@rival, case) }
   (first, some(second)) = line.cut_text(", and {con.name} is against ") else return false
   start = "s {case.place.name} refuses {case.name}: {@rival.name} in {@rival.place.name} "
@@ -106,9 +120,8 @@ fn Cause.is_told(self, case: Case, line: Str) -> Bool {
 
 fn parse(text: Str) -> scenario.Scenario { scenario.parse(text.lines().map(line => copy line)) }
 
-fn plain_lines(text: Str) -> List<Text> {
-  unicode.lower(text).lines().map(line => line.words().list().join(" "))
-}
+fn plain(line: Str) -> Text { unicode.lower(line).words().list().join(" ") }
+fn plain_lines(text: Str) -> List<Text> { text.lines().map(line => plain(line)) }
 
 // The lines of the events and of the summary, with single spaces and in lower case.
 fn output(text: Str, seed: u64) -> (List<Text>, List<Text>) {
@@ -127,6 +140,9 @@ test "from a scenario's text to its output, every answer is the clerk's" (
 ) {
   declarations = "offices a b c\n"
     + ownerships.map(one => "parent {write(one.owners)} owns {write(one.owned)}\n").join("")
+  var names = Names {}
+  for one in ownerships { names.read(one.owned + one.owners) }
+
   var clerk = Clerk {}, text = "delay 0ms to 200ms\nloss 30%\n", filing_lines = List<Text>()
   for index, step in steps + Place.all.map(place => Step.restart(place)) {
     match step {
@@ -139,8 +155,9 @@ test "from a scenario's text to its output, every answer is the clerk's" (
         }
 
         text.add("at {clerk.now}ms {line}  # a comment\n")
+        names.read(ours + theirs)
         filing_lines.push(
-          "s {place.name} files r{index}, for {printed(ours)} against {printed(theirs)}"
+          "s {place.name} files r{index}, for {names.joined(ours)} against {names.joined(theirs)}"
         )
         clerk.file(Case { name: "r{index}", place, clients, opponents })
       }
@@ -167,7 +184,8 @@ test "from a scenario's text to its output, every answer is the clerk's" (
       expect told.any(line => line.contains("s {case.place.name} accepts {case.name}: "))
     } else {
       expect causes.any(
-        cause => rows.has(cause.row(case)) and told.any(line => cause.is_told(case, line))
+        cause => rows.has(cause.row(case, names))
+          and told.any(line => cause.is_told(case, names, line))
       )
     }
   }

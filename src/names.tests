@@ -72,7 +72,10 @@ test "no letter's case or typeset form makes another party" {
 
 test "every dash matches a hyphen, and every quotation mark an apostrophe" {
   (property, plain) = each(("Dash", "-"), ("Quotation_Mark", "'"))
-  for c in chars_with(property) { expect key_around("{c}") == key_around(plain) }
+  for c in chars_with(property) {
+    expect key_around("{c}") == key_around(plain)
+    expect key_around("1{c}5") == key_around("1{plain}5")
+  }
 }
 
 test "other ways to quote, join or annotate names are refused" {
@@ -130,4 +133,69 @@ test "a list that's refused is refused in every spelling" (respellings: [Respell
   }
 
   expect parties_in(text) fails Problem { .. }
+}
+
+// A character of a name, as one office types it and as another does.
+table Sign     | typed: Str | retyped: Str | is_left_out: Bool {
+  letter       | "e"        | "Ｅ"         | false
+  accented     | "é"        | "E\u{301}"   | false
+  digit        | "1"        | "１"         | false
+  arabic_digit | "٥"        | "٥"          | false
+  ampersand    | "&"        | "＆"         | false
+  full_stop    | "."        | "．"         | true
+  comma        | ","        | "，"         | true
+  apostrophe   | "'"        | "”"          | true
+  dash         | "-"        | "—"          | true
+  space        | " "        | "\u{a0}"     | true
+}
+
+// The signs that count: a run of spaces is one, and what's left out counts between two digits.
+fn counted(name: [Sign]) -> List<Sign> {
+  var signs = List<Sign>()
+  for at, sign in name {
+    if sign is :space and name.get(at - 1) is some(:space) { continue }
+    neighbors = [
+      name[..at].last_where(other => not other.is_left_out),
+      name[at..].first_where(other => not other.is_left_out),
+    ]
+    if not sign.is_left_out or neighbors.all(other => other is some(:digit | :arabic_digit)) {
+      signs.push(sign)
+    }
+  }
+
+  signs
+}
+
+test "two names match just if the same signs count in both" (name: List<Sign>) {
+  typed = key([Word { text: name.map(sign => sign.typed).join("") }])
+  var others = [copy name, counted(name)].map(other => copy other)
+  for at in 0..=name.size {
+    for sign in Sign.all { others.push(name[..at] + [sign] + name[at..]) }
+  }
+
+  for other in others {
+    retyped = key([Word { text: other.map(sign => sign.retyped).join("") }])
+    expect (retyped == typed) == (counted(other) == counted(name))
+  }
+}
+
+test "every dash, quotation mark and space is left out, as are other scripts' stops and commas" {
+  marks = chars_with("Dash") + chars_with("Quotation_Mark") + chars_with("White_Space")
+  for c in marks + ".,…´。、｡､۔،։՝።፣।".char_list() {
+    expect key_around("{c}") == key_around("")
+    expect key_around("1{c}5") != key_around("15")
+  }
+
+  // What stood on the two sides of the mark is then read together.
+  expect key_around("ㄱ ㅏ") == key_around("ㄱㅏ")
+}
+
+test "a name that's all left out is a mistake" {
+  name = each(`"..."`, `"-"`, `"', '"`, `"\"—\""`, "ʼ")
+  expect parties_in(each(name, "X and {name}")) fails Problem { .. }
+}
+
+test "a word isn't taken for a keyword just because it matches one as a name" {
+  name = each("A.N.D. Ltd", "X an-d Y", "X Against. Y", "Own-s", "F.O.R. Y", "Y A.T. 5")
+  expect parties_in(name) == [name]
 }

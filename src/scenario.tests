@@ -168,3 +168,16 @@ test "the parts of a name with 'and' can still be parties of their own" {
   list = each(`"Marks" and "Sparks"`, "Sparks and Marks", "Karl Marks and Sparks")
   expect complaint("parent G owns {list}\nparent H owns \"Marks and Sparks\"") == "no complaint"
 }
+
+test "a name with 'and' isn't split, whichever of its spellings each line has" {
+  whole =
+    each(`"Marks and Sparks."`, `"Marks, and Sparks"`, "Marks-and-Sparks", `Marks "and" Sparks`)
+  split = each("Marks and Sparks", "Mark-s and S. Parks.", `"Mark's" and Sparks`)
+  first = each("", "parent G owns MarksandSparks")
+  expect complaint("request r in paris for {split} against X\n{first}\nparent H owns {whole}")
+    .ends_with("in quotes here too, or each of its parts in its own")
+}
+
+test "two parties need no quotes for a name that only has 'and' inside a word" {
+  expect complaint("parent H owns S and Y\nparent G owns Sandy and \"P and Q\"") == "no complaint"
+}
