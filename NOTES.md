@@ -2,11 +2,15 @@
 
 ## Open questions about the spec
 - **Must every party be on a list?** Taken as no, since the spec only lists parent companies. So a
-  misspelled name is a different party, as are `Acme Inc` and `Acme Inc.`, and `X or Y` is a party
-  of its own. Their conflicts go unseen. A required list of parties would catch them all.
+  misspelled name is a different party, and `X or Y` is a party of its own. Their conflicts go
+  unseen. A required list of parties would catch them all.
+- **Does `Sandy` in a scenario make `S and Y` a forgotten pair of quotes?** The two match as names.
+  Taken as no, since which names need quotes is to stay. So `Marks and Sparks` is read as two parties
+  if the company is only ever spelled `MarksandSparks`.
 
 ## Rules that must always hold
-1. The firm never accepts two conflicting engagements, whatever is delayed, lost or restarted.
+1. The firm never accepts two conflicting engagements, whatever is delayed, lost or restarted, and
+   whichever of a party's matching spellings each line uses.
 2. A conflict through listed parent companies counts as much as a direct one.
 3. Silence is never consent: nothing is decided until every other office has acknowledged it.
 4. Every refusal names a rival request that was really accepted, and the party that caused it.
@@ -36,13 +40,16 @@
   rounded down to whole milliseconds, and a message that's already due isn't put off by a new delay.
 - A run ends when no message could change anything more.
 - The list of parents is the same in every office, and doesn't change during a run.
-- Parties' names match whatever their case, spacing, invisible characters and typesetting: all
-  apostrophes and quotes are alike, as are all dashes, wide and narrow letters, and i with or without
-  its dot. Other punctuation and accents count. Offices and requests match exactly.
+- Parties' names match whatever their case, invisible characters and typesetting: wide and narrow
+  letters are alike, as is i with or without its dot. Offices and requests match exactly.
+- The full stops and commas that a match leaves out include those of Chinese, Japanese, Arabic,
+  Armenian, Ethiopic and Indic writing. Between two digits, of any script, all apostrophes and quotes
+  are alike, as are all dashes, and a run of spaces is one.
 - Only `and` joins parties. `X & Y`, `X AND Y`, `X,Y` and `"X" "Y"` are mistakes, and so are
   `X and for Y` and `Y at 5s`, in any case.
-- If `"X and Y"` is a party anywhere in a scenario, `X and Y` without quotes is a mistake. The two
-  parties are then written `"X" and "Y"`.
+- If `"X and Y"` is a party anywhere in a scenario, `X and Y` without quotes is a mistake. So it is
+  for any matching spelling that has `and` as a word, such as `X-and-Y`. The two parties are then
+  written `"X" and "Y"`.
 - Every word after `offices` is an office, even `and`.
 - Every request names at least one client and one opponent, and has a name of its own.
 - Times and delays are whole milliseconds, up to 365 days. Loss is at most 99%.

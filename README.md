@@ -55,6 +55,11 @@ words `and`, `against` and `owns`, as in `"Macy's" and "Fund #2" and "Smith & So
 quote is written `\"`. A comment that follows a party needs a space after its `#`, and can't begin
 with a number. Unless that party is in quotes, it also needs two spaces or a tab before it.
 
+When parties' names are matched, case doesn't count, and full stops, commas, apostrophes, quotes,
+dashes and spaces are left out, except between two digits. So `J. P. Crux`, `JP Crux` and `JPCrux`
+are one party, but `Fund 1.5` and `Fund 15` are two. Accents and all other marks count. A name with
+nothing left, such as `"..."`, is a mistake.
+
 ## What's proved
 These hold for any number of offices, with any messages delayed, lost, repeated or reordered, any
 restarts and any clock readings (src/firm.stet). They assume that offices don't lie, and that an

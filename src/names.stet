@@ -12,8 +12,12 @@ fn visible(text: Str) -> Text {
   unicode.split_where(text, unicode.is_default_ignorable).join("")
 }
 
-// Names have the same key if they differ only in case, spacing, typesetting or what doesn't show.
-pub fn key(name: [Word]) -> Text {
+// Two names are the same party if they have the same key.
+pub fn key(name: [Word]) -> Text { without_separators(fold(name)) }
+
+// Words fold to the same text if they differ only in case, spacing, typesetting or what doesn't
+// show.
+fn fold(name: [Word]) -> Text {
   // An accent that's typed for an apostrophe goes first, since NFKC would put a space before it.
   spelling = visible(spell(name)).replace("´", "'")
   plain = unicode.nfkc(spelling).char_list().map(c => "{plain_form(c)}").join("")
@@ -33,8 +37,37 @@ fn plain_form(c: Char) -> Char {
   }
 }
 
-// The first spelling of each party, by its key.
-pub type Spellings { by_key: Map<Text, Party> = Map() }
+// Whether a character of a folded name is a space, a dash, a quote, a full stop or a comma.
+fn is_separator(c: Char) -> Bool {
+  c is ' ' | '-' | '\'' | '.' | ','
+    or c is '。' | '、' | '\u{6d4}' | '\u{60c}'  // Chinese, Japanese and Arabic
+    or c is '։' | '՝' | '።' | '፣' | '।'          // Armenian, Ethiopic and Indic
+}
+
+// Those between two digits are kept, so that Fund 1.5 isn't Fund 15.
+fn without_separators(folded: Str) -> Text {
+  var kept = "", gap = "", is_after_digit = false
+  for c in folded.chars {
+    if is_separator(c) {
+      gap.push_char(c)
+      continue
+    }
+
+    is_digit = unicode.is_digit(c)
+    if is_after_digit and is_digit { kept.add(gap) }
+    kept.push_char(c)
+    gap.clear()
+    is_after_digit = is_digit
+  }
+
+  // Characters that were apart may now make up one letter.
+  unicode.nfc(kept)
+}
+
+pub type Spellings {
+  by_key: Map<Text, Party> = Map(),  // the first spelling of each party
+  keys_with_and: Set<Text> = Set(),  // of those that any spelling gives the word "and"
+}
 
 pub fn Spellings.new() -> Spellings { Spellings {} }
 
@@ -74,17 +107,33 @@ pub fn Spellings.read_parties(edit self, list: [Word]) -> List<Party> {
       any at in 0..done { @party(names[at]) == party }
     }
 
-    check_is_one_name(name)
-    check_has_no_stray_words(name)
-    named.push_unique(@by_key.get_or_insert_by(key(name), () => spell(name)))
+    named.push_unique(@read_party(name))
   }
 
   named
 }
 
+fn Spellings.read_party(edit self, name: [Word]) -> Party {
+  claim (old self).grows_into(self)
+  claim if succeeds { @party(name) == result }
+
+  folded = fold(name)
+  if folded.is_empty() { fail Problem { message: "a party's name is missing" } }
+  check_is_one_name(name)
+  check_has_no_stray_words(name)
+
+  name_key = without_separators(folded)
+  if name_key.is_empty() {
+    fail Problem { message: "\"{spell(name)}\" isn't a name, as it's only punctuation" }
+  }
+
+  if unicode.split_where(folded, is_separator).has("and") { @keys_with_and.add(name_key) }
+  @by_key.get_or_insert_by(name_key, () => spell(name))
+}
+
 // The most pieces that a party's name would fall into without its quotes.
 pub fn Spellings.most_pieces(self) -> Int {
-  @by_key.map((name_key, _) => name_key.count(" and ") + 1).max() else 1
+  @keys_with_and.map(name_key => name_key.count("and") + 1).max() else 1
 }
 
 // Without its quotes, "Marks and Sparks" would be two parties that have nothing to do with it.
@@ -94,7 +143,9 @@ pub fn Spellings.check_splits_no_name(self, list: [Word], most_pieces: Int) {
     for end in start + 2..=min(start + most_pieces, pieces.size) {
       run = pieces[start..end]
       if run.all(piece => piece.all(word => word.is_quoted)) { continue }
-      party = @by_key.get(run.map(piece => key(piece)).join(" and ")) else continue
+      joined = without_separators(run.map(piece => fold(piece)).join(" and "))
+      if not @keys_with_and.has(joined) { continue }
+      party = @by_key[joined]
       fail Problem { message: "put {party} in quotes here too, or each of its parts in its own" }
     }
   }
@@ -102,7 +153,7 @@ pub fn Spellings.check_splits_no_name(self, list: [Word], most_pieces: Int) {
 
 // "for Y" and "Y at 5s" would each be a party that has nothing to do with Y.
 fn check_has_no_stray_words(name: [Word]) {
-  words = name.map(word => Word { ..word, text: key([word]) }).filter(word => word.text != "")
+  words = name.map(word => Word { ..word, text: fold([word]) }).filter(word => word.text != "")
   if words is [first, _, ..] and first.is_keyword("for") {
     fail Problem { message: "write \"for\" once, and put a name that begins with it in quotes" }
   }
@@ -116,14 +167,13 @@ fn check_has_no_stray_words(name: [Word]) {
 
 // Two parties that were read as one name would both go unchecked.
 fn check_is_one_name(name: [Word]) {
-  if key(name).is_empty() { fail Problem { message: "a party's name is missing" } }
   if name.count(word => word.is_quoted) > 1 {
     fail Problem { message: "join parties with \"and\", and put each in one pair of quotes" }
   }
 
   for word in name {
     if word.is_quoted { continue }
-    if not is_plain(word.text) or key([word]) is "and" | "against" | "owns" {
+    if not is_plain(word.text) or fold([word]) is "and" | "against" | "owns" {
       fail Problem {
         message: "join parties with \"and\", and put a name with \"{word.text}\" in quotes",
       }

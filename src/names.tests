@@ -14,8 +14,8 @@ test "names that differ only in case, spacing or what doesn't show are one party
   expect parties_in("Bolt and BOLT and bolt\u{200b}") == ["Bolt"]
 }
 
-test "punctuation and accents tell parties apart" {
-  expect parties_in("Cafe and Café and Cafe. and Ca fe") == ["Cafe", "Café", "Cafe.", "Ca fe"]
+test "accents and other marks tell parties apart, but a full stop or a space doesn't" {
+  expect parties_in(`Cafe and Café and Cafe. and Ca fe and "Cafe!"`) == ["Cafe", "Café", "Cafe!"]
 }
 
 test "what may be two parties is never read as one" {
