@@ -288,3 +288,55 @@ test "accents, other marks and what's between two digits still tell parties apar
     ])
   })
 }
+
+fn mistake(message: Str) -> CommandResult {
+  CommandResult { exit_code: 1, stderr: "conflicts: {message}\n" }
+}
+
+test "with a list of parties, a misspelling hides no conflict" with scenarios {
+  name = each("Acmee Inc", "Bolt or Acme Inc")
+  input = """
+    offices london paris
+    parties Acme Inc and Bolt and Crux
+    request claim in london for Acme Inc against Bolt
+    at 1s request reply in paris for Crux against {name}
+    """
+  with_tool(() => {
+    expect run_command("run --summary", input: input)
+      == mistake("line 4: {name} isn't on the list of parties")
+  })
+}
+
+test "a list that comes last still catches a missing accent in a parent line" with scenarios {
+  input = """
+    offices london paris
+    parent Nestor owns Acme Air
+    request claim in london for Néstor against Bolt
+    at 1s request reply in paris for Crux against Acme Air
+    parties Néstor and Acme Air and Bolt and Crux
+    """
+  with_tool(() => {
+    expect run_command("run --summary", input: input)
+      == mistake("line 2: Nestor isn't on the list of parties")
+  })
+}
+
+test "the parties lines make one list, whose first spellings are printed" with scenarios {
+  input = """
+    offices london paris
+    parent acme inc owns Acme Air
+    parties Acme Inc. and Acme Air and Bolt
+    request claim in london for ACME AIR against Bolt
+    at 1s request reply in paris for "Smith & Sons" against ACME INC
+    at 2s request supply in paris for "Smith & Sons" against Bolt
+    parties "Smith & Sons" and ACME INC and Unused Ltd
+    """
+  with_tool(() => {
+    expect run_command("run --summary", input: input) == printed([
+      "claim   london  accepted",
+      "reply   paris   refused   conflicts with claim in london over Acme Inc.",
+      "supply  paris   accepted",
+      "2 accepted, 1 refused, 0 waiting",
+    ])
+  })
+}
