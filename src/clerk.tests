@@ -133,14 +133,27 @@ fn output(text: Str, seed: u64) -> (List<Text>, List<Text>) {
   (plain_lines(told), plain_lines(story.summary()))
 }
 
+// The drawn lines, and then every company. The list may change how they're printed, but no answer.
+fn party_list(lines: [Mentions], edit names: Names) -> Text {
+  var text = ""
+  for line in lines + Company.all.map(company => [Mention { company, spelling: :written }]) {
+    names.read(line)
+    text.add("parties {write(line)}  # a comment\n")
+  }
+
+  text
+}
+
 test "from a scenario's text to its output, every answer is the clerk's" (
   ownerships: Ownerships,
+  listed: List<Mentions>?,
   steps: List<Step>,
   seed: u64,
 ) {
+  var names = Names {}
   declarations = "offices a b c\n"
     + ownerships.map(one => "parent {write(one.owners)} owns {write(one.owned)}\n").join("")
-  var names = Names {}
+    + (if listed is some(lines) { party_list(lines, edit names) } else { "" })
   for one in ownerships { names.read(one.owned + one.owners) }
 
   var clerk = Clerk {}, text = "delay 0ms to 200ms\nloss 30%\n", filing_lines = List<Text>()

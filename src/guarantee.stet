@@ -3,16 +3,11 @@
 import ./lexer { Word }
 import ./log { RequestId }
 import ./meaning { action_in, asks_for, is_side, ownership_lists, request_lists, request_name }
-import ./names { names_in }
+import ./names { mentions }
 import ./parties { Side }
 import ./scenario { Scenario }
 import ./simulator { Simulation }
 import ./firm
-
-// Whether the list has a name with this key.
-pub spec fn mentions(list: [Word], key: Text) -> Bool {
-  any name in names_in(list) { names.key(name) == key }
-}
 
 pub spec fn says_owns(lines: [List<Word>], parent: Text, child: Text) -> Bool {
   any line in lines {

@@ -340,3 +340,25 @@ test "the parties lines make one list, whose first spellings are printed" with s
     ])
   })
 }
+
+test "adding a list of a generated scenario's parties changes nothing that's printed" (
+  offices: FewOffices,
+  requests: Few,
+  faults: Few,
+  seed: u64,
+) with scenarios {
+  with_tool(() => {
+    recipe = "--offices {offices} --requests {requests} --faults {faults} --seed {seed}"
+    input = run_command("generate {recipe}").stdout
+
+    // Every generated company is in a parent line.
+    list = input.lines()
+      .filter_map(line => line.strip_prefix("parent "))
+      .map(companies => "parties {companies.replace(" owns ", " and ")}\n")
+      .reversed()
+      .join("")
+    unlisted = run_command("run --seed {seed}", input: input)
+    expect unlisted.exit_code == 0
+    expect run_command("run --seed {seed}", input: input + list) == unlisted
+  })
+}

@@ -1,7 +1,7 @@
 // What a scenario's words say about its parties. The reader is proved to agree with this, so it
 // mustn't call the reader's helpers.
 import ./lexer { Word }
-import ./names { Spellings, names_in }
+import ./names { Spellings, mentions, names_in }
 import ./parties { Engagement, Parents, Side }
 
 pub spec fn begins_with(words: [Word], first: Str) -> Bool {
@@ -36,6 +36,23 @@ pub spec fn has_distinct_names(lines: [List<Word>]) -> Bool {
     every earlier in 0..later {
       request_name(lines[later]) is none
         or request_name(lines[earlier]) != request_name(lines[later])
+    }
+  }
+}
+
+pub spec fn has_party_list(lines: [List<Word>]) -> Bool {
+  any line in lines { begins_with(line, "parties") }
+}
+
+pub spec fn is_on_party_list(lines: [List<Word>], key: Text) -> Bool {
+  any line in lines { begins_with(line, "parties") and mentions(line[1..], key) }
+}
+
+// Whether every name in every parent line and request is also in some parties line.
+pub spec fn keeps_to_party_list(lines: [List<Word>]) -> Bool {
+  every line in lines {
+    every list in ownership_lists(line) + request_lists(action_in(line)) {
+      every name in names_in(list) { is_on_party_list(lines, names.key(name)) }
     }
   }
 }

@@ -86,6 +86,11 @@ pub spec fn names_in(list: [Word]) -> List<List<Word>> {
   list.split_where(word => not word.is_quoted and word.text == "and")
 }
 
+// Whether the list has a name with this key.
+pub spec fn mentions(list: [Word], name_key: Text) -> Bool {
+  any name in names_in(list) { key(name) == name_key }
+}
+
 // Whether `named` has the party for each name in the list, and no others.
 pub spec fn Spellings.resolves(self, list: [Word], named: [Party]) -> Bool {
   (every name in names_in(list) { @party(name) is some(party) and named.has(party) })

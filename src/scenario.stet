@@ -2,7 +2,10 @@
 import time
 import ./lexer { Problem, Word }
 import ./log { OfficeId }
-import ./meaning { action_in, asks_for, begins_with, has_distinct_names, is_listed, request_name }
+import ./meaning {
+  action_in, asks_for, begins_with, has_distinct_names, has_party_list, is_listed,
+  keeps_to_party_list, request_name,
+}
 import ./names { Spellings }
 import ./parties { Engagement, Parents }
 
@@ -68,6 +71,9 @@ type Reader {
 
 pub fn parse(text: [Text]) -> Scenario {
   claim if succeeds and split_lines(text) returns lines { result.agrees_with(lines) }
+  claim if succeeds and split_lines(text) returns lines and has_party_list(lines) {
+    keeps_to_party_list(lines)
+  }
 
   read_lines(split_lines(text))
 }
@@ -87,6 +93,7 @@ pub fn split_lines(text: [Text]) -> List<List<Word>> {
 
 fn read_lines(lines: [List<Word>]) -> Scenario {
   claim if succeeds { result.agrees_with(lines) }
+  claim if succeeds and has_party_list(lines) { keeps_to_party_list(lines) }
 
   // The offices and parents are read first, since they hold from the start wherever they're listed.
   var reader = Reader {}

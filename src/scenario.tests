@@ -113,7 +113,8 @@ test "quotes make anything part of a name" {
 
 const vocabulary: List<Text> = [
   "at", "1s", "request", "in", "x", "y", "for", "against", "and", "parent", "owns", "crash",
-  "restart", "cut", "heal", "delay", "to", "between", "loss", "5%", "offices", "'", "\n", "\"", "#",
+  "parties", "restart", "cut", "heal", "delay", "to", "between", "loss", "5%", "offices", "'", "\n",
+  "\"", "#",
 ]
 
 test "no jumble of words makes the reader panic" (choices: List<u8>) {
@@ -180,4 +181,59 @@ test "a name with 'and' isn't split, whichever of its spellings each line has" {
 
 test "two parties need no quotes for a name that only has 'and' inside a word" {
   expect complaint("parent H owns S and Y\nparent G owns Sandy and \"P and Q\"") == "no complaint"
+}
+
+type Firm = acme | bolt | crux | dyna
+
+fn listing(firms: [Firm]) -> Text { firms.map(firm => "parties {firm.name}\n").join("") }
+
+test "with a list, a line is read just if all of its parties are on it, wherever they stand" (
+  before: List<Firm>,
+  after: List<Firm>,
+  firm: Firm,
+) {
+  name = "{firm.name.upper_ascii()}."
+  list = each(name, "P and {name}", "\"{name}\" and P", "P and {name} and Q")
+  line = each(
+    "parent {list} owns X",
+    "parent X owns {list}",
+    "request r in a for {list} against X",
+    "at 1s request r in a for X against {list}",
+  )
+  text = "offices a\n{listing(before)}{line}\n{listing(after)}parties P and Q and X"
+  _ = parse_text(text) catch mistake {
+    expect not before.has(firm) and not after.has(firm)
+    expect mistake.line == before.size + 2
+    expect mistake.message == "{name} isn't on the list of parties"
+    return
+  }
+
+  expect before.has(firm) or after.has(firm)
+}
+
+test "a parties line has the same mistakes as a request's list" {
+  list = each(
+    "A and",
+    "A, B",
+    "A & B",
+    "A AND B",
+    `"A" "B"`,
+    "A owns B",
+    "A and for B",
+    "A at 5s",
+    "O'Neil",
+    `"..."`,
+    "Fund #2",
+    "Fund # B and Y",
+    `Marks and Sparks and "Marks and Sparks"`,
+  )
+  expect complaint("parties {list}") != "no complaint"
+  expect complaint("parties {list}") == complaint("request r in paris for X against {list}")
+}
+
+test "a parties line names a party, and has no time" {
+  expect complaint(each("parties", "parties  # none yet")).starts_with("expected: parties")
+  expect complaint("at 1s parties A") == "parties can't be given a time"
+  expect complaint(each("parties A and a.", "parties A  # a note", `parties "A" # a note`))
+    == "no complaint"
 }
