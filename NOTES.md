@@ -1,12 +1,9 @@
 # Notes
 
 ## Open questions about the spec
-- **Must every party be on a list?** Taken as no, since the spec only lists parent companies. So a
-  misspelled name is a different party, and `X or Y` is a party of its own. Their conflicts go
-  unseen. A required list of parties would catch them all.
 - **Does `Sandy` in a scenario make `S and Y` a forgotten pair of quotes?** The two match as names.
   Taken as no, since which names need quotes is to stay. So `Marks and Sparks` is read as two parties
-  if the company is only ever spelled `MarksandSparks`.
+  if the company is only ever spelled `MarksandSparks`, unless a list of parties catches it.
 
 ## Rules that must always hold
 1. The firm never accepts two conflicting engagements, whatever is delayed, lost or restarted, and
@@ -17,6 +14,8 @@
 5. A decision is final, and a restart loses no request and no decision.
 6. Once every office is up and can reach the others, every request gets its answer.
 7. Every acceptance, refusal and wait is explained.
+8. A scenario with a list of parties never runs if it names a party that isn't on it.
+9. Adding a list of all of a scenario's parties changes no verdict.
 
 ## Other rules
 - Conflicts go by parties, whatever the matter: two requests conflict whenever one acts for a party
@@ -45,6 +44,8 @@
 - The full stops and commas that a match leaves out include those of Chinese, Japanese, Arabic,
   Armenian, Ethiopic and Indic writing. Between two digits, of any script, all apostrophes and quotes
   are alike, as are all dashes, and a run of spaces is one.
+- With no list, a party is printed as it's first read: the `parent` lines come before the requests,
+  and in each, what's owned comes before its owners.
 - Only `and` joins parties. `X & Y`, `X AND Y`, `X,Y` and `"X" "Y"` are mistakes, and so are
   `X and for Y` and `Y at 5s`, in any case.
 - If `"X and Y"` is a party anywhere in a scenario, `X and Y` without quotes is a mistake. So it is

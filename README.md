@@ -35,6 +35,7 @@ office holds up every new request in the firm.
 
 ## Scenarios
     offices london paris tokyo                  # A comment starts with #.
+    parties Acme and Acme Rail and Acme Air and Bolt and Crux and "Marks and Sparks"
     parent Acme owns Acme Rail and Acme Air
     delay 10ms to 300ms
     loss 20% between paris tokyo
@@ -45,9 +46,16 @@ office holds up every new request in the firm.
     at 2s restart tokyo
     at 1m heal london paris
 
-Any line but `offices` and `parent` may begin with `at TIME`, and happens at 0 otherwise. `delay`
-takes one time or a range, and is 20ms to 80ms at first. `delay` and `loss` apply to every link
-unless they end with `between`. NOTES.md has the finer points.
+Any line but `offices`, `parties` and `parent` may begin with `at TIME`, and happens at 0 otherwise.
+`delay` takes one time or a range, and is 20ms to 80ms at first. `delay` and `loss` apply to every
+link unless they end with `between`. NOTES.md has the finer points.
+
+There may be any number of `parties` lines, anywhere, and together they make one list. If there's a
+list, a party in a `request` or `parent` line that isn't on it is a mistake, and each party is
+printed as the list first spells it. The list makes no parties related.
+
+**With no list, any party may be named. A misspelling or a missing accent then makes a different
+party, whose conflicts go unseen.** So does `Bolt or Acme`, which is read as one name.
 
 Without quotes, a name may have letters, digits, full stops, and a `-` or an `&` inside a word, as in
 `Coca-Cola Inc.` and `AT&T`. Put it in plain double quotes if it has any other mark, or one of the

@@ -65,11 +65,15 @@ fn without_separators(folded: Str) -> Text {
 }
 
 pub type Spellings {
-  by_key: Map<Text, Party> = Map(),  // the first spelling of each party
-  keys_with_and: Set<Text> = Set(),  // of those that any spelling gives the word "and"
+  by_key: Map<Text, Party> = Map(),      // the first spelling of each party
+  keys_with_and: Set<Text> = Set(),      // of those that any spelling gives the word "and"
+  pub readonly is_closed: Bool = false,  // whether a new party is a mistake
 }
 
 pub fn Spellings.new() -> Spellings { Spellings {} }
+
+// Takes the parties that have been read as the firm's whole list.
+pub fn Spellings.close(edit self) { @is_closed = true }
 
 pub spec fn Spellings.party_with_key(self, name_key: Text) -> Party? { @by_key.get(name_key) }
 
@@ -130,6 +134,10 @@ fn Spellings.read_party(edit self, name: [Word]) -> Party {
   name_key = without_separators(folded)
   if name_key.is_empty() {
     fail Problem { message: "\"{spell(name)}\" isn't a name, as it's only punctuation" }
+  }
+
+  if @is_closed and not @by_key.has(name_key) {
+    fail Problem { message: "{spell(name)} isn't on the list of parties" }
   }
 
   if unicode.split_where(folded, is_separator).has("and") { @keys_with_and.add(name_key) }

@@ -1,4 +1,5 @@
-// Reads a scenario: the firm's offices, its list of parent companies, and what happens when.
+// Reads a scenario: the firm's offices, its lists of parties and parent companies, and what happens
+// when.
 import time
 import ./lexer { Problem, Word }
 import ./log { OfficeId }
@@ -63,11 +64,7 @@ pub spec fn Scenario.agrees_with(self, lines: [List<Word>]) -> Bool {
 
 pub data Mistake { line: Int?, message: Text }
 
-type Reader {
-  offices: List<Text> = [],
-  parents: Parents = Parents.new(),
-  spellings: Spellings = Spellings.new(),
-}
+type Reader { offices: List<Text> = [], parents: Parents = Parents.new(), spellings: Spellings }
 
 pub fn parse(text: [Text]) -> Scenario {
   claim if succeeds and split_lines(text) returns lines { result.agrees_with(lines) }
@@ -95,8 +92,8 @@ fn read_lines(lines: [List<Word>]) -> Scenario {
   claim if succeeds { result.agrees_with(lines) }
   claim if succeeds and has_party_list(lines) { keeps_to_party_list(lines) }
 
-  // The offices and parents are read first, since they hold from the start wherever they're listed.
-  var reader = Reader {}
+  // The parties, offices and parents are read first, since they hold wherever they're listed.
+  var reader = Reader { spellings: read_party_list(lines) }
   reader.read_declarations(lines)
   if reader.offices.is_empty() {
     fail Mistake { line: none, message: "there's no line such as: offices london paris" }
@@ -106,6 +103,23 @@ fn read_lines(lines: [List<Word>]) -> Scenario {
   check_splits_no_name(lines, reader.spellings)
   cues.sort_by(cue => cue.time)
   Scenario { offices: reader.offices, spellings: reader.spellings, parents: reader.parents, cues }
+}
+
+// If there's no parties line, the spellings are left open to any party.
+fn read_party_list(lines: [List<Word>]) -> Spellings {
+  var spellings = Spellings.new(), has_list = false
+  for index, line in lines {
+    if texts(line) is not ["parties", ..] { continue }
+    if line.size == 1 {
+      fail mistake_at(index, expected("parties PARTY [and PARTY]..."))
+    }
+
+    _ = spellings.read_parties(line[1..]) catch problem { fail mistake_at(index, problem) }
+    has_list = true
+  }
+
+  if has_list { spellings.close() }
+  spellings
 }
 
 fn Reader.read_declarations(edit self, lines: [List<Word>]) {
@@ -191,6 +205,7 @@ fn check_splits_no_name(lines: [List<Word>], spellings: Spellings) {
 fn party_lists(line: [Word]) -> List<[Word]> {
   match texts(line) {
     ["at", _, ..] => party_lists(line[2..])
+    ["parties", ..] => [line[1..]]
     ["parent", ..] => line[1..].split_where(word => word.is_keyword("owns"))
     ["request", _, _, _, _, ..] => line[5..].split_where(word => word.is_keyword("against"))
     else => []
@@ -215,12 +230,12 @@ fn words_of_line(text: Str) -> List<Word> {
 fn texts(words: [Word]) -> List<Str> { words.map(word => word.text[..]) }
 
 fn ends_with_party(words: [Word]) -> Bool {
-  texts(words) is ["parent" | "request", ..] | ["at", _, "request", ..]
+  texts(words) is ["parties" | "parent" | "request", ..] | ["at", _, "request", ..]
 }
 
 fn expected(form: Str) -> Problem { Problem { message: "expected: {form}" } }
 
-fn is_declaration(words: [Word]) -> Bool { texts(words) is ["offices" | "parent", ..] }
+fn is_declaration(words: [Word]) -> Bool { texts(words) is ["offices" | "parent" | "parties", ..] }
 
 fn Reader.read_declaration(edit self, words: [Word]) {
   claim if succeeds and begins_with(words, "parent") { is_listed(words, @spellings, @parents) }
@@ -286,8 +301,11 @@ fn Reader.read_action(edit self, words: [Word]) -> Action {
     ["loss", share, ..] => :loss(read_loss(share), @scope(words[2..]))
     ["delay"] => fail expected("delay TIME [to TIME]")
     ["loss"] => fail expected("loss PERCENT")
-    ["offices" | "parent", ..] => fail Problem { message: "{words[0].text} can't be given a time" }
-    else => fail expected("offices, parent, request, crash, restart, cut, heal, delay or loss")
+    ["offices" | "parent" | "parties", ..] => fail Problem {
+      message: "{words[0].text} can't be given a time",
+    }
+    else =>
+      fail expected("offices, parent, parties, request, crash, restart, cut, heal, delay or loss")
   }
 }
 
