@@ -362,3 +362,11 @@ test "adding a list of a generated scenario's parties changes nothing that's pri
     expect run_command("run --seed {seed}", input: input + list) == unlisted
   })
 }
+
+test "'and' between two offices doesn't make a third" with scenarios {
+  input = "offices london and paris\nrequest claim in london for Acme against Bolt\n"
+  with_tool(() => {
+    expect run_command("run --summary", input: input)
+      == mistake("line 1: offices are separated by spaces alone, without \"and\"")
+  })
+}
