@@ -237,3 +237,14 @@ test "a parties line names a party, and has no time" {
   expect complaint(each("parties A and a.", "parties A  # a note", `parties "A" # a note`))
     == "no complaint"
 }
+
+test "no office is called 'and', in any case or place, with or without quotes" {
+  word = each("a", "A", "Ａ") + each("n", "N", "\u{ad}n") + each("d", "D")
+  office = each(word, "\"{word}\"")
+  list = each(office, "{office} rome", "rome {office}", "rome {office} oslo {office} lima")
+  expect complaint("offices {list}").contains("separated by spaces alone")
+}
+
+test "an office may have 'and' in its name" {
+  expect complaint(`offices andorra poland a.n.d "trinidad and tobago"`) == "no complaint"
+}
