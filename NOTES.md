@@ -51,6 +51,7 @@
 - If `"X and Y"` is a party anywhere in a scenario, `X and Y` without quotes is a mistake. So it is
   for any matching spelling that has `and` as a word, such as `X-and-Y`. The two parties are then
   written `"X" and "Y"`.
-- Every word after `offices` is an office, even `and`.
+- Offices are separated by spaces alone. One called `and` is a mistake, in any case or typesetting,
+  with or without quotes.
 - Every request names at least one client and one opponent, and has a name of its own.
 - Times and delays are whole milliseconds, up to 365 days. Loss is at most 99%.

@@ -17,7 +17,7 @@ pub fn key(name: [Word]) -> Text { without_separators(fold(name)) }
 
 // Words fold to the same text if they differ only in case, spacing, typesetting or what doesn't
 // show.
-fn fold(name: [Word]) -> Text {
+pub fn fold(name: [Word]) -> Text {
   // An accent that's typed for an apostrophe goes first, since NFKC would put a space before it.
   spelling = visible(spell(name)).replace("´", "'")
   plain = unicode.nfkc(spelling).char_list().map(c => "{plain_form(c)}").join("")

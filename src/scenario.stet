@@ -243,7 +243,12 @@ fn Reader.read_declaration(edit self, words: [Word]) {
 
   match texts(words) {
     ["offices"] => fail expected("offices NAME...")
-    ["offices", ..] => for name in texts(words[1..]) {
+    ["offices", ..] => for word in words[1..] {
+      if names.fold([word]) == "and" {
+        fail Problem { message: "offices are separated by spaces alone, without \"and\"" }
+      }
+
+      name = word.text
       if @offices.has(name) {
         fail Problem { message: "the office {name} is listed twice" }
       }
