@@ -48,6 +48,12 @@ pub spec fn is_on_party_list(lines: [List<Word>], key: Text) -> Bool {
   any line in lines { begins_with(line, "parties") and mentions(line[1..], key) }
 }
 
+pub spec fn knows_only_listed_parties(spellings: Spellings, lines: [List<Word>]) -> Bool {
+  every key: Text {
+    if spellings.party_with_key(key) is not none { is_on_party_list(lines, key) }
+  }
+}
+
 // Whether every name in every parent line and request is also in some parties line.
 pub spec fn keeps_to_party_list(lines: [List<Word>]) -> Bool {
   every line in lines {

@@ -78,11 +78,16 @@ pub fn Spellings.close(edit self) { @is_closed = true }
 pub spec fn Spellings.party_with_key(self, name_key: Text) -> Party? { @by_key.get(name_key) }
 
 // The party that a name stands for, once it has been read in any spelling.
-pub spec fn Spellings.party(self, name: [Word]) -> Party? { @party_with_key(key(name)) }
+pub spec fn Spellings.party(self, name: [Word]) -> Party? {
+  opaque
+  @party_with_key(key(name))
+}
 
-// Whether each name that had been read still stands for the same party in `later`.
+// Whether each name that had been read still stands for the same party in `later`, and no
+// party has been added to a list that's closed.
 pub spec fn Spellings.grows_into(self, later: Spellings) -> Bool {
-  every name_key, party in @by_key { later.by_key.get(name_key) == party }
+  (every name_key, party in @by_key { later.by_key.get(name_key) == party })
+    and if @is_closed { later.is_closed and identical(later.by_key, @by_key) }
 }
 
 // The names in a list such as: Acme Rail and "Marks and Sparks".
@@ -107,6 +112,11 @@ pub spec fn Spellings.resolves(self, list: [Word], named: [Party]) -> Bool {
 pub fn Spellings.read_parties(edit self, list: [Word]) -> List<Party> {
   claim (old self).grows_into(self)
   claim if succeeds { @resolves(list, result) }
+  claim every name_key: Text {
+    if @party_with_key(name_key) is not none {
+      (old self).party_with_key(name_key) is not none or mentions(list, name_key)
+    }
+  }
 
   var named = List<Party>()
   names = list.split_where(word => word.is_keyword("and"))
@@ -125,6 +135,9 @@ pub fn Spellings.read_parties(edit self, list: [Word]) -> List<Party> {
 fn Spellings.read_party(edit self, name: [Word]) -> Party {
   claim (old self).grows_into(self)
   claim if succeeds { @party(name) == result }
+  claim every name_key: Text {
+    if @party_with_key(name_key) != (old self).party_with_key(name_key) { name_key == key(name) }
+  }
 
   folded = fold(name)
   if folded.is_empty() { fail Problem { message: "a party's name is missing" } }

@@ -5,7 +5,7 @@ import ./lexer { Problem, Word }
 import ./log { OfficeId }
 import ./meaning {
   action_in, asks_for, begins_with, has_distinct_names, has_party_list, is_listed,
-  keeps_to_party_list, request_name,
+  keeps_to_party_list, knows_only_listed_parties, request_name,
 }
 import ./names { Spellings }
 import ./parties { Engagement, Parents }
@@ -72,7 +72,38 @@ pub fn parse(text: [Text]) -> Scenario {
     keeps_to_party_list(lines)
   }
 
-  read_lines(split_lines(text))
+  lines = split_lines(text)
+  scenario = read_lines(lines, read_party_list(lines))
+  prove if has_party_list(lines) { keeps_to_party_list(lines) } by {
+    names_only_known_parties(scenario, lines)
+  }
+
+  scenario
+}
+
+// Every name in a parent line or a request stands for one of the scenario's parties.
+proof fn names_only_known_parties(scenario: Scenario, lines: [List<Word>]) {
+  require scenario.agrees_with(lines), knows_only_listed_parties(scenario.spellings, lines)
+
+  claim keeps_to_party_list(lines)
+
+  prove every line in lines {
+    every list in meaning.ownership_lists(line) {
+      every name in names.names_in(list) { scenario.spellings.party(name) is not none }
+    }
+  }
+
+  prove every line in lines {
+    every list in meaning.request_lists(action_in(line)) {
+      every name in names.names_in(list) { scenario.spellings.party(name) is not none }
+    }
+  }
+
+  prove every line in lines {
+    every list in meaning.ownership_lists(line) + meaning.request_lists(action_in(line)) {
+      every name in names.names_in(list) { scenario.spellings.party(name) is not none }
+    }
+  }
 }
 
 pub fn split_lines(text: [Text]) -> List<List<Word>> {
@@ -88,12 +119,12 @@ pub fn split_lines(text: [Text]) -> List<List<Word>> {
   lines
 }
 
-fn read_lines(lines: [List<Word>]) -> Scenario {
+fn read_lines(lines: [List<Word>], take spellings: Spellings) -> Scenario {
   claim if succeeds { result.agrees_with(lines) }
-  claim if succeeds and has_party_list(lines) { keeps_to_party_list(lines) }
+  claim if succeeds { (old spellings).grows_into(result.spellings) }
 
-  // The parties, offices and parents are read first, since they hold wherever they're listed.
-  var reader = Reader { spellings: read_party_list(lines) }
+  // The offices and parents are read first, since they hold from the start wherever they're listed.
+  var reader = Reader { spellings }
   reader.read_declarations(lines)
   if reader.offices.is_empty() {
     fail Mistake { line: none, message: "there's no line such as: offices london paris" }
@@ -107,8 +138,15 @@ fn read_lines(lines: [List<Word>]) -> Scenario {
 
 // If there's no parties line, the spellings are left open to any party.
 fn read_party_list(lines: [List<Word>]) -> Spellings {
+  claim if succeeds {
+    knows_only_listed_parties(result, lines) and if has_party_list(lines) { result.is_closed }
+  }
+
   var spellings = Spellings.new(), has_list = false
   for index, line in lines {
+    invariant has_list == has_party_list(lines[..index])
+    invariant knows_only_listed_parties(spellings, lines)
+
     if texts(line) is not ["parties", ..] { continue }
     if line.size == 1 {
       fail mistake_at(index, expected("parties PARTY [and PARTY]..."))
@@ -123,6 +161,7 @@ fn read_party_list(lines: [List<Word>]) -> Spellings {
 }
 
 fn Reader.read_declarations(edit self, lines: [List<Word>]) {
+  claim (old @spellings).grows_into(@spellings)
   claim if succeeds {
     every line in lines {
       if begins_with(line, "parent") { is_listed(line, @spellings, @parents) }
@@ -130,6 +169,7 @@ fn Reader.read_declarations(edit self, lines: [List<Word>]) {
   }
 
   for index, line in lines {
+    invariant (old @spellings).grows_into(@spellings)
     invariant every at in 0..index {
       if begins_with(lines[at], "parent") { is_listed(lines[at], @spellings, @parents) }
     }
