@@ -84,6 +84,10 @@ the other, or leads up to the same company as one through `parent` lines. That c
 every list. The proof starts once the lines are split into words, takes the rule for matching two
 spellings as given, and stops at the verdicts in the offices' logs.
 
+A scenario with a `parties` line is only read if every name in its `request` and `parent` lines
+matches a name in a `parties` line (src/scenario.stet). This too starts from the words, and takes the
+rule for matching as given.
+
 And of the parts:
 
 - A scenario that's read has every ownership and every request in its lines, and no other request.
@@ -102,6 +106,8 @@ And of the parts:
   answers are those of one clerk who takes the requests in turn (src/clerk.tests).
 - Splitting a line into words and a comment, matching the spellings of a name, and refusing what
   could be misread (src/lexer.tests, src/names.tests).
+- That adding a list of all the parties changes no verdict, which spelling is printed, and what's
+  said of a party that isn't listed.
 - The rest of the reader: that it accepts a sound scenario, adds no ownership of its own, and reads
   offices, times and faults.
 - What the simulator does for a delay, a loss, a cut, a crash or a restart, and how it stamps requests.
