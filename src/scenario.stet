@@ -75,30 +75,18 @@ pub fn parse(text: [Text]) -> Scenario {
   lines = split_lines(text)
   scenario = read_lines(lines, read_party_list(lines))
   prove if has_party_list(lines) { keeps_to_party_list(lines) } by {
-    names_only_known_parties(scenario, lines)
+    every_name_is_on_the_list(scenario, lines)
   }
 
   scenario
 }
 
-// Every name in a parent line or a request stands for one of the scenario's parties.
-proof fn names_only_known_parties(scenario: Scenario, lines: [List<Word>]) {
+proof fn every_name_is_on_the_list(scenario: Scenario, lines: [List<Word>]) {
   require scenario.agrees_with(lines), knows_only_listed_parties(scenario.spellings, lines)
 
   claim keeps_to_party_list(lines)
 
-  prove every line in lines {
-    every list in meaning.ownership_lists(line) {
-      every name in names.names_in(list) { scenario.spellings.party(name) is not none }
-    }
-  }
-
-  prove every line in lines {
-    every list in meaning.request_lists(action_in(line)) {
-      every name in names.names_in(list) { scenario.spellings.party(name) is not none }
-    }
-  }
-
+  // Each name stands for one of the scenario's parties, and those all came from the list.
   prove every line in lines {
     every list in meaning.ownership_lists(line) + meaning.request_lists(action_in(line)) {
       every name in names.names_in(list) { scenario.spellings.party(name) is not none }
