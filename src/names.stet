@@ -118,7 +118,7 @@ pub fn Spellings.read_parties(edit self, list: [Word]) -> List<Party> {
     }
   }
 
-  var named = List<Party>()
+  var named = Set<Party>()
   names = list.split_where(word => word.is_keyword("and"))
   for done, name in names {
     invariant every at in 0..done { @party(names[at]) is some(party) and named.has(party) }
@@ -126,10 +126,10 @@ pub fn Spellings.read_parties(edit self, list: [Word]) -> List<Party> {
       any at in 0..done { @party(names[at]) == party }
     }
 
-    named.push_unique(@read_party(name))
+    named.add(@read_party(name))
   }
 
-  named
+  named.keys()
 }
 
 fn Spellings.read_party(edit self, name: [Word]) -> Party {

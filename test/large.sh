@@ -34,6 +34,14 @@ awk 'BEGIN {
 }' > deep
 expect_totals deep '^1 accepted, 1 refused, 0 waiting$'
 
+# The same, with its parties among 500,000 that are listed on one line, and then one that isn't.
+awk 'BEGIN { printf "parties X and Y"; for (i = 0; i <= 500000; i++) printf " and c-%d.", i; print "" }' |
+  cat deep - > listed
+expect_totals listed '^1 accepted, 1 refused, 0 waiting$'
+echo 'parent C500001 owns C50000' >> listed
+if "$PROGRAM" run listed > out 2> err; then echo "listed: an unlisted party was let in"; exit 1; fi
+grep -qF "line 50005: C500001 isn't on the list" err || { cat err; exit 1; }
+
 # Both sides of one dispute pile up in b, behind a request that a cut keeps undecided.
 awk 'BEGIN {
   print "offices a b c\ncut a c\nrequest first in a for P0 against P1\nat 1d heal a c"
