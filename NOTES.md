@@ -44,6 +44,8 @@
 - The full stops and commas that a match leaves out include those of Chinese, Japanese, Arabic,
   Armenian, Ethiopic and Indic writing. Between two digits, of any script, all apostrophes and quotes
   are alike, as are all dashes, and a run of spaces is one.
+- A `parties` line names at least one party, written just as in a request. Listing one twice does no
+  harm.
 - With no list, a party is printed as it's first read: the `parent` lines come before the requests,
   and in each, what's owned comes before its owners.
 - Only `and` joins parties. `X & Y`, `X AND Y`, `X,Y` and `"X" "Y"` are mistakes, and so are
