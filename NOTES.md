@@ -1,21 +1,26 @@
 # Notes
 
 ## Open questions about the spec
-- **Does `Sandy` in a scenario make `S and Y` a forgotten pair of quotes?** The two match as names.
-  Taken as no, since which names need quotes is to stay. So `Marks and Sparks` is read as two parties
-  if the company is only ever spelled `MarksandSparks`, unless a list of parties catches it.
+- **May a cooling be longer than 365 days?** Taken as no, since it's a time like any other in a
+  scenario. So `cooling 2y` is a mistake.
 
 ## Rules that must always hold
-1. The firm never accepts two conflicting engagements, whatever is delayed, lost or restarted, and
-   whichever of a party's matching spellings each line uses.
+1. Two conflicting engagements are never open at the same time: the second is only accepted once the
+   first has closed. That holds whatever is delayed, lost or restarted, and whichever of a party's
+   matching spellings each line uses.
 2. A conflict through listed parent companies counts as much as a direct one.
-3. Silence is never consent: nothing is decided until every other office has acknowledged it.
-4. Every refusal names a rival request that was really accepted, and the party that caused it.
-5. A decision is final, and a restart loses no request and no decision.
-6. Once every office is up and can reach the others, every request gets its answer.
-7. Every acceptance, refusal and wait is explained.
+3. Silence is never consent: nothing is accepted or refused until every other office has
+   acknowledged it.
+4. Every refusal names the party that caused it, and a rival request that was really accepted and
+   that, at the request's turn, hadn't closed or was still cooling.
+5. A decision is final, and a restart loses no request, decision, close or withdrawal.
+6. Once every office is up and can reach the others, every request that isn't withdrawn gets its
+   answer.
+7. Every acceptance, refusal, wait and close is explained.
 8. A scenario with a list of parties never runs if it names a party that isn't on it.
 9. Adding a list of all of a scenario's parties changes no verdict.
+10. No request against a former client is accepted if it was filed during the cooling.
+11. A withdrawn request is never accepted or refused, and counts against no request.
 
 ## Other rules
 - Conflicts go by parties, whatever the matter: two requests conflict whenever one acts for a party
@@ -24,12 +29,19 @@
   both. So sister companies are related, and the two owners of a joint venture aren't.
 - A refusal waits for every acknowledgment, even if the rival is already known to be accepted.
 - A request whose own two sides are related is a mistake in the scenario.
-- An accepted engagement doesn't end, for now, so it blocks its rivals for good.
+- Closing an accepted request takes a turn, as a request would. A rival whose turn comes first is
+  still refused, however late it's decided. Closing a waiting or a refused request takes no turn.
+- A request that waits behind a withdrawn one in another office goes on once its office has read of
+  the withdrawal.
+- Cooling goes by the times at which the close was carried out and the request was filed, and not by
+  their stamps. A held request is filed when its office restarts. A cooling of 0 refuses nothing.
+- If a request is closed twice, the mistake is on the later line, whatever their times.
 - Within one millisecond, every office's first request takes its turn, in the order in which the
   offices are listed, then every office's second, and so on. Each is stamped a microsecond after the
   last, so an office's 1,001st counts as its first of the next millisecond.
-- If a request has several accepted rivals, its refusal names one of them.
-- A request that comes to an office that's down is held, and takes its turn when the office restarts.
+- If several rivals stand in a request's way, its refusal names one of them, and one that was still
+  open before one that was cooling. So another cooling may end later than the one that it gives.
+- An office that's down holds its requests and closes, and carries them out in order when it restarts.
 - After a restart, an office's undecided requests wait until it has read their acknowledgments again.
 - `restart` of an office that's up is a crash and a restart at once.
 - Offices don't pass on each other's logs, so a cut link holds up the requests at both of its ends.
@@ -52,8 +64,8 @@
   `X and for Y` and `Y at 5s`, in any case.
 - If `"X and Y"` is a party anywhere in a scenario, `X and Y` without quotes is a mistake. So it is
   for any matching spelling that has `and` as a word, such as `X-and-Y`. The two parties are then
-  written `"X" and "Y"`.
+  written `"X" and "Y"`. `Sandy` doesn't make `S and Y` need quotes.
 - Offices are separated by spaces alone. One called `and` is a mistake, in any case or typesetting,
   with or without quotes.
 - Every request names at least one client and one opponent, and has a name of its own.
-- Times and delays are whole milliseconds, up to 365 days. Loss is at most 99%.
+- Times, delays and the cooling are whole milliseconds, up to 365 days. Loss is at most 99%.
