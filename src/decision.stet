@@ -24,10 +24,12 @@ pub spec fn has_rival_at(log: Log, position: Position, request: Request) -> Bool
     and parties.conflict(other.engagement.value, request.engagement.value)
 }
 
-// Whether the log shows that each of the request's rivals in it was refused.
+// Whether the log shows that each of the request's rivals in it was refused or withdrawn.
 pub spec fn clears(log: Log, request: Request) -> Bool {
   every position in 0..log.entries.size {
-    if has_rival_at(log, position, request) { log.verdict(position) is some(:refused(_)) }
+    if has_rival_at(log, position, request) {
+      log.verdict(position) is some(:refused(_) | :withdrawn)
+    }
   }
 }
 
@@ -41,10 +43,13 @@ pub spec fn is_rival(logs: [Log], rival: Rival, request: Request) -> Bool {
 
 // Whether the logs hold the evidence that a verdict needs.
 pub spec fn justifies(logs: [Log], request: Request, verdict: Verdict) -> Bool {
-  (every log in logs { log.vouches_for(request) }) and match verdict {
-    :accepted => every log in logs { clears(log, request) }
-    :refused(rival) => is_rival(logs, rival, request)
+  is_acknowledged = every log in logs { log.vouches_for(request) }
+  match verdict {
+    :accepted => is_acknowledged and every log in logs { clears(log, request) }
+    :refused(rival) => is_acknowledged
+      and is_rival(logs, rival, request)
       and logs[rival.id.office].verdict(rival.id.position) is some(:accepted)
+    :withdrawn => true
   }
 }
 
@@ -76,7 +81,9 @@ fn find_rival(log: Log, request: Request, state: Blocking) -> Rival? {
 pub fn standing(logs: [Log], request: Request) -> Standing {
   proved require in_office_order(logs)
 
-  claim if result is :decided(verdict) { justifies(logs, request, verdict) }
+  claim if result is :decided(verdict) {
+    verdict is not :withdrawn and justifies(logs, request, verdict)
+  }
 
   // A request only waits for an office that hasn't acknowledged it, or for an undecided rival.
   claim if result is :waiting(:unacknowledged(silent)) {

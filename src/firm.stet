@@ -67,6 +67,14 @@ pub fn Firm.file(edit self, at: OfficeId, engagement: Frozen<Engagement>, now: S
   id
 }
 
+pub fn Firm.close(edit self, id: RequestId) {
+  claim @adds_only(old self, none)
+
+  spec before = @offices
+  @offices[id.office].close(id.position)
+  proof step_keeps_verdicts_justified(before, @offices, id.office)
+}
+
 pub fn Firm.send(edit self, from: OfficeId, to: OfficeId) -> Ticket {
   require from != to
 
@@ -117,9 +125,10 @@ pub proof fn rivals_are_never_both_accepted(firm: Firm, a: RequestId, b: Request
   earlier_rivals_were_refused(firm, b, a.office)
 }
 
-// A request has no verdict until each of the other offices has logged an acknowledgment of it.
+// A request isn't accepted or refused until each other office has logged an acknowledgment of it.
 pub proof fn silence_is_never_consent(firm: Firm, id: RequestId, peer: OfficeId) {
-  require firm.verdict(id) is not none, peer < firm.offices.size, peer != id.office
+  require firm.verdict(id) is some(:accepted | :refused(_))
+  require peer < firm.offices.size, peer != id.office
 
   claim firm.request(id) is some(request) and any entry in firm.offices[peer].own_log().entries {
     entry is :acknowledgment(office, through) and office == id.office and through >= request.stamp

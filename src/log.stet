@@ -22,7 +22,8 @@ pub fn Request.precedes(self, other: Request) -> Bool {
 // A request that stands in another's way, and the party that they would be on opposite sides of.
 pub data Rival { id: RequestId, party: Party }
 
-pub type Verdict = accepted | refused(Rival)
+// A request that's withdrawn was taken back while it waited.
+pub type Verdict = accepted | refused(Rival) | withdrawn
 
 pub type Entry =
   | request(Request)

@@ -93,6 +93,23 @@ pub fn Office.file(edit self, take engagement: Frozen<Engagement>, now: Stamp) -
   id
 }
 
+// Withdraws one of its requests that's still waiting. One that was refused stays as it is.
+pub fn Office.close(edit self, position: Position) {
+  require @own_log().request(position) is not none
+
+  claim @follows(old self) and @has_copies_of(old self)
+  claim @only_decides_from((old self).own_log().entries.size)
+  claim if (old self).own_log().verdict(position) is none {
+    @own_log().verdict(position) is some(:withdrawn)
+  }
+
+  if @own_log().verdict(position) is none {
+    @logs[@id].append(:outcome(position, :withdrawn))
+    _ = @pending.remove(@pending.partition_point(earlier => earlier < position))
+    @decide_pending()  // Some may have been waiting behind it.
+  }
+}
+
 // What to send a peer next: all that it isn't known to have. An office sends these again and again.
 pub fn Office.message_for(self, peer: OfficeId) -> Message {
   claim result.from == @id and result.to == peer and result.quotes(@own_log())

@@ -87,3 +87,40 @@ test "a restart keeps the undecided requests, and a repeated message changes not
   london.hear(paris)
   expect london.verdict(id) == :accepted
 }
+
+test "a withdrawn request is never decided, even after a restart" {
+  var (london, paris) = two_offices()
+  id = london.ask("Acme", "Bolt", 0)
+  london.close(id.position)
+  if each(false, true) { london = london.restarted() }
+  paris.hear(london)
+  london.hear(paris)
+  expect london.verdict(id) == :withdrawn and london.pending.is_empty()
+}
+
+test "a withdrawal frees the requests that wait behind it, in its own office and in others" {
+  var (london, paris) = two_offices()
+  first = paris.ask("Acme", "Bolt", 0)
+  second = london.ask("Bolt", "Crux", 1)
+  third = london.ask("Crux", "Dyna", 2)
+  fourth = london.ask("Echo", "Acme", 3)
+  paris.hear(london)
+  london.hear(paris)
+  expect london.pending.size == 3
+
+  london.close(second.position)
+  expect london.verdict(third) == :accepted and london.pending == [fourth.position]
+
+  paris.close(first.position)
+  london.hear(paris)
+  expect london.verdict(fourth) == :accepted
+}
+
+test "closing a refused request changes nothing" {
+  var only = Office.start(Log.new(0), 1)
+  only.ask("Acme", "Bolt", 0)
+  refused = only.ask("Crux", "Acme", 0)
+  before = copy only
+  only.close(refused.position)
+  expect only == before
+}

@@ -35,7 +35,12 @@ fn Story.describe(self, event: Event) -> (OfficeId?, Text) {
     }
     :waits(id, wait) => (id.office, "{@engagement(id).name} waits {@explain_wait(id, wait)}")
     :decided(id, verdict) => {
-      verb = if verdict is :accepted { "ACCEPTS" } else { "REFUSES" }
+      verb = match verdict {
+        :accepted => "ACCEPTS"
+        :refused(_) => "REFUSES"
+        :withdrawn => "WITHDRAWS"
+      }
+
       (id.office, "{verb} {@engagement(id).name}: {@explain_verdict(id, verdict)}")
     }
   }
@@ -70,6 +75,7 @@ fn Story.explain_verdict(self, id: RequestId, verdict: Verdict) -> Text {
     :accepted if @scenario.offices.size == 1 => "no rival ahead of it was accepted"
     :accepted => "every office has acknowledged it, and no rival ahead of it was accepted"
     :refused(rival) => "{@rival(rival)} was accepted. {@explain_conflict(id, rival)}"
+    :withdrawn => "it was still waiting, and now counts against no request"
   }
 }
 
@@ -119,6 +125,7 @@ fn Story.final_state(self, id: RequestId) -> (Text, Text) {
   match @simulation.firm.verdict(id) {
     some(:accepted) => ("accepted", "")
     some(:refused(rival)) => ("refused", "conflicts with {@rival(rival)} over {rival.party}")
+    some(:withdrawn) => ("withdrawn", "")
     none => ("waiting", @final_wait(id))
   }
 }
