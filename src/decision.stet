@@ -1,9 +1,9 @@
 // The rule that decides a request, from as much of each office's log as one office has read.
 //
 // Requests take their turns in the order of their stamps. An office that has acknowledged a request
-// stamps all of its later ones after it. So once every log has acknowledged it, those logs already
-// hold every request whose turn comes first, and it only has to be checked against them.
-import ./log { Blocking, Log, OfficeId, Position, Request, Rival, Verdict }
+// stamps all of its later requests and closes after it. So once every log has acknowledged it,
+// those logs already hold all whose turn comes first, and it only has to be checked against them.
+import ./log { Blocking, Close, Log, OfficeId, Position, Request, Rival, Verdict }
 import ./parties
 
 pub type Wait =
@@ -24,11 +24,17 @@ pub spec fn has_rival_at(log: Log, position: Position, request: Request) -> Bool
     and parties.conflict(other.engagement.value, request.engagement.value)
 }
 
-// Whether the log shows that each of the request's rivals in it was refused or withdrawn.
+// Whether the request at this position was closed before the turn of `request`.
+pub spec fn is_closed_before(log: Log, position: Position, request: Request) -> Bool {
+  log.close_of(position) is some(close) and close.precedes(request)
+}
+
+// Whether the log shows that each of the request's rivals in it was refused, withdrawn or closed.
 pub spec fn clears(log: Log, request: Request) -> Bool {
   every position in 0..log.entries.size {
     if has_rival_at(log, position, request) {
       log.verdict(position) is some(:refused(_) | :withdrawn)
+        or is_closed_before(log, position, request)
     }
   }
 }
@@ -49,6 +55,7 @@ pub spec fn justifies(logs: [Log], request: Request, verdict: Verdict) -> Bool {
     :refused(rival) => is_acknowledged
       and is_rival(logs, rival, request)
       and logs[rival.id.office].verdict(rival.id.position) is some(:accepted)
+      and not is_closed_before(logs[rival.id.office], rival.id.position, request)
     :withdrawn => true
   }
 }
@@ -78,6 +85,42 @@ fn find_rival(log: Log, request: Request, state: Blocking) -> Rival? {
   none
 }
 
+// The engagement that a rival's close ended. A rival with a later turn can't have been accepted
+// while the request waits, so it can't have closed either.
+fn closed_rival(log: Log, close: Close, request: Request) -> read Request {
+  other = log.request(close.id.position) else panic("a close follows its request")
+  if not other.precedes(request) { panic("a later rival waits for this request") }
+  other
+}
+
+// One of the request's rivals in the log that has closed, but only after the request's turn.
+fn find_rival_closed_late(log: Log, request: Request) -> Rival? {
+  claim match result {
+    some(rival) => rival.id.office == log.office
+      and log.verdict(rival.id.position) is some(:accepted)
+      and not is_closed_before(log, rival.id.position, request)
+      and log.request(rival.id.position) is some(other)
+      and other.precedes(request)
+      and parties.is_on_both_sides(rival.party, other.engagement.value, request.engagement.value)
+    none => every position in 0..log.entries.size {
+      if has_rival_at(log, position, request) and log.close_of(position) is some(close) {
+        close.precedes(request)
+      }
+    }
+  }
+
+  for close in log.last_rival_closes(request.engagement.value) {
+    if close.precedes(request) { continue }
+    other = closed_rival(log, close, request)
+    party = parties.contested_party(other.engagement.value, request.engagement.value)
+      else panic("the index only finds rivals")
+    return Rival { id: other.id, party }
+  }
+
+  none
+}
+
+// The request is one that its own office hasn't decided.
 pub fn standing(logs: [Log], request: Request) -> Standing {
   proved require in_office_order(logs)
 
@@ -112,7 +155,8 @@ pub fn standing(logs: [Log], request: Request) -> Standing {
   if not silent.is_empty() { return :waiting(:unacknowledged(silent)) }
 
   for log in logs {
-    if find_rival(log, request, :accepted) is some(rival) { return :decided(:refused(rival)) }
+    if find_rival(log, request, :open) is some(rival) { return :decided(:refused(rival)) }
+    if find_rival_closed_late(log, request) is some(rival) { return :decided(:refused(rival)) }
   }
 
   for log in logs {

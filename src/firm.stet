@@ -1,7 +1,7 @@
 // All of the offices, and the messages between them. A caller may take these steps in any order and
 // with any clock readings, so what's proved here holds for every delay, loss and restart.
 import ./decision
-import ./log { Log, OfficeId, Request, RequestId, Stamp, Verdict }
+import ./log { Close, Log, OfficeId, Request, RequestId, Stamp, Verdict }
 import ./office { Message, Office }
 import ./parties { Engagement }
 
@@ -67,11 +67,11 @@ pub fn Firm.file(edit self, at: OfficeId, engagement: Frozen<Engagement>, now: S
   id
 }
 
-pub fn Firm.close(edit self, id: RequestId) {
+pub fn Firm.close(edit self, id: RequestId, now: Stamp) {
   claim @adds_only(old self, none)
 
   spec before = @offices
-  @offices[id.office].close(id.position)
+  @offices[id.office].close(id.position, now)
   proof step_keeps_verdicts_justified(before, @offices, id.office)
 }
 
@@ -112,17 +112,29 @@ pub fn Firm.verdict(self, id: RequestId) -> read Verdict? {
   (try @offices.get(id.office)).own_log().verdict(id.position)
 }
 
-// Two conflicting engagements are never both accepted.
-pub proof fn rivals_are_never_both_accepted(firm: Firm, a: RequestId, b: RequestId) {
+pub fn Firm.close_of(self, id: RequestId) -> Close? {
+  (try @offices.get(id.office)).own_log().close_of(id.position)
+}
+
+// Whether one request was closed before another's turn.
+pub spec fn Firm.is_closed_before(self, closed: RequestId, id: RequestId) -> Bool {
+  @close_of(closed) is some(close) and @request(id) is some(request) and close.precedes(request)
+}
+
+// Two conflicting engagements are only both accepted if one was closed before the other's turn.
+// That holds after every step, so they're never open at the same time.
+pub proof fn rivals_are_never_both_open(firm: Firm, a: RequestId, b: RequestId) {
   require a != b, firm.verdict(a) is some(:accepted), firm.verdict(b) is some(:accepted)
 
   claim firm.request(a) is some(first)
     and firm.request(b) is some(second)
-    and not parties.conflict(first.engagement.value, second.engagement.value)
+    and if parties.conflict(first.engagement.value, second.engagement.value) {
+      firm.is_closed_before(a, b) or firm.is_closed_before(b, a)
+    }
 
-  // One of the two takes its turn first, and accepting the other needed it to be no rival.
-  earlier_rivals_were_refused(firm, a, b.office)
-  earlier_rivals_were_refused(firm, b, a.office)
+  // One of the two takes its turn first, and accepting the other needed it to be out of the way.
+  earlier_rivals_were_cleared(firm, a, b.office)
+  earlier_rivals_were_cleared(firm, b, a.office)
 }
 
 // A request isn't accepted or refused until each other office has logged an acknowledgment of it.
@@ -140,10 +152,12 @@ pub proof fn silence_is_never_consent(firm: Firm, id: RequestId, peer: OfficeId)
     and own_logs(firm.offices)[peer].vouches_for(request)
 }
 
-// A refusal names an accepted request, and a party that's on opposite sides of the two.
+// A refusal names an accepted request that hadn't closed by its turn, and a party that's on
+// opposite sides of the two.
 pub proof fn refusals_name_their_cause(firm: Firm, id: RequestId) {
   claim if firm.verdict(id) is some(:refused(rival)) {
     firm.verdict(rival.id) is some(:accepted)
+      and not firm.is_closed_before(rival.id, id)
       and firm.request(rival.id) is some(winner)
       and firm.request(id) is some(loser)
       and parties.is_on_both_sides(rival.party, winner.engagement.value, loser.engagement.value)
@@ -182,7 +196,7 @@ proof fn step_keeps_verdicts_justified(before: [Office], after: [Office], id: Of
   }
 }
 
-proof fn earlier_rivals_were_refused(firm: Firm, id: RequestId, office: OfficeId) {
+proof fn earlier_rivals_were_cleared(firm: Firm, id: RequestId, office: OfficeId) {
   require firm.verdict(id) is some(:accepted), office < firm.offices.size
 
   claim firm.request(id) is some(request)

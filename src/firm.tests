@@ -7,13 +7,15 @@ type Reading = Int where 0 <= it <= 5
 
 type Step =
   | file(Place, Company, Company, Reading)
+  | close(u8, Reading)  // any request, even one that has been closed
   | send(Place, Place)
   | deliver(u8)  // any message that hasn't been lost, even a stale one or one that came before
   | lose(u8)
   | exchange(Place, Place)
+  | consult(Place)  // exchanges both ways with each peer, which lets it decide
   | restart(Place)
 
-data Filed { id: RequestId, client: Company, opponent: Company }
+data Filed { id: RequestId, client: Company, opponent: Company, is_withdrawn: Bool = false }
 
 fn Filed.opposes(self, other: Filed) -> Bool {
   @client == other.opponent or @opponent == other.client
@@ -39,12 +41,31 @@ fn Firm.take_step(edit self, step: Step, edit filed: List<Filed>) {
       id = @file(at, Frozen.of(suit(client.name, opponent.name)), now)
       filed.push(Filed { id, client, opponent })
     }
+    :close(choice, now) => if not filed.is_empty() {
+      edit one = filed[Int(choice) % filed.size]
+      if @verdict(one.id) is none { one.is_withdrawn = true }
+      @close(one.id, now)
+      expect (@close_of(one.id) is not none) == (@verdict(one.id) is some(:accepted))
+    }
     :send(from, to) => if from != to { _ = @send(from, to) }
     :deliver(choice) => if @any_ticket(choice) is some(ticket) { @deliver(ticket) }
     :lose(choice) => if @any_ticket(choice) is some(ticket) { @discard(ticket) }
     :exchange(from, to) => @exchange(from, to)
+    :consult(at) => for peer in 0..3 {
+      @exchange(at, peer)
+      @exchange(peer, at)
+    }
     :restart(at) => @restart(at)
   }
+}
+
+fn Firm.turn(self, id: RequestId) -> (Stamp, OfficeId) {
+  (@request(id)?.stamp else panic("it was filed"), id.office)
+}
+
+fn Firm.is_in_the_way(self, accepted: Filed, next: Filed) -> Bool {
+  close = @close_of(accepted.id) else return accepted.opposes(next)
+  accepted.opposes(next) and @turn(next.id) < (close.stamp, accepted.id.office)
 }
 
 test "whatever happens, the firm ends up where one clerk taking requests in turn would" (
@@ -60,17 +81,25 @@ test "whatever happens, the firm ends up where one clerk taking requests in turn
       expect office.pending.has(id.position) == (firm.verdict(id) is none)
       if firm.verdict(id) is none { _ = office.wait(id.position) }
     }
+
+    open = filed.filter(one => firm.offices[one.id.office].own_log().is_open(one.id.position))
+    for one in open {
+      expect not open.any(other => other.id != one.id and other.opposes(one))
+    }
   }
 
   // It takes a few rounds to catch up, and then each round decides at least the next in turn.
   for _ in 0..filed.size + 3 { firm.exchange_all() }
 
-  filed.sort_by(one => (firm.request(one.id)?.stamp else panic("it was filed"), one.id.office))
+  filed.sort_by(one => firm.turn(one.id))
   var accepted = List<Filed>()
   for one in filed {
-    if accepted.any(other => other.opposes(one)) {
+    rivals = accepted.filter(other => firm.is_in_the_way(other, one))
+    if one.is_withdrawn {
+      expect firm.verdict(one.id) is some(:withdrawn)
+    } else if not rivals.is_empty() {
       expect firm.verdict(one.id) is some(:refused(rival))
-        and accepted.any(other => other.id == rival.id and other.opposes(one))
+        and rivals.any(other => other.id == rival.id)
     } else {
       expect firm.verdict(one.id) is some(:accepted)
       accepted.push(one)
@@ -85,7 +114,9 @@ test "nothing is decided while one office says nothing" (steps: List<Step>) {
     for from in 0..3 { firm.exchange(from, 3) }
   }
 
-  for one in filed { expect firm.verdict(one.id) is none }
+  for one in filed {
+    expect firm.verdict(one.id) == if one.is_withdrawn { Verdict.withdrawn } else { none }
+  }
 }
 
 test "three offices that each oppose the next one's client accept only the first" {

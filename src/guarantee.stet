@@ -29,9 +29,10 @@ pub spec fn accepts(simulation: Simulation, id: RequestId, line: [Word]) -> Bool
     and request_name(line) == request.engagement.name
 }
 
-// If two lines' requests were both accepted, no client of the one is an opponent of the other, and
-// the two don't lead up to the same company through any number of parent lines.
-pub proof fn written_rivals_are_never_both_accepted(
+// Say that two lines' requests were both accepted, and that a client of the one is an opponent of
+// the other, or leads up to the same company through any number of parent lines. Then one of them
+// was closed before the other's turn.
+pub proof fn written_rivals_are_never_both_open(
   lines: [List<Word>],
   script: Scenario,
   simulation: Simulation,
@@ -50,7 +51,10 @@ pub proof fn written_rivals_are_never_both_accepted(
   require request_lists(action_in(lines[theirs.0])) is [_, opponents]
     and leads_up(lines, opponents, from_opponent)
 
-  claim from_client.last() != from_opponent.last()
+  claim if from_client.last() == from_opponent.last() {
+    simulation.firm.is_closed_before(ours.1, theirs.1)
+      or simulation.firm.is_closed_before(theirs.1, ours.1)
+  }
 
   // Our engagement is the one that its line asks for.
   is_filed_as_written(lines, script, simulation, ours.0, ours.1)
@@ -58,8 +62,8 @@ pub proof fn written_rivals_are_never_both_accepted(
   // So is theirs.
   is_filed_as_written(lines, script, simulation, theirs.0, theirs.1)
 
-  // The two don't conflict, and each one's side has the top of its chain.
-  firm.rivals_are_never_both_accepted(simulation.firm, ours.1, theirs.1)
+  // Each one's side has the top of its chain, so the two conflict.
+  firm.rivals_are_never_both_open(simulation.firm, ours.1, theirs.1)
   if simulation.firm.request(ours.1) is some(request) {
     list = request_lists(action_in(lines[ours.0]))[0]
     side_has_chain(

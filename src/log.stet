@@ -1,4 +1,4 @@
-// An office's log of requests, outcomes and acknowledgments. It only ever grows.
+// An office's log of requests, outcomes, closes and acknowledgments. It only ever grows.
 import ./parties { Engagement, Party }
 import ./party_index { PartyIndex }
 
@@ -19,6 +19,13 @@ pub fn Request.precedes(self, other: Request) -> Bool {
   @stamp < other.stamp or (@stamp == other.stamp and @id.office < other.id.office)
 }
 
+// The end of an accepted engagement, which takes a turn just as a request does.
+pub data Close { id: RequestId, stamp: Stamp }
+
+pub fn Close.precedes(self, request: Request) -> Bool {
+  @stamp < request.stamp or (@stamp == request.stamp and @id.office < request.id.office)
+}
+
 // A request that stands in another's way, and the party that they would be on opposite sides of.
 pub data Rival { id: RequestId, party: Party }
 
@@ -28,13 +35,14 @@ pub type Verdict = accepted | refused(Rival) | withdrawn
 pub type Entry =
   | request(Request)
   | outcome(Position, Verdict)       // of the request at that position in the same log
+  | close(Close)                     // of a request in the same log
   | acknowledgment(OfficeId, Stamp)  // of all that office's requests up to that stamp
 
 // Whether the entry shows that its writer had seen an office's requests up to a stamp.
 pub spec fn Entry.vouches_for(self, office: OfficeId, stamp: Stamp) -> Bool {
   match self {
     :request(request) => request.id.office == office and request.stamp >= stamp
-    :outcome(_, _) => false
+    :outcome(_, _) | :close(_) => false
     :acknowledgment(peer, through) => peer == office and through >= stamp
   }
 }
@@ -43,6 +51,7 @@ spec fn Entry.is_stamped_by(self, limit: Stamp) -> Bool {
   match self {
     :request(request) => request.stamp <= limit
     :outcome(_, _) => true
+    :close(close) => close.stamp <= limit
     :acknowledgment(_, through) => through <= limit
   }
 }
@@ -55,8 +64,10 @@ pub type Log {
   pub readonly clock: Stamp = -1,               // the highest stamp
   seen_through: Map<OfficeId, Stamp> = Map(),   // the highest stamp for each office
   outcome_at: Map<Position, Position> = Map(),  // where each decided request's outcome is
+  close_at: Map<Position, Position> = Map(),    // where each closed request's close is
   undecided: PartyIndex = PartyIndex.new(),
-  accepted: PartyIndex = PartyIndex.new(),
+  open: PartyIndex = PartyIndex.new(),
+  closes: PartyIndex = PartyIndex.new(),  // by the positions of the closes, and not of the requests
 }
   // A request is stamped after everything that its log had already filed or acknowledged.
   claim every later, entry in @entries {
@@ -78,6 +89,22 @@ pub type Log {
     at < @entries.size and @entries[at] is :outcome(decided, _) and decided == position
   }
 
+  // A close is stamped as a request is. It ends an accepted request, which has no other close.
+  claim every later, entry in @entries {
+    if entry is :close(close) {
+      close.id.office == @office
+        and @close_at.get(close.id.position) == later
+        and @outcome_at.get(close.id.position) is some(at)
+        and at < later
+        and @entries[at] is :outcome(_, :accepted)
+        and every earlier in 0..later { @entries[earlier].is_stamped_by(close.stamp - 1) }
+    }
+  }
+
+  claim every position, at in @close_at {
+    at < @entries.size and @entries[at] is :close(close) and close.id.position == position
+  }
+
   claim every entry in @entries { entry.is_stamped_by(@clock) }
   claim every office, stamp in @seen_through {
     any entry in @entries { entry.vouches_for(office, stamp) }
@@ -86,7 +113,7 @@ pub type Log {
   claim every entry in @entries {
     match entry {
       :request(request) => @seen_through.get(@office) is some(seen) and seen >= request.stamp
-      :outcome(_, _) => true
+      :outcome(_, _) | :close(_) => true
       :acknowledgment(peer, through) => @seen_through.get(peer) is some(seen) and seen >= through
     }
   }
@@ -103,10 +130,20 @@ pub type Log {
   claim every position: Position {
     if @entries.get(position) is some(:request(request))
         and @outcome_at.get(position) is some(at)
-        and @entries.get(at) is some(:outcome(_, :accepted)) {
-      @accepted.lists(position, request.engagement.value)
+        and @entries.get(at) is some(:outcome(_, :accepted))
+        and not @close_at.has(position) {
+      @open.lists(position, request.engagement.value)
     } else {
-      @accepted.omits(position)
+      @open.omits(position)
+    }
+  }
+
+  claim every at: Position {
+    if @entries.get(at) is some(:close(close))
+        and @entries.get(close.id.position) is some(:request(request)) {
+      @closes.lists(at, request.engagement.value)
+    } else {
+      @closes.omits(at)
     }
   }
 
@@ -130,13 +167,28 @@ pub fn Log.verdict(self, position: Position) -> read Verdict? {
   if @entries[at] is :outcome(_, verdict) { verdict } else { none }
 }
 
-// The states in which a request can stand in another's way.
-pub type Blocking = undecided | accepted
+// The close of the request at a position, if the log has one yet.
+pub fn Log.close_of(self, position: Position) -> Close? {
+  @close_entry(try @close_at.get(position))
+}
+
+fn Log.close_entry(self, at: Position) -> Close {
+  :close(close) = @entries[at] else panic("only closes are indexed as closes")
+  close
+}
+
+// Whether the request at a position was accepted, and hasn't closed.
+pub fn Log.is_open(self, position: Position) -> Bool {
+  @verdict(position) is some(:accepted) and @close_of(position) is none
+}
+
+// The states in which a request stands in the way of every later rival.
+pub type Blocking = undecided | open
 
 pub spec fn Log.is_in_state(self, position: Position, state: Blocking) -> Bool {
   match state {
     :undecided => @verdict(position) is none
-    :accepted => @verdict(position) is some(:accepted)
+    :open => @is_open(position)
   }
 }
 
@@ -158,8 +210,27 @@ pub fn Log.opposing(self, engagement: Engagement, state: Blocking) -> List<Posit
 
   match state {
     :undecided => @undecided.first_opposing(engagement)
-    :accepted => @accepted.first_opposing(engagement)
+    :open => @open.first_opposing(engagement)
   }
+}
+
+// Whether this is one of the log's closes, and its request conflicts with the engagement.
+pub spec fn Log.closes_rival(self, close: Close, engagement: Engagement) -> Bool {
+  @close_of(close.id.position) == close
+    and @request(close.id.position) is some(request)
+    and parties.conflict(request.engagement.value, engagement)
+}
+
+// Closes of requests that conflict with an engagement: the last for each of its parties.
+pub fn Log.last_rival_closes(self, engagement: Engagement) -> List<Close> {
+  claim every last in result { @closes_rival(last, engagement) }
+  claim every position in 0..@entries.size {
+    if @close_of(position) is some(close) and @closes_rival(close, engagement) {
+      any last in result { last.stamp >= close.stamp }
+    }
+  }
+
+  @closes.last_opposing(engagement).map(at => @close_entry(at))
 }
 
 // Whether the log has acknowledged the request, or filed it itself.
@@ -180,6 +251,8 @@ pub fn Log.admits(self, entry: Entry) -> Bool {
       and request.id.position == @entries.size
       and request.stamp > @clock
     :outcome(position, _) => @request(position) is not none and @verdict(position) is none
+    :close(close) =>
+      close.id.office == @office and @is_open(close.id.position) and close.stamp > @clock
     :acknowledgment(peer, _) => peer != @office
   }
 }
@@ -199,7 +272,15 @@ pub fn Log.append(edit self, take entry: Entry) {
       :request(request) = @entries[position] else panic("an outcome follows its request")
       @outcome_at[position] = @entries.size
       @undecided.remove(position, request.engagement.value)
-      if verdict is :accepted { @accepted.add(position, request.engagement.value) }
+      if verdict is :accepted { @open.add(position, request.engagement.value) }
+    }
+    :close(close) => {
+      position = close.id.position
+      :request(request) = @entries[position] else panic("a close follows its request")
+      @close_at[position] = @entries.size
+      @open.remove(position, request.engagement.value)
+      @closes.add(@entries.size, request.engagement.value)
+      @clock = close.stamp
     }
     :acknowledgment(peer, through) => seen = (peer, through)
   }

@@ -39,7 +39,7 @@ test "a log finds the requests that oppose an engagement, on either side" {
   var log = Log.new(0)
   log.append(:request(request_at(0, 0, 5)))
   state = each(Blocking.all)
-  if state is :accepted { log.append(:outcome(0, :accepted)) }
+  if state is :open { log.append(:outcome(0, :accepted)) }
   expect log.opposing(suit("Crux", "Acme"), state) == [0]
   expect log.opposing(suit("Bolt", "Crux"), state) == [0]
   expect log.opposing(suit("Acme", "Bolt"), state).is_empty()
@@ -49,10 +49,36 @@ test "a log finds only a party's first request in each state, whatever order the
   var log = Log.new(0)
   for position in 0..4 { log.append(:request(request_at(0, position, position))) }
   rival = suit("Crux", "Acme")
-  expect log.opposing(rival, :undecided) == [0] and log.opposing(rival, :accepted).is_empty()
+  expect log.opposing(rival, :undecided) == [0] and log.opposing(rival, :open).is_empty()
 
   log.append(:outcome(3, :accepted))
   log.append(:outcome(1, :accepted))
   log.append(:outcome(0, :refused(Rival { id: request_at(1, 0, 0).id, party: "Acme" })))
-  expect log.opposing(rival, :undecided) == [2] and log.opposing(rival, :accepted) == [1]
+  expect log.opposing(rival, :undecided) == [2] and log.opposing(rival, :open) == [1]
+}
+
+fn close_of(position: Position, stamp: Stamp) -> Close {
+  Close { id: RequestId { office: 0, position }, stamp }
+}
+
+test "only an open request can close, and its close takes a turn" {
+  var log = Log.new(0)
+  log.append(:request(request_at(0, 0, 5)))
+  expect not log.admits(:close(close_of(0, 6)))
+  log.append(:outcome(0, :accepted))
+  expect not log.admits(:close(close_of(0, 5)))
+  log.append(:close(close_of(0, 6)))
+  expect log.close_of(0) == close_of(0, 6) and log.verdict(0) is some(:accepted)
+  expect not log.admits(:close(close_of(0, 7))) and not log.admits(:request(request_at(0, 3, 6)))
+}
+
+test "a log finds a party's last close, whatever order its requests were filed in" {
+  var log = Log.new(0)
+  for position in 0..3 { log.append(:request(request_at(0, position, position))) }
+  for position in 0..3 { log.append(:outcome(position, :accepted)) }
+  log.append(:close(close_of(2, 8)))
+  log.append(:close(close_of(0, 9)))
+  rival = each(suit("Crux", "Acme"), suit("Bolt", "Crux"))
+  expect log.last_rival_closes(rival) == [close_of(0, 9)] and log.opposing(rival, :open) == [1]
+  expect log.last_rival_closes(suit("Acme", "Bolt")).is_empty()
 }

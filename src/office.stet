@@ -3,7 +3,7 @@
 // An office's own log is all that it keeps on disk, and each step's entries are there before the
 // office sends anything more. Everything else is lost in a restart, and learned again from peers.
 import ./decision { Wait }
-import ./log { Entry, Log, OfficeId, Position, Request, RequestId, Stamp }
+import ./log { Close, Entry, Log, OfficeId, Position, Request, RequestId, Stamp }
 import ./parties { Engagement }
 
 // A stretch of the sender's log. It may be lost, repeated or overtaken.
@@ -77,6 +77,8 @@ pub spec fn Office.only_decides_from(self, start: Int) -> Bool {
   every at, entry in @own_log().entries { at < start or entry is :outcome(_, _) }
 }
 
+fn Office.next_stamp(self, now: Stamp) -> Stamp { max(now, @own_log().clock + 1) }
+
 // Files a new request. `now` only sets its turn, so a wrong clock is unfair but never unsafe.
 pub fn Office.file(edit self, take engagement: Frozen<Engagement>, now: Stamp) -> RequestId {
   claim @follows(old self) and @has_copies_of(old self)
@@ -86,19 +88,27 @@ pub fn Office.file(edit self, take engagement: Frozen<Engagement>, now: Stamp) -
     and identical(request.engagement, old engagement)
 
   id = RequestId { office: @id, position: @own_log().entries.size }
-  stamp = max(now, @own_log().clock + 1)
-  @logs[@id].append(:request(Request { id, stamp, engagement }))
+  @logs[@id].append(:request(Request { id, stamp: @next_stamp(now), engagement }))
   @pending.push(id.position)
   @decide_pending()  // An office with no peers has nobody to wait for.
   id
 }
 
-// Withdraws one of its requests that's still waiting. One that was refused stays as it is.
-pub fn Office.close(edit self, position: Position) {
+// Closes one of its requests if it's open, or withdraws it if it's still waiting. Any other stays
+// as it is.
+pub fn Office.close(edit self, position: Position, now: Stamp) {
   require @own_log().request(position) is not none
 
   claim @follows(old self) and @has_copies_of(old self)
-  claim @only_decides_from((old self).own_log().entries.size)
+  claim not @own_log().is_open(position)
+  claim every at in (old self).own_log().entries.size..@own_log().entries.size {
+    match @own_log().entries[at] {
+      :outcome(_, _) => true
+      :close(close) => close.id.position == position
+      :request(_) | :acknowledgment(_, _) => false
+    }
+  }
+
   claim if (old self).own_log().verdict(position) is none {
     @own_log().verdict(position) is some(:withdrawn)
   }
@@ -107,6 +117,10 @@ pub fn Office.close(edit self, position: Position) {
     @logs[@id].append(:outcome(position, :withdrawn))
     _ = @pending.remove(@pending.partition_point(earlier => earlier < position))
     @decide_pending()  // Some may have been waiting behind it.
+  } else if @own_log().is_open(position) {
+    // Every pending request has an earlier turn, so this frees none of them.
+    id = RequestId { office: @id, position }
+    @logs[@id].append(:close(Close { id, stamp: @next_stamp(now) }))
   }
 }
 
@@ -138,10 +152,10 @@ pub fn Office.receive(edit self, message: Message) {
     if @logs[message.from].request(at) is some(request) { @own_log().vouches_for(request) }
   }
 
-  // It files nothing, and only acknowledges a request that it has read.
+  // It files and closes nothing, and only acknowledges a request that it has read.
   claim every at in (old self).own_log().entries.size..@own_log().entries.size {
     match @own_log().entries[at] {
-      :request(_) => false
+      :request(_) | :close(_) => false
       :outcome(_, _) => true
       :acknowledgment(peer, stamp) =>
         peer == message.from and @logs[peer].has_request_stamped(stamp)

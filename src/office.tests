@@ -91,7 +91,7 @@ test "a restart keeps the undecided requests, and a repeated message changes not
 test "a withdrawn request is never decided, even after a restart" {
   var (london, paris) = two_offices()
   id = london.ask("Acme", "Bolt", 0)
-  london.close(id.position)
+  london.close(id.position, 9)
   if each(false, true) { london = london.restarted() }
   paris.hear(london)
   london.hear(paris)
@@ -108,10 +108,10 @@ test "a withdrawal frees the requests that wait behind it, in its own office and
   london.hear(paris)
   expect london.pending.size == 3
 
-  london.close(second.position)
+  london.close(second.position, 9)
   expect london.verdict(third) == :accepted and london.pending == [fourth.position]
 
-  paris.close(first.position)
+  paris.close(first.position, 9)
   london.hear(paris)
   expect london.verdict(fourth) == :accepted
 }
@@ -121,6 +121,24 @@ test "closing a refused request changes nothing" {
   only.ask("Acme", "Bolt", 0)
   refused = only.ask("Crux", "Acme", 0)
   before = copy only
-  only.close(refused.position)
+  only.close(refused.position, 9)
   expect only == before
+}
+
+test "a close only frees the rivals whose turn comes after it, however late they're decided" {
+  var (london, paris) = two_offices()
+  ours = london.ask("Acme", "Bolt", 0)
+  paris.hear(london)
+  london.hear(paris)
+  before = paris.ask("Crux", "Acme", 4)
+  london.close(ours.position, 5)
+  after = paris.ask("Crux", "Acme", 5)
+  if each(false, true) { london = london.restarted() }
+  for _ in 0..2 {
+    london.hear(paris)
+    paris.hear(london)
+  }
+
+  expect paris.verdict(before) == :refused(Rival { id: ours, party: "Acme" })
+  expect paris.verdict(after) == :accepted
 }

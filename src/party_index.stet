@@ -50,6 +50,28 @@ fn SideIndex.firsts(self, side: Side) -> List<Position> {
   found
 }
 
+// For each of the side's parties, the last position that's listed under it.
+fn SideIndex.lasts(self, side: Side) -> List<Position> {
+  claim every last in result {
+    any party in side.family { @has(party, last) }
+  }
+
+  claim every party in side.family {
+    every position: Position {
+      if @has(party, position) {
+        any last in result { last >= position }
+      }
+    }
+  }
+
+  var found = List<Position>()
+  for party in side.family {
+    if @positions.get(party) is some([.., last]) { found.push(last) }
+  }
+
+  found
+}
+
 pub type PartyIndex { by_client: SideIndex = SideIndex {}, by_opponent: SideIndex = SideIndex {} }
 
 pub fn PartyIndex.new() -> PartyIndex { PartyIndex {} }
@@ -109,4 +131,16 @@ pub fn PartyIndex.first_opposing(self, engagement: Engagement) -> List<Position>
   }
 
   @by_client.firsts(engagement.opponents) + @by_opponent.firsts(engagement.clients)
+}
+
+// For each of the engagement's parties, the last position that's listed on its other side.
+pub fn PartyIndex.last_opposing(self, engagement: Engagement) -> List<Position> {
+  claim every last in result { @opposes(last, engagement) }
+  claim every position: Position {
+    if @opposes(position, engagement) {
+      any last in result { last >= position }
+    }
+  }
+
+  @by_client.lasts(engagement.opponents) + @by_opponent.lasts(engagement.clients)
 }

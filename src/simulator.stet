@@ -188,7 +188,7 @@ fn Simulation.record_entries(edit self, at: OfficeId, start: Position) {
         @last_waits.swap_remove(id)
         @record(:decided(id, verdict))
       }
-      :acknowledgment(_, _) => {}
+      :close(_) | :acknowledgment(_, _) => {}
     }
   }
 }
