@@ -112,6 +112,10 @@ pub fn Firm.verdict(self, id: RequestId) -> read Verdict? {
   (try @offices.get(id.office)).own_log().verdict(id.position)
 }
 
+pub fn Firm.is_open(self, id: RequestId) -> Bool {
+  @verdict(id) is some(:accepted) and @close_of(id) is none
+}
+
 pub fn Firm.close_of(self, id: RequestId) -> Close? {
   (try @offices.get(id.office)).own_log().close_of(id.position)
 }

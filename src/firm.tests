@@ -82,7 +82,7 @@ test "whatever happens, the firm ends up where one clerk taking requests in turn
       if firm.verdict(id) is none { _ = office.wait(id.position) }
     }
 
-    open = filed.filter(one => firm.offices[one.id.office].own_log().is_open(one.id.position))
+    open = filed.filter(one => firm.is_open(one.id))
     for one in open {
       expect not open.any(other => other.id != one.id and other.opposes(one))
     }

@@ -233,6 +233,11 @@ pub fn Log.last_rival_closes(self, engagement: Engagement) -> List<Close> {
   @closes.last_opposing(engagement).map(at => @close_entry(at))
 }
 
+// Whether the log closed any of the request's rivals before its turn.
+pub fn Log.closes_rival_before(self, request: Request) -> Bool {
+  @closes.first_opposing(request.engagement.value).any(at => @close_entry(at).precedes(request))
+}
+
 // Whether the log has acknowledged the request, or filed it itself.
 pub spec fn Log.vouches_for(self, request: Request) -> Bool {
   any entry in @entries { entry.vouches_for(request.id.office, request.stamp) }

@@ -21,6 +21,7 @@ pub data Pair { a: OfficeId, b: OfficeId } where a != b
 
 pub type Action =
   | request(OfficeId, Frozen<Engagement>)
+  | close(Text)  // the request with this name
   | crash(OfficeId)
   | restart(OfficeId)
   | cut(Pair)
@@ -120,6 +121,7 @@ fn read_lines(lines: [List<Word>], take spellings: Spellings) -> Scenario {
 
   var cues = reader.read_cues(lines)
   check_splits_no_name(lines, reader.spellings)
+  check_closes(lines, cues)
   cues.sort_by(cue => cue.time)
   Scenario { offices: reader.offices, spellings: reader.spellings, parents: reader.parents, cues }
 }
@@ -206,7 +208,7 @@ fn Reader.read_cues(edit self, lines: [List<Word>]) -> List<Cue> {
       }
     }
 
-    if line.is_empty() or is_declaration(line) { continue }
+    if not is_cue(line) { continue }
     cue = @read_cue(line) catch problem { fail mistake_at(index, problem) }
     if cue.action is :request(_, engagement) and not request_names.add(engagement.name) {
       fail mistake_at(index, Problem { message: "{engagement.name} is requested twice" })
@@ -227,6 +229,30 @@ fn check_splits_no_name(lines: [List<Word>], spellings: Spellings) {
         fail mistake_at(index, problem)
       }
     }
+  }
+}
+
+// The cues are in the order of their lines. A close may be written above its request.
+fn check_closes(lines: [List<Word>], cues: [Cue]) {
+  var requested_at = Map<Text, (Millis, Int)>(), closed = Set<Text>()
+  for order, cue in cues {
+    if cue.action is :request(_, engagement) { requested_at[engagement.name] = (cue.time, order) }
+  }
+
+  cue_lines = List.filled_by(lines.size, index => index).filter(index => is_cue(lines[index]))
+  for order, cue in cues {
+    :close(name) = cue.action else continue
+    message = match requested_at.get(name) {
+      none => "{name} isn't one of the requests"
+      some(_) if closed.has(name) => "{name} is closed twice"
+      some(request) if (cue.time, order) < request => "{name} is closed before it's requested"
+      some(_) => {
+        closed.add(name)
+        continue
+      }
+    }
+
+    fail mistake_at(cue_lines[order], Problem { message })
   }
 }
 
@@ -264,6 +290,8 @@ fn ends_with_party(words: [Word]) -> Bool {
 fn expected(form: Str) -> Problem { Problem { message: "expected: {form}" } }
 
 fn is_declaration(words: [Word]) -> Bool { texts(words) is ["offices" | "parent" | "parties", ..] }
+
+fn is_cue(words: [Word]) -> Bool { not words.is_empty() and not is_declaration(words) }
 
 fn Reader.read_declaration(edit self, words: [Word]) {
   claim if succeeds and begins_with(words, "parent") { is_listed(words, @spellings, @parents) }
@@ -323,6 +351,8 @@ fn Reader.read_action(edit self, words: [Word]) -> Action {
 
   match texts(words) {
     ["request", ..] => @read_request(words)
+    ["close", name] => :close(name)
+    ["close", ..] => fail expected("close REQUEST")
     ["crash", office] => :crash(@office(office))
     ["restart", office] => :restart(@office(office))
     ["crash" | "restart", ..] => fail expected("{words[0].text} OFFICE")
@@ -337,8 +367,9 @@ fn Reader.read_action(edit self, words: [Word]) -> Action {
     ["offices" | "parent" | "parties", ..] => fail Problem {
       message: "{words[0].text} can't be given a time",
     }
-    else =>
-      fail expected("offices, parent, parties, request, crash, restart, cut, heal, delay or loss")
+    else => fail expected(
+      "offices, parent, parties, request, close, crash, restart, cut, heal, delay or loss"
+    )
   }
 }
 

@@ -248,3 +248,22 @@ test "no office is called 'and', in any case or place, with or without quotes" {
 test "an office may have 'and' in its name" {
   expect complaint(`offices andorra poland a.n.d "trinidad and tobago"`) == "no complaint"
 }
+
+const one_request = "at 2s request r in paris for A against B"
+
+test "a close names one request, exactly, and doesn't come before it" {
+  expect complaint(each("close", "close r s")) == "expected: close REQUEST"
+  expect complaint("at 3s close R\n{one_request}") == "R isn't one of the requests"
+  expect complaint("at {each("1s", "2s")} close r\n{one_request}")
+    == "r is closed before it's requested"
+  expect complaint("at 2001ms close r\n{one_request}") == "no complaint"
+  expect complaint("{one_request}\nat 2s close r") == "no complaint"
+}
+
+test "a second close is a mistake on the later line" {
+  second = "at {each("2s", "3s", "4s")} close r"
+  expect parse_text("{one_request}\nat 3s close r\n\noffices paris\n{second}") fails Mistake {
+    line: some(5),
+    message: "r is closed twice",
+  }
+}

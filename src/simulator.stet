@@ -8,12 +8,17 @@ import ./log { OfficeId, Position, RequestId, Verdict }
 import ./parties { Engagement }
 import ./scenario { Action, Cue, Delay, Loss, Pair, Scenario }
 
+// What an office is asked to do. It has to be up to do it.
+pub type Errand = file(Frozen<Engagement>) | close(Text)
+
 pub type Happening =
-  | cue(Action)                         // anything in the scenario other than a request
-  | held(OfficeId, Frozen<Engagement>)  // a request came to an office that's down
+  | cue(Action)             // anything in the scenario other than an errand
+  | held(OfficeId, Errand)  // as the office is down
   | filed(RequestId)
   | waits(RequestId, Wait)  // for a new reason
   | decided(RequestId, Verdict)
+  | closed(RequestId)
+  | left_refused(RequestId)  // by its close
 
 pub data Event { time: Int, happening: Happening }  // The time is in milliseconds.
 
@@ -38,8 +43,11 @@ pub type Simulation {
   pub readonly firm: Firm,
   pub readonly events: List<Event> = [],
   pub readonly is_up: List<Bool>,
-  pub readonly held: List<List<Frozen<Engagement>>>,  // for each office, until it restarts
-  links: List<List<Link>>,                            // by sender, and then by receiver
+  pub readonly held: List<List<Errand>>,                  // for each office, until it restarts
+  pub readonly close_times: Map<RequestId, Int> = Map(),  // when each close was carried out
+  links: List<List<Link>>,                                // by sender, and then by receiver
+  offices_asked: Map<Text, OfficeId> = Map(),             // by the request's name
+  ids: Map<Text, RequestId> = Map(),                      // the same, once it's filed
   last_waits: Map<RequestId, Wait> = Map(),
   agenda: Heap<Appointment> = Heap(),
   appointments_made: Int = 0,
@@ -54,8 +62,8 @@ pub type Simulation {
     }
   }
 
-  claim every at, engagements in @held {
-    every engagement in engagements { is_requested(@cues, at, engagement.value) }
+  claim every at, errands in @held {
+    every errand in errands { errand.is_from(@cues, at) }
   }
 
   claim every appointment in @agenda.items() { appointment.job.is_from(@cues) }
@@ -68,6 +76,10 @@ pub spec fn is_requested(cues: [Cue], at: Int, engagement: Engagement) -> Bool {
   any cue in cues {
     cue.action is :request(office, asked) and office == at and identical(asked.value, engagement)
   }
+}
+
+spec fn Errand.is_from(self, cues: [Cue], at: Int) -> Bool {
+  if self is :file(engagement) { is_requested(cues, at, engagement.value) }
 }
 
 spec fn Job.is_from(self, cues: [Cue]) -> Bool {
@@ -127,9 +139,13 @@ fn Simulation.record(edit self, take happening: Happening) {
 fn Simulation.play(edit self, action: Action) {
   proved require Job.play(action).is_from(@cues)
 
-  if action is not :request(_, _) { @record(:cue(action)) }
+  if action is not :request(_, _) | :close(_) { @record(:cue(action)) }
   match action {
-    :request(at, engagement) => @file(at, engagement)
+    :request(at, engagement) => {
+      @offices_asked[engagement.name] = at
+      @ask(at, :file(engagement))
+    }
+    :close(name) => @ask(@offices_asked[name], :close(name))
     :crash(at) => @is_up[at] = false
     :restart(at) => @restart(at)
     :cut(pair) => @change_links(pair, (edit link) => link.is_cut = true)
@@ -149,20 +165,42 @@ fn Simulation.change_links(edit self, scope: Pair?, change: fn(edit Link)) {
   }
 }
 
-fn Simulation.file(edit self, at: OfficeId, engagement: Frozen<Engagement>) {
-  proved require is_requested(@cues, at, engagement.value)
+fn Simulation.ask(edit self, at: OfficeId, errand: Errand) {
+  proved require errand.is_from(@cues, at)
 
   if not @is_up[at] {
-    @held[at].push(engagement)
-    @record(:held(at, engagement))
+    @held[at].push(errand)
+    @record(:held(at, errand))
     return
   }
 
-  // Stamps are in microseconds, so that a burst of requests doesn't run ahead of the clock.
-  id = @firm.file(at, engagement, @now * 1000)
+  match errand {
+    :file(engagement) => @file(at, engagement)
+    :close(name) => @close(@ids[name])
+  }
+}
+
+// The offices' clocks count microseconds, so that a burst of requests doesn't run ahead of them.
+fn micros(millis: Int) -> Int { millis * 1000 }
+
+fn Simulation.file(edit self, at: OfficeId, engagement: Frozen<Engagement>) {
+  proved require is_requested(@cues, at, engagement.value)
+
+  id = @firm.file(at, engagement, micros(@now))
+  @ids[engagement.name] = id
   @record_entries(at, id.position)
   if @firm.verdict(id) is none { @record_wait(id) }
   @wake_office(at)
+}
+
+fn Simulation.close(edit self, id: RequestId) {
+  own_size = @log_size(id.office)
+  @firm.close(id, micros(@now))
+  @close_times[id] = @now
+  @record_entries(id.office, own_size)
+  if @firm.verdict(id) is some(:refused(_)) { @record(:left_refused(id)) }
+  if @firm.verdict(id) is some(:withdrawn) { @record_waits_behind(id.office) }
+  @wake_office(id.office)
 }
 
 fn Simulation.restart(edit self, at: OfficeId) {
@@ -173,7 +211,7 @@ fn Simulation.restart(edit self, at: OfficeId) {
   }
 
   @wake_office(at)
-  for engagement in replace(edit @held[at], []) { @file(at, engagement) }
+  for errand in replace(edit @held[at], []) { @ask(at, errand) }
 }
 
 fn Simulation.log_size(self, at: OfficeId) -> Size { @firm.offices[at].own_log().entries.size }
@@ -188,7 +226,8 @@ fn Simulation.record_entries(edit self, at: OfficeId, start: Position) {
         @last_waits.swap_remove(id)
         @record(:decided(id, verdict))
       }
-      :close(_) | :acknowledgment(_, _) => {}
+      :close(close) => @record(:closed(close.id))
+      :acknowledgment(_, _) => {}
     }
   }
 }
@@ -198,6 +237,13 @@ fn Simulation.record_wait(edit self, id: RequestId) -> ignorable Wait {
   wait = @firm.offices[id.office].wait(id.position)
   if @last_waits.put(id, wait) != wait { @record(:waits(id, wait)) }
   wait
+}
+
+// Does the same for each of an office's requests that's behind a rival.
+fn Simulation.record_waits_behind(edit self, at: OfficeId) {
+  for index in 0..@firm.offices[at].pending.size {
+    if @record_wait(@pending_id(at, index)) is :unacknowledged(_) { break }
+  }
 }
 
 fn Simulation.pending_id(self, at: OfficeId, index: Int) -> RequestId {
@@ -281,10 +327,7 @@ fn Simulation.record_new_waits(
   to: OfficeId,
   first_unacknowledged: Position,
 ) {
-  for index in 0..@firm.offices[to].pending.size {
-    if @record_wait(@pending_id(to, index)) is :unacknowledged(_) { break }
-  }
-
+  @record_waits_behind(to)
   start = @firm.offices[to].pending.partition_point(position => position < first_unacknowledged)
   for index in start..@firm.offices[to].count_acknowledged(from) {
     @record_wait(@pending_id(to, index))

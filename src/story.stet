@@ -1,7 +1,7 @@
 // Explains a finished simulation in words.
 import unicode
 import ./decision { Wait }
-import ./log { OfficeId, RequestId, Rival, Verdict }
+import ./log { OfficeId, Request, RequestId, Rival, Verdict }
 import ./parties { Engagement, Party, Side }
 import ./scenario { Action, Pair, Scenario }
 import ./simulator { Event, Simulation }
@@ -24,8 +24,9 @@ pub fn Story.tell<E>(self, add_line: fn(Str) fails E) {
 fn Story.describe(self, event: Event) -> (OfficeId?, Text) {
   match event.happening {
     :cue(action) => @describe_cue(action)
-    :held(at, engagement) =>
+    :held(at, :file(engagement)) =>
       (at, "{engagement.name} waits to be filed until {@office(at)} restarts")
+    :held(at, :close(name)) => (at, "the close of {name} is held until {@office(at)} restarts")
     :filed(id) => {
       Engagement { name, clients, opponents } = @engagement(id)
       (
@@ -41,14 +42,20 @@ fn Story.describe(self, event: Event) -> (OfficeId?, Text) {
         :withdrawn => "WITHDRAWS"
       }
 
-      (id.office, "{verb} {@engagement(id).name}: {@explain_verdict(id, verdict)}")
+      (id.office, "{verb} {@engagement(id).name}: {@explain_verdict(id, verdict, event.time)}")
     }
+    :closed(id) => (
+      id.office,
+      "CLOSES {@engagement(id).name}: it only counts against rivals that are ahead of this close",
+    )
+    :left_refused(id) =>
+      (id.office, "the close of {@engagement(id).name} changes nothing, as it was refused")
   }
 }
 
 fn Story.describe_cue(self, action: Action) -> (OfficeId?, Text) {
   match action {
-    :request(_, _) => panic("a request is recorded as filed or held")
+    :request(_, _) | :close(_) => panic("an errand is recorded as held, or by what it does")
     :crash(at) => (at, "goes down, and decides nothing until it restarts")
     :restart(at) => (at, "restarts with only its own log, and has to read the others again")
     :cut(pair) => (none, "{@links(pair)} is cut")
@@ -70,12 +77,32 @@ fn Story.explain_wait(self, id: RequestId, wait: Wait) -> Text {
   }
 }
 
-fn Story.explain_verdict(self, id: RequestId, verdict: Verdict) -> Text {
+fn Story.explain_verdict(self, id: RequestId, verdict: Verdict, time: Int) -> Text {
   match verdict {
-    :accepted if @scenario.offices.size == 1 => "no rival ahead of it was accepted"
-    :accepted => "every office has acknowledged it, and no rival ahead of it was accepted"
-    :refused(rival) => "{@rival(rival)} was accepted. {@explain_conflict(id, rival)}"
+    :accepted if @scenario.offices.size == 1 => @explain_rivals(id)
+    :accepted => "every office has acknowledged it, and {@explain_rivals(id)}"
+    :refused(rival) =>
+      "{@rival(rival)} {@explain_standing(rival, time)}. {@explain_conflict(id, rival)}"
     :withdrawn => "it was still waiting, and now counts against no request"
+  }
+}
+
+// Why no rival stands in the way of an accepted request.
+fn Story.explain_rivals(self, id: RequestId) -> Text {
+  request = @request(id)
+  if @simulation.firm.offices.any(office => office.own_log().closes_rival_before(request)) {
+    "each accepted rival ahead of it has closed"
+  } else {
+    "no rival ahead of it was accepted"
+  }
+}
+
+// Why a rival counts against a request that's refused at this time.
+fn Story.explain_standing(self, rival: Rival, time: Int) -> Text {
+  if @simulation.close_times.get(rival.id) is some(closed) and closed <= time {
+    "was accepted, and was still open at this request's turn"
+  } else {
+    "was accepted"
   }
 }
 
@@ -100,32 +127,46 @@ fn Story.tie(self, side: Side, party: Party) -> Text {
 
 // A table of how each request ended up, in the order in which they came, and then the totals.
 pub fn Story.summary(self) -> Text {
-  var rows = List<List<Text>>()
+  var rows = List<List<Text>>(), held_rows = List<List<Text>>(), to_close = Set<Text>()
+  for at, errands in @simulation.held {
+    for errand in errands {
+      match errand {
+        :file(engagement) => held_rows.push([
+          engagement.name,
+          @office(at),
+          "waiting",
+          "to be filed, as its office is down",
+        ])
+        :close(name) => to_close.add(name)
+      }
+    }
+  }
+
   for event in @simulation.events {
     if event.happening is :filed(id) {
-      (state, reason) = @final_state(id)
+      (state, reason) = @final_state(id, to_close)
       rows.push([@engagement(id).name, @office(id.office), state, reason])
     }
   }
 
-  for at, engagements in @simulation.held {
-    for engagement in engagements {
-      rows.push([engagement.name, @office(at), "waiting", "to be filed, as its office is down"])
-    }
-  }
-
-  totals =
-    ["accepted", "refused", "waiting"].map(state => "{rows.count(row => row[2] == state)} {state}")
+  rows.append(held_rows)
+  var states: List<Text> = ["accepted", "refused", "waiting"]
+  if @scenario.cues.any(cue => cue.action is :close(_)) { states += ["closed", "withdrawn"] }
+  totals = states.map(state => "{rows.count(row => row[2] == state)} {state}")
   "{unicode.format_table(rows, [])}{totals.join(", ")}\n"
 }
 
-fn Story.final_state(self, id: RequestId) -> (Text, Text) {
-  claim (result.0 == "accepted") == (@simulation.firm.verdict(id) is some(:accepted))
+// `to_close` names the requests whose closes are still held.
+fn Story.final_state(self, id: RequestId, to_close: Set<Text>) -> (Text, Text) {
+  claim (result.0 == "accepted") == @simulation.firm.is_open(id)
 
   match @simulation.firm.verdict(id) {
+    some(:accepted) if not @simulation.firm.is_open(id) => ("closed", "at {@close_time(id)}")
+    some(:accepted) if to_close.has(@engagement(id).name) =>
+      ("accepted", "to be closed, as its office is down")
     some(:accepted) => ("accepted", "")
     some(:refused(rival)) => ("refused", "conflicts with {@rival(rival)} over {rival.party}")
-    some(:withdrawn) => ("withdrawn", "")
+    some(:withdrawn) => ("withdrawn", "at {@close_time(id)}")
     none => ("waiting", @final_wait(id))
   }
 }
@@ -146,10 +187,13 @@ fn Story.final_wait(self, id: RequestId) -> Text {
 
 fn Story.office(self, id: OfficeId) -> Text { @scenario.offices[id] }
 
-fn Story.engagement(self, id: RequestId) -> read Engagement {
-  request = @simulation.firm.request(id) else panic("events and rivals name filed requests")
-  request.engagement.value
+fn Story.request(self, id: RequestId) -> read Request {
+  @simulation.firm.request(id) else panic("events and rivals name filed requests")
 }
+
+fn Story.engagement(self, id: RequestId) -> read Engagement { @request(id).engagement.value }
+
+fn Story.close_time(self, id: RequestId) -> Text { seconds(@simulation.close_times[id]) }
 
 fn Story.rival(self, rival: Rival) -> Text {
   "{@engagement(rival.id).name} in {@office(rival.id.office)}"
