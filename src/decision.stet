@@ -12,6 +12,15 @@ pub type Wait =
 
 pub type Standing = waiting(Wait) | decided(Verdict)
 
+// How long a closed engagement still protects its clients, by the offices' clocks.
+pub type Cooling = Int where it >= 0
+
+// Whether the request was filed before the close's cooling ended. One whose turn comes after the
+// close can have been filed just before it, and with no cooling that's free too.
+fn is_cooling(close: Close, request: Request, cooling: Cooling) -> Bool {
+  cooling > 0 and request.time - close.time < cooling
+}
+
 // Whether there's one log for each office, in the offices' order.
 pub spec fn in_office_order(logs: [Log]) -> Bool {
   every office, log in logs { log.office == office }
@@ -29,12 +38,22 @@ pub spec fn is_closed_before(log: Log, position: Position, request: Request) -> 
   log.close_of(position) is some(close) and close.precedes(request)
 }
 
-// Whether the log shows that each of the request's rivals in it was refused, withdrawn or closed.
-pub spec fn clears(log: Log, request: Request) -> Bool {
+// Whether the request at this position has closed, and is still cooling for a client that `request`
+// is against.
+pub spec fn cools(log: Log, position: Position, request: Request, cooling: Cooling) -> Bool {
+  log.close_of(position) is some(close)
+    and log.closes_client(close, request.engagement.value)
+    and cooling > 0
+    and request.time < close.time + cooling
+}
+
+// Whether the log shows that each of the request's rivals in it was refused or withdrawn, or has
+// closed and isn't cooling.
+pub spec fn clears(log: Log, request: Request, cooling: Cooling) -> Bool {
   every position in 0..log.entries.size {
     if has_rival_at(log, position, request) {
       log.verdict(position) is some(:refused(_) | :withdrawn)
-        or is_closed_before(log, position, request)
+        or (is_closed_before(log, position, request) and not cools(log, position, request, cooling))
     }
   }
 }
@@ -47,15 +66,25 @@ pub spec fn is_rival(logs: [Log], rival: Rival, request: Request) -> Bool {
     and parties.is_on_both_sides(rival.party, other.engagement.value, request.engagement.value)
 }
 
+// Whether the rival is still cooling, and its party is a client of it that the request is against.
+pub spec fn is_former_client(log: Log, rival: Rival, request: Request, cooling: Cooling) -> Bool {
+  cools(log, rival.id.position, request, cooling)
+    and log.request(rival.id.position) is some(other)
+    and other.engagement.clients.family.has(rival.party)
+    and request.engagement.opponents.family.has(rival.party)
+}
+
 // Whether the logs hold the evidence that a verdict needs.
-pub spec fn justifies(logs: [Log], request: Request, verdict: Verdict) -> Bool {
+pub spec fn justifies(logs: [Log], request: Request, verdict: Verdict, cooling: Cooling) -> Bool {
   is_acknowledged = every log in logs { log.vouches_for(request) }
   match verdict {
-    :accepted => is_acknowledged and every log in logs { clears(log, request) }
+    :accepted => is_acknowledged and every log in logs { clears(log, request, cooling) }
     :refused(rival) => is_acknowledged
       and is_rival(logs, rival, request)
       and logs[rival.id.office].verdict(rival.id.position) is some(:accepted)
-      and not is_closed_before(logs[rival.id.office], rival.id.position, request)
+      and if is_closed_before(logs[rival.id.office], rival.id.position, request) {
+        is_former_client(logs[rival.id.office], rival, request, cooling)
+      }
     :withdrawn => true
   }
 }
@@ -120,12 +149,34 @@ fn find_rival_closed_late(log: Log, request: Request) -> Rival? {
   none
 }
 
+// One of the request's rivals in the log that's still cooling for a client that it's against.
+fn find_rival_cooling(log: Log, request: Request, cooling: Cooling) -> Rival? {
+  claim match result {
+    some(rival) => rival.id.office == log.office
+      and log.verdict(rival.id.position) is some(:accepted)
+      and is_former_client(log, rival, request, cooling)
+      and log.request(rival.id.position) is some(other)
+      and other.precedes(request)
+    none => every position in 0..log.entries.size { not cools(log, position, request, cooling) }
+  }
+
+  for close in log.last_client_closes(request.engagement.value) {
+    if not is_cooling(close, request, cooling) { continue }
+    other = closed_rival(log, close, request)
+    party = other.engagement.clients.shared_party(request.engagement.opponents)
+      else panic("the index only finds clients")
+    return Rival { id: other.id, party }
+  }
+
+  none
+}
+
 // The request is one that its own office hasn't decided.
-pub fn standing(logs: [Log], request: Request) -> Standing {
+pub fn standing(logs: [Log], request: Request, cooling: Cooling) -> Standing {
   proved require in_office_order(logs)
 
   claim if result is :decided(verdict) {
-    verdict is not :withdrawn and justifies(logs, request, verdict)
+    verdict is not :withdrawn and justifies(logs, request, verdict, cooling)
   }
 
   // A request only waits for an office that hasn't acknowledged it, or for an undecided rival.
@@ -160,6 +211,10 @@ pub fn standing(logs: [Log], request: Request) -> Standing {
   }
 
   for log in logs {
+    if find_rival_cooling(log, request, cooling) is some(rival) { return :decided(:refused(rival)) }
+  }
+
+  for log in logs {
     if find_rival(log, request, :undecided) is some(rival) { return :waiting(:behind(rival)) }
   }
 
@@ -173,8 +228,14 @@ pub spec fn all_grow_into(logs: [Log], later: [Log]) -> Bool {
 }
 
 // No entry that's added later, or that hasn't been read yet, can undo the evidence for a verdict.
-pub proof fn evidence_lasts(logs: [Log], later: [Log], request: Request, verdict: Verdict) {
-  require all_grow_into(logs, later), justifies(logs, request, verdict)
+pub proof fn evidence_lasts(
+  logs: [Log],
+  later: [Log],
+  request: Request,
+  verdict: Verdict,
+  cooling: Cooling,
+) {
+  require all_grow_into(logs, later), justifies(logs, request, verdict, cooling)
 
-  claim justifies(later, request, verdict)
+  claim justifies(later, request, verdict, cooling)
 }

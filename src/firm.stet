@@ -1,7 +1,7 @@
 // All of the offices, and the messages between them. A caller may take these steps in any order and
 // with any clock readings, so what's proved here holds for every delay, loss and restart.
-import ./decision
-import ./log { Close, Log, OfficeId, Request, RequestId, Stamp, Verdict }
+import ./decision { Cooling }
+import ./log { Close, Log, OfficeId, Request, RequestId, Time, Verdict }
 import ./office { Message, Office }
 import ./parties { Engagement }
 
@@ -10,10 +10,12 @@ pub type Ticket = Int
 
 pub type Firm {
   pub readonly offices: List<Office>,
+  pub readonly cooling: Cooling,
   in_flight: Map<Ticket, Message> = Map(),
   next_ticket: Ticket = 0,
 }
   claim every id, office in @offices { office.id == id and office.logs.size == @offices.size }
+  claim every office in @offices { office.cooling == @cooling }
 
   // What an office has read of a log, and what a message carries, is really in that log.
   claim every office in @offices { decision.all_grow_into(office.logs, own_logs(@offices)) }
@@ -22,7 +24,7 @@ pub type Firm {
   }
 
   // Each verdict is justified by the offices' whole logs, and not only by what its office had read.
-  claim every log in own_logs(@offices) { is_justified(log, own_logs(@offices)) }
+  claim every log in own_logs(@offices) { is_justified(log, own_logs(@offices), @cooling) }
 
   // Nothing is ever taken out of an office's own log, even by a restart.
   claim every method {
@@ -31,10 +33,10 @@ pub type Firm {
 
 spec fn own_logs(offices: [Office]) -> [Log] { offices.map(office => office.own_log()) }
 
-spec fn is_justified(log: Log, logs: [Log]) -> Bool {
+spec fn is_justified(log: Log, logs: [Log], cooling: Cooling) -> Bool {
   every entry in log.entries {
     if entry is :outcome(position, verdict) {
-      log.request(position) is some(request) and decision.justifies(logs, request, verdict)
+      log.request(position) is some(request) and decision.justifies(logs, request, verdict, cooling)
     }
   }
 }
@@ -48,31 +50,36 @@ pub spec fn Firm.adds_only(self, before: Firm, added: RequestId?) -> Bool {
   }
 }
 
-pub fn Firm.new(office_count: Size) -> Firm {
-  claim result.offices.size == office_count
+pub fn Firm.new(office_count: Size, cooling: Cooling) -> Firm {
+  claim result.offices.size == office_count and result.cooling == cooling
   claim every id: RequestId { result.request(id) is none }
 
   var offices = List<Office>()
-  for id in 0..office_count { offices.push(Office.start(Log.new(id), office_count)) }
-  Firm { offices }
+  for id in 0..office_count {
+    offices.push(Office.start(Log.new(id), office_count, cooling))
+  }
+
+  Firm { offices, cooling }
 }
 
-pub fn Firm.file(edit self, at: OfficeId, engagement: Frozen<Engagement>, now: Stamp) -> RequestId {
-  claim @request(result) is some(request) and identical(request.engagement, engagement)
+pub fn Firm.file(edit self, at: OfficeId, engagement: Frozen<Engagement>, now: Time) -> RequestId {
+  claim @request(result) is some(request)
+    and identical(request.engagement, engagement)
+    and request.time == now
   claim result.office == at and @adds_only(old self, result)
 
   spec before = @offices
   id = @offices[at].file(engagement, now)
-  proof step_keeps_verdicts_justified(before, @offices, at)
+  proof step_keeps_verdicts_justified(before, @offices, at, @cooling)
   id
 }
 
-pub fn Firm.close(edit self, id: RequestId, now: Stamp) {
+pub fn Firm.close(edit self, id: RequestId, now: Time) {
   claim @adds_only(old self, none)
 
   spec before = @offices
   @offices[id.office].close(id.position, now)
-  proof step_keeps_verdicts_justified(before, @offices, id.office)
+  proof step_keeps_verdicts_justified(before, @offices, id.office, @cooling)
 }
 
 pub fn Firm.send(edit self, from: OfficeId, to: OfficeId) -> Ticket {
@@ -91,7 +98,7 @@ pub fn Firm.deliver(edit self, ticket: Ticket) {
   message = @in_flight[ticket]
   spec before = @offices
   @offices[message.to].receive(message)
-  proof step_keeps_verdicts_justified(before, @offices, message.to)
+  proof step_keeps_verdicts_justified(before, @offices, message.to, @cooling)
 }
 
 pub fn Firm.discard(edit self, ticket: Ticket) { @in_flight.swap_remove(ticket) }
@@ -101,7 +108,7 @@ pub fn Firm.restart(edit self, id: OfficeId) {
   claim every peer, log in @offices[id].logs { peer == id or log.entries.size == 0 }
   claim @adds_only(old self, none)
 
-  @offices[id] = Office.start(@offices[id].own_log(), @offices.size)
+  @offices[id] = Office.start(@offices[id].own_log(), @offices.size, @cooling)
 }
 
 pub fn Firm.request(self, id: RequestId) -> read Request? {
@@ -121,8 +128,16 @@ pub fn Firm.close_of(self, id: RequestId) -> Close? {
 }
 
 // Whether one request was closed before another's turn.
-pub spec fn Firm.is_closed_before(self, closed: RequestId, id: RequestId) -> Bool {
+pub fn Firm.is_closed_before(self, closed: RequestId, id: RequestId) -> Bool {
   @close_of(closed) is some(close) and @request(id) is some(request) and close.precedes(request)
+}
+
+// Whether one request was filed before the cooling after another's close had ended.
+pub spec fn Firm.is_filed_while_cooling(self, closed: RequestId, id: RequestId) -> Bool {
+  @cooling > 0
+    and @close_of(closed) is some(close)
+    and @request(id) is some(request)
+    and request.time < close.time + @cooling
 }
 
 // Two conflicting engagements are only both accepted if one was closed before the other's turn.
@@ -141,6 +156,20 @@ pub proof fn rivals_are_never_both_open(firm: Firm, a: RequestId, b: RequestId) 
   earlier_rivals_were_cleared(firm, b, a.office)
 }
 
+// A request that's against a closed engagement's client, and has a later turn than the engagement,
+// is never accepted if it was filed before the cooling ended.
+pub proof fn former_clients_are_protected(firm: Firm, closed: RequestId, id: RequestId) {
+  require firm.request(closed) is some(former)
+    and firm.request(id) is some(request)
+    and former.precedes(request)
+    and parties.turns_on_client(former.engagement.value, request.engagement.value)
+  require firm.verdict(id) is some(:accepted)
+
+  claim not firm.is_filed_while_cooling(closed, id)
+
+  earlier_rivals_were_cleared(firm, id, closed.office)
+}
+
 // A request isn't accepted or refused until each other office has logged an acknowledgment of it.
 pub proof fn silence_is_never_consent(firm: Firm, id: RequestId, peer: OfficeId) {
   require firm.verdict(id) is some(:accepted | :refused(_))
@@ -156,44 +185,56 @@ pub proof fn silence_is_never_consent(firm: Firm, id: RequestId, peer: OfficeId)
     and own_logs(firm.offices)[peer].vouches_for(request)
 }
 
-// A refusal names an accepted request that hadn't closed by its turn, and a party that's on
-// opposite sides of the two.
+// A refusal names an accepted request, and a party that's on opposite sides of the two. If that
+// request had closed by then, it was still cooling, and the party was its client.
 pub proof fn refusals_name_their_cause(firm: Firm, id: RequestId) {
   claim if firm.verdict(id) is some(:refused(rival)) {
     firm.verdict(rival.id) is some(:accepted)
-      and not firm.is_closed_before(rival.id, id)
       and firm.request(rival.id) is some(winner)
       and firm.request(id) is some(loser)
       and parties.is_on_both_sides(rival.party, winner.engagement.value, loser.engagement.value)
+      and if firm.is_closed_before(rival.id, id) {
+        firm.is_filed_while_cooling(rival.id, id)
+          and winner.engagement.clients.family.has(rival.party)
+          and loser.engagement.opponents.family.has(rival.party)
+      }
   }
 }
 
 // When one office takes a step, the evidence for the old verdicts lasts, and the evidence that it
 // had in its copies for the new ones is in the whole logs too.
-proof fn step_keeps_verdicts_justified(before: [Office], after: [Office], id: OfficeId) {
-  require id < before.size, after.size == before.size, after[id].id == id
+proof fn step_keeps_verdicts_justified(
+  before: [Office],
+  after: [Office],
+  id: OfficeId,
+  cooling: Cooling,
+) {
+  require id < before.size,
+    after.size == before.size,
+    after[id].id == id,
+    after[id].cooling == cooling
   require every other in 0..before.size { other == id or identical(after[other], before[other]) }
   require after[id].follows(before[id]), decision.all_grow_into(after[id].logs, own_logs(after))
-  require every log in own_logs(before) { is_justified(log, own_logs(before)) }
+  require every log in own_logs(before) { is_justified(log, own_logs(before), cooling) }
 
-  claim every log in own_logs(after) { is_justified(log, own_logs(after)) }
+  claim every log in own_logs(after) { is_justified(log, own_logs(after), cooling) }
 
   logs = own_logs(after)
   prove decision.all_grow_into(own_logs(before), logs)
-  prove every office in 0..logs.size { is_justified(logs[office], logs) } by {
+  prove every office in 0..logs.size { is_justified(logs[office], logs, cooling) } by {
     prove every at, entry in logs[office].entries {
       if entry is :outcome(position, verdict) {
         logs[office].request(position) is some(request)
-          and decision.justifies(logs, request, verdict)
+          and decision.justifies(logs, request, verdict, cooling)
       }
     } by {
       if entry is :outcome(position, verdict) and logs[office].request(position) is some(request) {
         if at < before[office].own_log().entries.size {
           // An old verdict was justified by the logs before the step.
-          decision.evidence_lasts(own_logs(before), logs, request, verdict)
+          decision.evidence_lasts(own_logs(before), logs, request, verdict, cooling)
         } else {
           // A new one was justified by the office's copies.
-          decision.evidence_lasts(after[id].logs, logs, request, verdict)
+          decision.evidence_lasts(after[id].logs, logs, request, verdict, cooling)
         }
       }
     }
@@ -204,5 +245,5 @@ proof fn earlier_rivals_were_cleared(firm: Firm, id: RequestId, office: OfficeId
   require firm.verdict(id) is some(:accepted), office < firm.offices.size
 
   claim firm.request(id) is some(request)
-    and decision.clears(firm.offices[office].own_log(), request)
+    and decision.clears(firm.offices[office].own_log(), request, firm.cooling)
 }

@@ -15,7 +15,13 @@ type Step =
   | consult(Place)  // exchanges both ways with each peer, which lets it decide
   | restart(Place)
 
-data Filed { id: RequestId, client: Company, opponent: Company, is_withdrawn: Bool = false }
+data Filed {
+  id: RequestId,
+  client: Company,
+  opponent: Company,
+  time: Time,
+  is_withdrawn: Bool = false,
+}
 
 fn Filed.opposes(self, other: Filed) -> Bool {
   @client == other.opponent or @opponent == other.client
@@ -39,7 +45,7 @@ fn Firm.take_step(edit self, step: Step, edit filed: List<Filed>) {
   match step {
     :file(at, client, opponent, now) => {
       id = @file(at, Frozen.of(suit(client.name, opponent.name)), now)
-      filed.push(Filed { id, client, opponent })
+      filed.push(Filed { id, client, opponent, time: now })
     }
     :close(choice, now) => if not filed.is_empty() {
       edit one = filed[Int(choice) % filed.size]
@@ -59,19 +65,21 @@ fn Firm.take_step(edit self, step: Step, edit filed: List<Filed>) {
   }
 }
 
-fn Firm.turn(self, id: RequestId) -> (Stamp, OfficeId) {
+fn Firm.turn(self, id: RequestId) -> (log.Stamp, OfficeId) {
   (@request(id)?.stamp else panic("it was filed"), id.office)
 }
 
 fn Firm.is_in_the_way(self, accepted: Filed, next: Filed) -> Bool {
   close = @close_of(accepted.id) else return accepted.opposes(next)
-  accepted.opposes(next) and @turn(next.id) < (close.stamp, accepted.id.office)
+  if @turn(next.id) < (close.stamp, accepted.id.office) { return accepted.opposes(next) }
+  accepted.client == next.opponent and max(next.time - close.time, 0) < @cooling
 }
 
 test "whatever happens, the firm ends up where one clerk taking requests in turn would" (
   steps: List<Step>,
+  cooling: Reading,
 ) {
-  var firm = Firm.new(3), filed = List<Filed>()
+  var firm = Firm.new(3, cooling), filed = List<Filed>()
   for step in steps {
     firm.take_step(step, edit filed)
 
@@ -108,7 +116,7 @@ test "whatever happens, the firm ends up where one clerk taking requests in turn
 }
 
 test "nothing is decided while one office says nothing" (steps: List<Step>) {
-  var firm = Firm.new(4), filed = List<Filed>()  // The steps only involve the first three.
+  var firm = Firm.new(4, 0), filed = List<Filed>()  // The steps only involve the first three.
   for step in steps {
     firm.take_step(step, edit filed)
     for from in 0..3 { firm.exchange(from, 3) }
@@ -120,7 +128,7 @@ test "nothing is decided while one office says nothing" (steps: List<Step>) {
 }
 
 test "three offices that each oppose the next one's client accept only the first" {
-  var firm = Firm.new(3)
+  var firm = Firm.new(3, 0)
   first = firm.file(0, Frozen.of(suit("Acme", "Bolt")), 0)
   second = firm.file(1, Frozen.of(suit("Bolt", "Crux")), 0)
   third = firm.file(2, Frozen.of(suit("Crux", "Acme")), 0)

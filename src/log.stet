@@ -8,11 +8,14 @@ pub type OfficeId = Size
 // An entry's place in its log.
 pub type Position = Size
 
-// A reading of an office's clock, moved forward if need be to come after all that its log has seen.
+// A reading of an office's clock.
+pub type Time = Int
+
+// A time, moved forward if need be to come after all that its log has seen.
 pub type Stamp = Int
 
 pub data RequestId { office: OfficeId, position: Position }
-pub data Request { id: RequestId, stamp: Stamp, engagement: Frozen<Engagement> }
+pub data Request { id: RequestId, stamp: Stamp, time: Time, engagement: Frozen<Engagement> }
 
 // The order in which requests take their turn. Every office agrees on it.
 pub fn Request.precedes(self, other: Request) -> Bool {
@@ -20,7 +23,7 @@ pub fn Request.precedes(self, other: Request) -> Bool {
 }
 
 // The end of an accepted engagement, which takes a turn just as a request does.
-pub data Close { id: RequestId, stamp: Stamp }
+pub data Close { id: RequestId, stamp: Stamp, time: Time }
 
 pub fn Close.precedes(self, request: Request) -> Bool {
   @stamp < request.stamp or (@stamp == request.stamp and @id.office < request.id.office)
@@ -61,7 +64,8 @@ pub type Log {
   pub readonly entries: List<Entry> = [],
 
   // The rest are worked out from the entries.
-  pub readonly clock: Stamp = -1,               // the highest stamp
+  pub readonly clock: Stamp = -1,  // the highest stamp
+  pub readonly last_close_time: Time = 0,
   seen_through: Map<OfficeId, Stamp> = Map(),   // the highest stamp for each office
   outcome_at: Map<Position, Position> = Map(),  // where each decided request's outcome is
   close_at: Map<Position, Position> = Map(),    // where each closed request's close is
@@ -98,6 +102,15 @@ pub type Log {
         and at < later
         and @entries[at] is :outcome(_, :accepted)
         and every earlier in 0..later { @entries[earlier].is_stamped_by(close.stamp - 1) }
+    }
+  }
+
+  // The closes' times never go back, so a party's last close is the one that cools last.
+  claim every later, entry in @entries {
+    if entry is :close(close) {
+      close.time <= @last_close_time and every earlier in 0..later {
+        if @entries[earlier] is :close(other) { other.time <= close.time }
+      }
     }
   }
 
@@ -233,6 +246,25 @@ pub fn Log.last_rival_closes(self, engagement: Engagement) -> List<Close> {
   @closes.last_opposing(engagement).map(at => @close_entry(at))
 }
 
+// Whether this is one of the log's closes, and the engagement is against a client of its request.
+pub spec fn Log.closes_client(self, close: Close, engagement: Engagement) -> Bool {
+  @close_of(close.id.position) == close
+    and @request(close.id.position) is some(request)
+    and parties.turns_on_client(request.engagement.value, engagement)
+}
+
+// Closes of requests whose clients an engagement is against: the last for each of its opponents.
+pub fn Log.last_client_closes(self, engagement: Engagement) -> List<Close> {
+  claim every last in result { @closes_client(last, engagement) }
+  claim every position in 0..@entries.size {
+    if @close_of(position) is some(close) and @closes_client(close, engagement) {
+      any last in result { last.time >= close.time }
+    }
+  }
+
+  @closes.last_acting_for(engagement.opponents).map(at => @close_entry(at))
+}
+
 // Whether the log closed any of the request's rivals before its turn.
 pub fn Log.closes_rival_before(self, request: Request) -> Bool {
   @closes.first_opposing(request.engagement.value).any(at => @close_entry(at).precedes(request))
@@ -256,8 +288,10 @@ pub fn Log.admits(self, entry: Entry) -> Bool {
       and request.id.position == @entries.size
       and request.stamp > @clock
     :outcome(position, _) => @request(position) is not none and @verdict(position) is none
-    :close(close) =>
-      close.id.office == @office and @is_open(close.id.position) and close.stamp > @clock
+    :close(close) => close.id.office == @office
+      and @is_open(close.id.position)
+      and close.stamp > @clock
+      and close.time >= @last_close_time
     :acknowledgment(peer, _) => peer != @office
   }
 }
@@ -286,6 +320,7 @@ pub fn Log.append(edit self, take entry: Entry) {
       @open.remove(position, request.engagement.value)
       @closes.add(@entries.size, request.engagement.value)
       @clock = close.stamp
+      @last_close_time = close.time
     }
     :acknowledgment(peer, through) => seen = (peer, through)
   }

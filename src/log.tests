@@ -1,7 +1,12 @@
 import ./samples { suit }
 
 fn request_at(office: OfficeId, position: Position, stamp: Stamp) -> Request {
-  Request { id: RequestId { office, position }, stamp, engagement: Frozen.of(suit("Acme", "Bolt")) }
+  Request {
+    id: RequestId { office, position },
+    stamp,
+    time: stamp,
+    engagement: Frozen.of(suit("Acme", "Bolt")),
+  }
 }
 
 test "the lower stamp goes first, and then the office that's listed first" {
@@ -58,7 +63,7 @@ test "a log finds only a party's first request in each state, whatever order the
 }
 
 fn close_of(position: Position, stamp: Stamp) -> Close {
-  Close { id: RequestId { office: 0, position }, stamp }
+  Close { id: RequestId { office: 0, position }, stamp, time: stamp }
 }
 
 test "only an open request can close, and its close takes a turn" {

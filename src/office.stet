@@ -2,8 +2,8 @@
 //
 // An office's own log is all that it keeps on disk, and each step's entries are there before the
 // office sends anything more. Everything else is lost in a restart, and learned again from peers.
-import ./decision { Wait }
-import ./log { Close, Entry, Log, OfficeId, Position, Request, RequestId, Stamp }
+import ./decision { Cooling, Wait }
+import ./log { Close, Entry, Log, OfficeId, Position, Request, RequestId, Stamp, Time }
 import ./parties { Engagement }
 
 // A stretch of the sender's log. It may be lost, repeated or overtaken.
@@ -23,6 +23,7 @@ pub spec fn Message.quotes(self, log: Log) -> Bool {
 
 pub type Office {
   pub readonly id: OfficeId,
+  pub readonly cooling: Cooling,
   pub readonly logs: List<Log>,          // its own log, and as much of each peer's as it has read
   pub readonly wanted: List<Position>,   // where each peer last asked it to send its log from
   pub readonly pending: List<Position>,  // its undecided requests, oldest first
@@ -30,10 +31,12 @@ pub type Office {
   claim @id < @logs.size and decision.in_office_order(@logs)
 
 // Starts an office from its own log, which is empty the first time.
-pub fn Office.start(take own: Log, office_count: Size) -> Office {
+pub fn Office.start(take own: Log, office_count: Size, cooling: Cooling) -> Office {
   require own.office < office_count
 
-  claim result.id == old own.office and result.logs.size == office_count
+  claim result.id == old own.office
+    and result.logs.size == office_count
+    and result.cooling == cooling
   claim identical(result.own_log(), old own)
   claim every log in result.logs { log.office == result.id or log.entries.size == 0 }
 
@@ -46,7 +49,7 @@ pub fn Office.start(take own: Log, office_count: Size) -> Office {
   for office in 0..office_count { logs.push(Log.new(office)) }
   id = own.office
   logs[id] = own
-  Office { id, logs, wanted: List.filled(office_count, 0), pending }
+  Office { id, cooling, logs, wanted: List.filled(office_count, 0), pending }
 }
 
 pub fn Office.own_log(self) -> read Log { @logs[@id] }
@@ -55,7 +58,8 @@ pub fn Office.own_log(self) -> read Log { @logs[@id] }
 pub spec fn Office.has_evidence_from(self, start: Int) -> Bool {
   every at, entry in @own_log().entries {
     if at >= start and entry is :outcome(position, verdict) {
-      @own_log().request(position) is some(request) and decision.justifies(@logs, request, verdict)
+      @own_log().request(position) is some(request)
+        and decision.justifies(@logs, request, verdict, @cooling)
     }
   }
 }
@@ -63,6 +67,7 @@ pub spec fn Office.has_evidence_from(self, start: Int) -> Bool {
 // Whether the office only added to its logs since `before`, and decided nothing without evidence.
 pub spec fn Office.follows(self, before: Office) -> Bool {
   @id == before.id
+    and @cooling == before.cooling
     and decision.all_grow_into(before.logs, @logs)
     and @has_evidence_from(before.own_log().entries.size)
 }
@@ -77,18 +82,20 @@ pub spec fn Office.only_decides_from(self, start: Int) -> Bool {
   every at, entry in @own_log().entries { at < start or entry is :outcome(_, _) }
 }
 
-fn Office.next_stamp(self, now: Stamp) -> Stamp { max(now, @own_log().clock + 1) }
+fn Office.next_stamp(self, now: Time) -> Stamp { max(now, @own_log().clock + 1) }
 
-// Files a new request. `now` only sets its turn, so a wrong clock is unfair but never unsafe.
-pub fn Office.file(edit self, take engagement: Frozen<Engagement>, now: Stamp) -> RequestId {
+// Files a new request. `now` only sets its turn and whether it's in a cooling, so a wrong clock is
+// unfair but never lets two rivals be open at once.
+pub fn Office.file(edit self, take engagement: Frozen<Engagement>, now: Time) -> RequestId {
   claim @follows(old self) and @has_copies_of(old self)
   claim result.office == @id and result.position == (old self).own_log().entries.size
   claim @only_decides_from(result.position + 1)
   claim @own_log().request(result.position) is some(request)
     and identical(request.engagement, old engagement)
+    and request.time == now
 
   id = RequestId { office: @id, position: @own_log().entries.size }
-  @logs[@id].append(:request(Request { id, stamp: @next_stamp(now), engagement }))
+  @logs[@id].append(:request(Request { id, stamp: @next_stamp(now), time: now, engagement }))
   @pending.push(id.position)
   @decide_pending()  // An office with no peers has nobody to wait for.
   id
@@ -96,7 +103,7 @@ pub fn Office.file(edit self, take engagement: Frozen<Engagement>, now: Stamp) -
 
 // Closes one of its requests if it's open, or withdraws it if it's still waiting. Any other stays
 // as it is.
-pub fn Office.close(edit self, position: Position, now: Stamp) {
+pub fn Office.close(edit self, position: Position, now: Time) {
   require @own_log().request(position) is not none
 
   claim @follows(old self) and @has_copies_of(old self)
@@ -104,7 +111,7 @@ pub fn Office.close(edit self, position: Position, now: Stamp) {
   claim every at in (old self).own_log().entries.size..@own_log().entries.size {
     match @own_log().entries[at] {
       :outcome(_, _) => true
-      :close(close) => close.id.position == position
+      :close(close) => close.id.position == position and close.time >= now
       :request(_) | :acknowledgment(_, _) => false
     }
   }
@@ -120,7 +127,8 @@ pub fn Office.close(edit self, position: Position, now: Stamp) {
   } else if @own_log().is_open(position) {
     // Every pending request has an earlier turn, so this frees none of them.
     id = RequestId { office: @id, position }
-    @logs[@id].append(:close(Close { id, stamp: @next_stamp(now) }))
+    time = max(now, @own_log().last_close_time)  // The clock may have been set back.
+    @logs[@id].append(:close(Close { id, stamp: @next_stamp(now), time }))
   }
 }
 
@@ -217,7 +225,7 @@ fn Office.pending_request(self, position: Position) -> read Request {
 }
 
 fn Office.standing(self, position: Position) -> decision.Standing {
-  decision.standing(@logs, @pending_request(position))
+  decision.standing(@logs, @pending_request(position), @cooling)
 }
 
 // Why one of the pending requests hasn't been decided.
@@ -254,23 +262,24 @@ fn Office.decide_pending(edit self) {
 
 // Adding an outcome that's justified leaves the earlier ones justified too.
 proof fn outcome_keeps_evidence(before: Office, after: Office, start: Int) {
-  require after.id == before.id, decision.all_grow_into(before.logs, after.logs)
+  require after.id == before.id, after.cooling == before.cooling
+  require decision.all_grow_into(before.logs, after.logs)
   require before.has_evidence_from(start)
   require after.own_log().entries.size == before.own_log().entries.size + 1
   require after.own_log().entries.last() is some(:outcome(position, verdict))
     and before.own_log().request(position) is some(request)
-    and decision.justifies(before.logs, request, verdict)
+    and decision.justifies(before.logs, request, verdict, before.cooling)
 
   claim after.has_evidence_from(start)
 
   prove every at, entry in after.own_log().entries {
     if at >= start and entry is :outcome(position, verdict) {
       after.own_log().request(position) is some(request)
-        and decision.justifies(after.logs, request, verdict)
+        and decision.justifies(after.logs, request, verdict, after.cooling)
     }
   } by {
     if entry is :outcome(position, verdict) and after.own_log().request(position) is some(request) {
-      decision.evidence_lasts(before.logs, after.logs, request, verdict)
+      decision.evidence_lasts(before.logs, after.logs, request, verdict, after.cooling)
     }
   }
 }

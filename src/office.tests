@@ -1,18 +1,20 @@
 import ./log { Rival, Verdict }
 import ./samples { suit }
 
-fn two_offices() -> (Office, Office) { (Office.start(Log.new(0), 2), Office.start(Log.new(1), 2)) }
+fn two_offices() -> (Office, Office) {
+  (Office.start(Log.new(0), 2, 0), Office.start(Log.new(1), 2, 0))
+}
 
-fn Office.ask(edit self, client: Str, opponent: Str, now: Stamp) -> ignorable RequestId {
+fn Office.ask(edit self, client: Str, opponent: Str, now: Time) -> ignorable RequestId {
   @file(Frozen.of(suit(client, opponent)), now)
 }
 
 fn Office.hear(edit self, peer: Office) { @receive(peer.message_for(@id)) }
-fn Office.restarted(self) -> Office { Office.start(@own_log(), @logs.size) }
+fn Office.restarted(self) -> Office { Office.start(@own_log(), @logs.size, @cooling) }
 fn Office.verdict(self, id: RequestId) -> Verdict? { @own_log().verdict(id.position) }
 
 test "an office with no peers decides at once" {
-  var only = Office.start(Log.new(0), 1)
+  var only = Office.start(Log.new(0), 1, 0)
   first = only.ask("Acme", "Bolt", 0)
   second = only.ask("Crux", "Acme", 0)
   expect only.verdict(first) == :accepted
@@ -117,7 +119,7 @@ test "a withdrawal frees the requests that wait behind it, in its own office and
 }
 
 test "closing a refused request changes nothing" {
-  var only = Office.start(Log.new(0), 1)
+  var only = Office.start(Log.new(0), 1, 0)
   only.ask("Acme", "Bolt", 0)
   refused = only.ask("Crux", "Acme", 0)
   before = copy only
@@ -141,4 +143,27 @@ test "a close only frees the rivals whose turn comes after it, however late they
 
   expect paris.verdict(before) == :refused(Rival { id: ours, party: "Acme" })
   expect paris.verdict(after) == :accepted
+}
+
+test "cooling runs from a client's last close, and outlasts a restart" {
+  var only = Office.start(Log.new(0), 1, 10)
+  first = only.ask("Acme", "Bolt", 0)
+  second = only.ask("Acme", "Crux", 0)
+  only.close(second.position, 3)
+  only.close(first.position, 5)
+  only = only.restarted()
+  soon = only.ask("Dyna", "Acme", 14)
+  for_opponent = only.ask("Bolt", "Dyna", 14)
+  free = only.ask("Echo", "Acme", 15)
+  expect only.verdict(soon) == :refused(Rival { id: first, party: "Acme" })
+  expect only.verdict(for_opponent) == :accepted and only.verdict(free) == :accepted
+}
+
+test "cooling goes by the clock, even when the stamps have run ahead of it" {
+  // The close is stamped 101, and the request 102.
+  (cooling, filed, is_free) = each((10, 59, false), (10, 60, true), (0, 49, true), (1, 49, false))
+  var only = Office.start(Log.new(0), 1, cooling)
+  only.close(only.ask("Acme", "Bolt", 100).position, 50)
+  id = only.ask("Crux", "Acme", filed)
+  expect (only.verdict(id) == :accepted) == is_free
 }

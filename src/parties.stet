@@ -137,6 +137,11 @@ pub spec fn is_on_both_sides(party: Party, a: Engagement, b: Engagement) -> Bool
     or (a.opponents.family.has(party) and b.clients.family.has(party))
 }
 
+// Whether the second engagement is against one of the first one's clients.
+pub spec fn turns_on_client(a: Engagement, b: Engagement) -> Bool {
+  any party in a.clients.family { b.opponents.family.has(party) }
+}
+
 pub spec fn conflict(a: Engagement, b: Engagement) -> Bool {
   (any party in a.clients.family { b.opponents.family.has(party) })
     or (any party in b.clients.family { a.opponents.family.has(party) })

@@ -133,6 +133,23 @@ pub fn PartyIndex.first_opposing(self, engagement: Engagement) -> List<Position>
   @by_client.firsts(engagement.opponents) + @by_opponent.firsts(engagement.clients)
 }
 
+// Whether the position is listed with a client that's one of the side's parties.
+pub spec fn PartyIndex.acts_for(self, position: Position, side: Side) -> Bool {
+  any party in side.family { @by_client.has(party, position) }
+}
+
+// For each of the side's parties, the last position that's listed with it as a client.
+pub fn PartyIndex.last_acting_for(self, side: Side) -> List<Position> {
+  claim every last in result { @acts_for(last, side) }
+  claim every position: Position {
+    if @acts_for(position, side) {
+      any last in result { last >= position }
+    }
+  }
+
+  @by_client.lasts(side)
+}
+
 // For each of the engagement's parties, the last position that's listed on its other side.
 pub fn PartyIndex.last_opposing(self, engagement: Engagement) -> List<Position> {
   claim every last in result { @opposes(last, engagement) }

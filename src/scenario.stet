@@ -35,6 +35,7 @@ pub data Scenario {
   offices: List<Text>,
   spellings: Spellings,
   parents: Parents,
+  cooling: Millis,
   cues: List<Cue>,  // in order of time
 }
 
@@ -65,7 +66,12 @@ pub spec fn Scenario.agrees_with(self, lines: [List<Word>]) -> Bool {
 
 pub data Mistake { line: Int?, message: Text }
 
-type Reader { offices: List<Text> = [], parents: Parents = Parents.new(), spellings: Spellings }
+type Reader {
+  offices: List<Text> = [],
+  parents: Parents = Parents.new(),
+  spellings: Spellings,
+  cooling: Millis? = none,
+}
 
 pub fn parse(text: [Text]) -> Scenario {
   claim if succeeds and split_lines(text) returns lines { result.agrees_with(lines) }
@@ -112,7 +118,7 @@ fn read_lines(lines: [List<Word>], take spellings: Spellings) -> Scenario {
   claim if succeeds { result.agrees_with(lines) }
   claim if succeeds { (old spellings).grows_into(result.spellings) }
 
-  // The offices and parents are read first, since they hold from the start wherever they're listed.
+  // The declarations are read first, since they hold from the start wherever they're listed.
   var reader = Reader { spellings }
   reader.read_declarations(lines)
   if reader.offices.is_empty() {
@@ -123,7 +129,13 @@ fn read_lines(lines: [List<Word>], take spellings: Spellings) -> Scenario {
   check_splits_no_name(lines, reader.spellings)
   check_closes(lines, cues)
   cues.sort_by(cue => cue.time)
-  Scenario { offices: reader.offices, spellings: reader.spellings, parents: reader.parents, cues }
+  Scenario {
+    offices: reader.offices,
+    spellings: reader.spellings,
+    parents: reader.parents,
+    cooling: reader.cooling else 0,
+    cues,
+  }
 }
 
 // If there's no parties line, the spellings are left open to any party.
@@ -289,7 +301,9 @@ fn ends_with_party(words: [Word]) -> Bool {
 
 fn expected(form: Str) -> Problem { Problem { message: "expected: {form}" } }
 
-fn is_declaration(words: [Word]) -> Bool { texts(words) is ["offices" | "parent" | "parties", ..] }
+fn is_declaration(words: [Word]) -> Bool {
+  texts(words) is ["offices" | "parent" | "parties" | "cooling", ..]
+}
 
 fn is_cue(words: [Word]) -> Bool { not words.is_empty() and not is_declaration(words) }
 
@@ -312,6 +326,11 @@ fn Reader.read_declaration(edit self, words: [Word]) {
       @offices.push(name)
     }
     ["parent", ..] => @read_ownership(words)
+    ["cooling", length] => {
+      if @cooling is not none { fail Problem { message: "cooling is given twice" } }
+      @cooling = read_time(length)
+    }
+    ["cooling", ..] => fail expected("cooling TIME")
     else => {}
   }
 }
@@ -364,11 +383,11 @@ fn Reader.read_action(edit self, words: [Word]) -> Action {
     ["loss", share, ..] => :loss(read_loss(share), @scope(words[2..]))
     ["delay"] => fail expected("delay TIME [to TIME]")
     ["loss"] => fail expected("loss PERCENT")
-    ["offices" | "parent" | "parties", ..] => fail Problem {
+    ["offices" | "parent" | "parties" | "cooling", ..] => fail Problem {
       message: "{words[0].text} can't be given a time",
     }
     else => fail expected(
-      "offices, parent, parties, request, close, crash, restart, cut, heal, delay or loss"
+      "offices, parent, parties, cooling, request, close, crash, restart, cut, heal, delay or loss"
     )
   }
 }

@@ -114,7 +114,7 @@ test "quotes make anything part of a name" {
 const vocabulary: List<Text> = [
   "at", "1s", "request", "in", "x", "y", "for", "against", "and", "parent", "owns", "crash",
   "parties", "restart", "cut", "heal", "delay", "to", "between", "loss", "5%", "offices", "'", "\n",
-  "\"", "#",
+  "\"", "#", "close", "cooling",
 ]
 
 test "no jumble of words makes the reader panic" (choices: List<u8>) {
@@ -265,5 +265,17 @@ test "a second close is a mistake on the later line" {
   expect parse_text("{one_request}\nat 3s close r\n\noffices paris\n{second}") fails Mistake {
     line: some(5),
     message: "r is closed twice",
+  }
+}
+
+test "cooling is given once, anywhere, with no time of its own" {
+  expect parse_text("offices a").cooling == 0
+  expect parse_text(each("cooling 1.5s\noffices a", "offices a\ncooling 1500ms")).cooling == 1500
+  expect complaint(each("cooling", "cooling 90 d")) == "expected: cooling TIME"
+  expect complaint("cooling {each("soon", "-1s", "366d")}").contains("isn't a time")
+  expect complaint("at 1s cooling 90d") == "cooling can't be given a time"
+  expect parse_text("cooling 0s\noffices a\ncooling 0s") fails Mistake {
+    line: some(3),
+    message: "cooling is given twice",
   }
 }

@@ -100,7 +100,7 @@ fn Simulation.new(scenario: Scenario, seed: u64) -> Simulation {
 
   count = scenario.offices.size
   var simulation = Simulation {
-    firm: Firm.new(count),
+    firm: Firm.new(count, micros(scenario.cooling)),
     is_up: List.filled(count, true),
     held: List.filled(count, []),
     links: List.filled(count, List.filled(count, Link {})),

@@ -44,10 +44,7 @@ fn Story.describe(self, event: Event) -> (OfficeId?, Text) {
 
       (id.office, "{verb} {@engagement(id).name}: {@explain_verdict(id, verdict, event.time)}")
     }
-    :closed(id) => (
-      id.office,
-      "CLOSES {@engagement(id).name}: it only counts against rivals that are ahead of this close",
-    )
+    :closed(id) => (id.office, "CLOSES {@engagement(id).name}: {@explain_close(id)}")
     :left_refused(id) =>
       (id.office, "the close of {@engagement(id).name} changes nothing, as it was refused")
   }
@@ -82,7 +79,7 @@ fn Story.explain_verdict(self, id: RequestId, verdict: Verdict, time: Int) -> Te
     :accepted if @scenario.offices.size == 1 => @explain_rivals(id)
     :accepted => "every office has acknowledged it, and {@explain_rivals(id)}"
     :refused(rival) =>
-      "{@rival(rival)} {@explain_standing(rival, time)}. {@explain_conflict(id, rival)}"
+      "{@rival(rival)} {@explain_standing(id, rival, time)}. {@explain_conflict(id, rival)}"
     :withdrawn => "it was still waiting, and now counts against no request"
   }
 }
@@ -92,18 +89,30 @@ fn Story.explain_rivals(self, id: RequestId) -> Text {
   request = @request(id)
   if @simulation.firm.offices.any(office => office.own_log().closes_rival_before(request)) {
     "each accepted rival ahead of it has closed"
+      + if @scenario.cooling > 0 { ", with no cooling that applies to it" } else { "" }
   } else {
     "no rival ahead of it was accepted"
   }
 }
 
 // Why a rival counts against a request that's refused at this time.
-fn Story.explain_standing(self, rival: Rival, time: Int) -> Text {
-  if @simulation.close_times.get(rival.id) is some(closed) and closed <= time {
+fn Story.explain_standing(self, id: RequestId, rival: Rival, time: Int) -> Text {
+  if @simulation.firm.is_closed_before(rival.id, id) {
+    "closed at {@close_time(rival.id)}, and its cooling ends at {@cooling_end(rival.id)}"
+  } else if @simulation.close_times.get(rival.id) is some(closed) and closed <= time {
     "was accepted, and was still open at this request's turn"
   } else {
     "was accepted"
   }
+}
+
+fn Story.explain_close(self, id: RequestId) -> Text {
+  "it only counts against rivals that are ahead of this close"
+    + if @scenario.cooling > 0 {
+      ", and against requests that oppose its clients and are filed before {@cooling_end(id)}"
+    } else {
+      ""
+    }
 }
 
 // Says how each of the two requests is tied to the party that they're on opposite sides of.
@@ -165,7 +174,10 @@ fn Story.final_state(self, id: RequestId, to_close: Set<Text>) -> (Text, Text) {
     some(:accepted) if to_close.has(@engagement(id).name) =>
       ("accepted", "to be closed, as its office is down")
     some(:accepted) => ("accepted", "")
-    some(:refused(rival)) => ("refused", "conflicts with {@rival(rival)} over {rival.party}")
+    some(:refused(rival)) => {
+      note = if @simulation.firm.is_closed_before(rival.id, id) { ", a former client" } else { "" }
+      ("refused", "conflicts with {@rival(rival)} over {rival.party}{note}")
+    }
     some(:withdrawn) => ("withdrawn", "at {@close_time(id)}")
     none => ("waiting", @final_wait(id))
   }
@@ -194,6 +206,10 @@ fn Story.request(self, id: RequestId) -> read Request {
 fn Story.engagement(self, id: RequestId) -> read Engagement { @request(id).engagement.value }
 
 fn Story.close_time(self, id: RequestId) -> Text { seconds(@simulation.close_times[id]) }
+
+fn Story.cooling_end(self, id: RequestId) -> Text {
+  seconds(@simulation.close_times[id] + @scenario.cooling)
+}
 
 fn Story.rival(self, rival: Rival) -> Text {
   "{@engagement(rival.id).name} in {@office(rival.id.office)}"
