@@ -3,7 +3,7 @@ import random
 
 pub type OfficeCount = Int where it >= 1, "must be at least 1"
 
-pub data Recipe { offices: OfficeCount, requests: Size, faults: Size, seed: u64 }
+pub data Recipe { offices: OfficeCount, requests: Size, faults: Size, closes: Size, seed: u64 }
 
 const cities: List<Text> = [
   "london", "paris", "tokyo", "lagos", "sydney", "toronto", "lima", "oslo",
@@ -44,8 +44,16 @@ fn fault(edit rng: random.Rng, office_count: OfficeCount) -> (Text, Text) {
   }
 }
 
-// Every fault is mended in the end, so every request gets an answer.
+// The time from a request to its close. The first of every three is withdrawn if the firm has
+// another office, since no acknowledgment comes back in under 40ms.
+fn lifetime(edit rng: random.Rng, nth_close: Int) -> Int {
+  if nth_close % 3 == 0 { rng.below(40) } else { rng.between(200, 3000) }
+}
+
+// Every fault is mended in the end, so every request gets an answer unless it's withdrawn.
 pub fn generate(recipe: Recipe) -> Text {
+  require recipe.closes <= recipe.requests
+
   var rng = random.new(recipe.seed), text = "offices"
   for office in 0..recipe.offices { text.add(" {nth_name(cities, office)}") }
   text.add("\n")
@@ -67,11 +75,20 @@ pub fn generate(recipe: Recipe) -> Text {
     cues.push((time + rng.between(1, 1000), end))
   }
 
+  var requests = List<(Int, Text)>()
   for index in 0..recipe.requests {
     office = nth_name(cities, rng.below(recipe.offices))
     (ours, theirs) = two_different(edit rng, group_count)
     sides = "for {company(edit rng, ours)} against {company(edit rng, theirs)}"
-    cues.push((index * 100 + rng.below(100), "request case-{index + 1} in {office} {sides}"))
+    (time, name) = (index * 100 + rng.below(100), "case-{index + 1}")
+    cues.push((time, "request {name} in {office} {sides}"))
+    requests.push((time, name))
+  }
+
+  // The closes are drawn last, so that they change no other line.
+  rng.shuffle(edit requests)
+  for nth, (time, name) in requests[..recipe.closes] {
+    cues.push((time + lifetime(edit rng, nth), "close {name}"))
   }
 
   cues.sort_by(cue => cue.0)

@@ -24,14 +24,19 @@ data Generate {
   offices: generator.OfficeCount = 3,  // how many offices the firm has
   requests: Size = 8,                  // how many requests they get
   faults: Size = 3,                    // how many crashes and bad links there are
+  closes: Size = 0,                    // how many of the requests are closed or withdrawn
   seed: u64 = 1,                       // chooses the scenario
-}
+} where closes <= requests, "--closes is more than --requests"
 
 Options is cli.Cli { command as "COMMAND" }
 Run is cli.Cli { file as "FILE", seed as "--seed N" }
 
 Generate is cli.Cli {
-  offices as "--offices N", requests as "--requests N", faults as "--faults N", seed as "--seed N"
+  offices as "--offices N",
+  requests as "--requests N",
+  faults as "--faults N",
+  closes as "--closes N",
+  seed as "--seed N"
 }
 
 fn read_scenario(file: cli.File?) -> scenario.Scenario {
@@ -72,8 +77,8 @@ fn run(options: Run) -> u8 {
 }
 
 fn generate(options: Generate) -> u8 {
-  Generate { offices, requests, faults, seed } = options
-  text = generator.generate(generator.Recipe { offices, requests, faults, seed })
+  Generate { offices, requests, faults, closes, seed } = options
+  text = generator.generate(generator.Recipe { offices, requests, faults, closes, seed })
   io.with_stdout(add => add(text)) catch e { return report(3, "the output is incomplete: {e}") }
   0
 }

@@ -615,3 +615,34 @@ test "a close and a refusal each say when the cooling ends" with scenarios {
     ]
   })
 }
+
+test "generate adds closes of different requests, and leaves its other lines alone" (
+  offices: FewOffices,
+  closes: Few,
+  unclosed: Few,
+  faults: Few,
+  seed: u64,
+) with scenarios {
+  with_tool(() => {
+    recipe = "--offices {offices} --requests {closes + unclosed} --faults {faults} --seed {seed}"
+    input = run_command("generate {recipe} --closes {closes}").stdout
+    expect input.count(" close ") == closes
+    expect input.lines().filter(line => not line.contains(" close "))
+      == run_command("generate {recipe}").stdout.lines()
+
+    // The reader would refuse a close that's early, repeated or of an unknown request.
+    output = run_command("run --summary --seed {seed}", input: input)
+    expect output.exit_code == 0 and output.stdout.contains(" 0 waiting")
+    if offices > 1 {
+      expect output.stdout.count("withdrawn  at") >= closes.ceil_div(3)
+    }
+  })
+}
+
+test "generate closes some requests late enough, and no more than it has" with scenarios {
+  with_tool(() => {
+    input = run_command("generate --closes 8").stdout
+    expect run_command("run", input: input).stdout.contains("CLOSES")
+    expect run_command("generate --closes {each("9", "-1", "1 --requests 0")}").exit_code == 2
+  })
+}
