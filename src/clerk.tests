@@ -48,7 +48,13 @@ type Ownerships = List<Ownership> where it.size <= 3  // With more, nearly every
 
 type Place = a | b | c
 
-type Step = request(Place, Mentions, Mentions) | pause(u8) | crash(Place) | restart(Place)
+type Step =
+  | request(Place, Mentions, Mentions)
+  | close(u8)
+  | pause(u8)
+  | long_pause
+  | crash(Place)
+  | restart(Place)
 
 // The companies that are mentioned, and all that are above them.
 fn family(mentions: Mentions, ownerships: Ownerships) -> Set<Company> {
@@ -68,53 +74,124 @@ fn Case.contested(self, other: Case) -> Set<Company> {
   @clients.intersection(other.opponents).union(@opponents.intersection(other.clients))
 }
 
-// `rank` counts the requests that its office had already filed in that millisecond.
-data Filing { time: Int, rank: Int, case: Case }
+type Errand = file(Case) | close(Case)
+data Done { time: Int, errand: Errand }
 
-type Clerk { now: Int = 0, held: Map<Place, List<Case>> = Map(), filings: List<Filing> = [] }
+fn Errand.case(self) -> read Case {
+  match self {
+    :file(case) | :close(case) => case
+  }
+}
 
-fn Clerk.file(edit self, case: Case) {
-  if edit @held.get(case.place) is some(cases) { return cases.push(case) }
-  rank = @filings.count(other => other.time == @now and other.case.place == case.place)
-  @filings.push(Filing { time: @now, rank, case })
+type Clerk {
+  cooling: Int,
+  now: Int = 0,
+  held: Map<Place, List<Errand>> = Map(),
+  done: List<Done> = [],
+}
+
+fn Clerk.ask(edit self, errand: Errand) {
+  if edit @held.get(errand.case().place) is some(errands) { return errands.push(errand) }
+  @done.push(Done { time: @now, errand })
 }
 
 fn Clerk.restart(edit self, place: Place) {
-  cases = @held.swap_remove(place) else return
-  for case in cases { @file(case) }
+  errands = @held.swap_remove(place) else return
+  for errand in errands { @ask(errand) }
+}
+
+fn Clerk.close_time(self, case: Case) -> Int? {
+  @done.first_where(one => one.errand is :close(closed) and closed.name == case.name)?.time
+}
+
+// What a close finds depends on the network, so the clerk reads that from the output, and then
+// checks it against its own answer.
+fn is_told(told: [Text], verb: Str, case: Case) -> Bool {
+  told.any(line => line.contains("s {case.place.name} {verb} {case.name}: "))
+}
+
+// What takes a turn, in order. An errand's rank counts its office's earlier turns in that
+// millisecond.
+fn Clerk.turns(self, told: [Text]) -> List<Done> {
+  var turns = List<(Int, Done)>()
+  for one in @done {
+    if one.errand is :close(case) and not is_told(told, "closes", case) { continue }
+    rank = turns.count(
+      ((_, other)) => other.time == one.time
+        and other.errand.case().place == one.errand.case().place
+    )
+    turns.push((rank, one))
+  }
+
+  turns.sort_by(((rank, one)) => (one.time, rank, Int(one.errand.case().place)))
+  turns.map(turn => copy turn.1)
 }
 
 // An accepted rival, and a company that it's on the other side of.
-data Cause { rival: Case, company: Company }
+data Cause { rival: Case, company: Company, cooling_end: Int? = none }
 
-// Each request, and the causes that its refusal may name. If it has none, it's accepted.
-fn Clerk.answers(self) -> List<(Case, List<Cause>)> {
-  var accepted = List<Case>(), answers = List<(Case, List<Cause>)>()
-  for Filing { case, .. } in @filings.sorted_by(one => (one.time, one.rank, Int(one.case.place))) {
+// Each request that isn't withdrawn, and the causes that its refusal may name. If it has none, it's
+// accepted.
+fn Clerk.answers(self, told: [Text]) -> List<(Case, List<Cause>)> {
+  var open = List<Case>(), closed = List<(Case, Int)>(), answers = List<(Case, List<Cause>)>()
+  for Done { time, errand } in @turns(told) {
+    case = errand.case()
+    if errand is :close(_) {
+      open.retain(other => other.name != case.name)
+      closed.push((case, time + @cooling))
+      continue
+    }
+
+    if is_told(told, "withdraws", case) { continue }
     var causes = List<Cause>()
-    for rival in accepted {
+    for rival in open {
       for company in case.contested(rival) { causes.push(Cause { rival, company }) }
     }
 
-    if causes.is_empty() { accepted.push(case) }
+    for (rival, cooling_end) in closed {
+      if time >= cooling_end or not open.all(other => case.contested(other).is_empty()) { continue }
+      for company in rival.clients.intersection(case.opponents) {
+        causes.push(Cause { rival, company, cooling_end })
+      }
+    }
+
+    if causes.is_empty() { open.push(case) }
     answers.push((case, causes))
   }
 
   answers
 }
 
+fn seconds(millis: Int) -> Text { "{(F64(millis) / 1000.0).to_fixed(3)}s" }
+
 fn Cause.row(self, case: Case, names: Names) -> Text {
   "{case.name} {case.place.name} refused conflicts with "
     + "{@rival.name} in {@rival.place.name} over {names.printed[@company]}"
+    + if @cooling_end is none { "" } else { ", a former client" }
+}
+
+// What the refusal says of the rival, if it's told at this time.
+fn Cause.standing(self, clerk: Clerk, time: Int) -> Text {
+  closed = clerk.close_time(@rival) else return "was accepted"
+  if @cooling_end is some(end) {
+    return "closed at {seconds(closed)}, and its cooling ends at {seconds(end)}"
+  }
+
+  if time < closed {
+    "was accepted"
+  } else {
+    "was accepted, and was still open at this request's turn"
+  }
 }
 
 // Whether the line tells the refusal, and ties the right side of each request to the company.
-fn Cause.is_told(self, case: Case, names: Names, line: Str) -> Bool {
+fn Cause.is_told(self, case: Case, names: Names, clerk: Clerk, line: Str) -> Bool {
   party = names.printed[@company]
   (pro, con) = if case.clients.has(@company) { (case, @rival) } else { (@rival, case) }
   (first, some(second)) = line.cut_text(", and {con.name} is against ") else return false
+  time = line.cut('s').0.replace(".", "").to_int() else panic("an event begins with its time")
   start = "s {case.place.name} refuses {case.name}: {@rival.name} in {@rival.place.name} "
-    + "was accepted. they conflict over {party}: {pro.name} is for "
+    + "{@standing(clerk, time)}. they conflict over {party}: {pro.name} is for "
   first.contains(start) and [first, second].all(tie => tie.trim_suffix(")").ends_with(party))
 }
 
@@ -147,6 +224,7 @@ fn party_list(lines: [Mentions], edit names: Names) -> Text {
 test "from a scenario's text to its output, every answer is the clerk's" (
   ownerships: Ownerships,
   listed: List<Mentions>?,
+  cooling: u8,
   steps: List<Step>,
   seed: u64,
 ) {
@@ -156,7 +234,9 @@ test "from a scenario's text to its output, every answer is the clerk's" (
     + (if listed is some(lines) { party_list(lines, edit names) } else { "" })
   for one in ownerships { names.read(one.owned + one.owners) }
 
-  var clerk = Clerk {}, text = "delay 0ms to 200ms\nloss 30%\n", filing_lines = List<Text>()
+  var clerk = Clerk { cooling: Int(cooling) * 8 }, unclosed = List<Case>()
+  var text = "delay 0ms to 200ms\nloss 30%\ncooling {clerk.cooling}ms\n"
+  var filing_lines = List<Text>()
   for index, step in steps + Place.all.map(place => Step.restart(place)) {
     match step {
       :request(place, ours, theirs) => {
@@ -172,9 +252,17 @@ test "from a scenario's text to its output, every answer is the clerk's" (
         filing_lines.push(
           "s {place.name} files r{index}, for {names.joined(ours)} against {names.joined(theirs)}"
         )
-        clerk.file(Case { name: "r{index}", place, clients, opponents })
+        case = Case { name: "r{index}", place, clients, opponents }
+        clerk.ask(:file(case))
+        unclosed.push(case)
+      }
+      :close(choice) => if not unclosed.is_empty() {
+        case = unclosed.remove(Int(choice) % unclosed.size)
+        text.add("at {clerk.now}ms close {case.name}\n")
+        clerk.ask(:close(case))
       }
       :pause(length) => clerk.now += length
+      :long_pause => clerk.now += 1000  // Most requests are decided in this time.
       :crash(place) => {
         text.add("at {clerk.now}ms crash {place.name}\n")
         _ = clerk.held.get_or_insert(place, [])
@@ -187,19 +275,35 @@ test "from a scenario's text to its output, every answer is the clerk's" (
   }
 
   (told, rows) = output(text + declarations, seed)
-  expect rows.size == clerk.filings.size + 1
-  expect told.count(line => line.words().get(2) is some("accepts" | "refuses"))
-    == clerk.filings.size
+  answers = clerk.answers(told)
+  expect rows.size == filing_lines.size + 1
+  expect told.count(line => line.words().get(2) is some("accepts" | "refuses")) == answers.size
   for filing in filing_lines { expect told.any(line => line.ends_with(filing)) }
-  for (case, causes) in clerk.answers() {
+  for Done { errand, .. } in clerk.done {
+    case = errand.case()
+    if not is_told(told, "withdraws", case) { continue }
+    time = clerk.close_time(case) else panic("only a close withdraws a request")
+    expect rows.has("{case.name} {case.place.name} withdrawn at {seconds(time)}")
+  }
+
+  var accepted = List<Case>()
+  for (case, causes) in answers {
+    close_time = clerk.close_time(case)
+    expect is_told(told, "closes", case) == (causes.is_empty() and close_time is not none)
     if causes.is_empty() {
-      expect rows.has("{case.name} {case.place.name} accepted")
-      expect told.any(line => line.contains("s {case.place.name} accepts {case.name}: "))
+      state = if close_time is some(time) { "closed at {seconds(time)}" } else { "accepted" }
+      expect rows.has("{case.name} {case.place.name} {state}")
+      line = told.first_where(line => line.contains("s {case.place.name} accepts {case.name}: "))
+      expect line?.ends_with("no rival ahead of it was accepted")
+        == accepted.all(rival => case.contested(rival).is_empty())
+      accepted.push(case)
     } else {
       expect causes.any(
         cause => rows.has(cause.row(case, names))
-          and told.any(line => cause.is_told(case, names, line))
+          and told.any(line => cause.is_told(case, names, clerk, line))
       )
+      expect told.any(line => line.contains("the close of {case.name} changes nothing"))
+        == (close_time is not none)
     }
   }
 }

@@ -178,6 +178,7 @@ type Short = Int where 0 <= it <= 40
 
 type Step =
   | request(Place, Company, Company)
+  | close(u8)
   | pause(Short)
   | crash(Place)
   | restart(Place)
@@ -188,13 +189,18 @@ type Step =
 
 // The scenario's text, the time at which it ends, and how many requests it has.
 fn write_steps(steps: [Step]) -> (Text, Int, Int) {
-  var text = "offices a b c\n", time = 0, request_count = 0
+  var text = "offices a b c\n", time = 0, request_count = 0, unclosed = List<Int>()
   for step in steps {
     line = match step {
       :request(at, client, opponent) => {
         if client == opponent { continue }  // The reader refuses this.
         request_count += 1
+        unclosed.push(request_count)
         "request r{request_count} in {at.name} for {client.name} against {opponent.name}"
+      }
+      :close(choice) => {
+        if unclosed.is_empty() { continue }
+        "close r{unclosed.remove(Int(choice) % unclosed.size)}"
       }
       :pause(length) => {
         time += length
@@ -260,7 +266,7 @@ test "while an office is down, it doesn't change and it sends nothing" (
   }
 }
 
-test "once the faults are mended, each request is decided once, and each wait was explained" (
+test "once the faults are mended, each request gets one outcome, and each wait was explained" (
   steps: List<Step>,
   seed: u64,
 ) {
@@ -277,8 +283,37 @@ test "once the faults are mended, each request is decided once, and each wait wa
   var last_wait = Map<RequestId, Wait>()
   for event in simulation.events {
     if event.happening is :waits(id, wait) { expect last_wait.put(id, wait) != wait }
-    if event.happening is :decided(id, _) {
+    if event.happening is :decided(id, :accepted | :refused(_)) {
       expect last_wait.get(id) is some(:unacknowledged([_]) | :behind(_))
     }
   }
+}
+
+test "only a close of an accepted request takes a turn" {
+  // If the close in office a takes a turn, its request goes after the one in b.
+  (name, winner) = each(("open", "in-b"), ("lost", "in-a"), ("waiting", "in-a"))
+  simulation = simulate_text("""
+    offices a b
+    request open in a for P against Q
+    request lost in a for Q against P
+    at 999ms request waiting in a for R against S
+    at 1s close {name}
+    at 1s request in-a in a for Y against X
+    at 1s request in-b in b for X against Y
+    """)
+  expect simulation.accepted().filter(one => one.starts_with("in-")) == [winner]
+}
+
+test "a withdrawal is recorded with the new wait of a request that was behind it" {
+  simulation = simulate_text("""
+    offices a b c
+    cut b c
+    request first in b for X against Y
+    at 1s request second in a for Y against Z
+    at 2s request third in a for Z against X
+    at 3s close second
+    """)
+  expect simulation.events.last()
+      is some(Event { time: 3000, happening: :waits(_, :behind(rival)) })
+    and rival.id.office == 1
 }
