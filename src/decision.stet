@@ -138,6 +138,7 @@ fn find_rival_closed_late(log: Log, request: Request) -> Rival? {
     }
   }
 
+  if not log.has_closes() { return none }
   for close in log.last_rival_closes(request.engagement.value) {
     if close.precedes(request) { continue }
     other = closed_rival(log, close, request)
@@ -160,6 +161,7 @@ fn find_rival_cooling(log: Log, request: Request, cooling: Cooling) -> Rival? {
     none => every position in 0..log.entries.size { not cools(log, position, request, cooling) }
   }
 
+  if not log.has_closes() { return none }
   for close in log.last_client_closes(request.engagement.value) {
     if not is_cooling(close, request, cooling) { continue }
     other = closed_rival(log, close, request)

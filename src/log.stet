@@ -190,6 +190,8 @@ fn Log.close_entry(self, at: Position) -> Close {
   close
 }
 
+pub fn Log.has_closes(self) -> Bool { not @close_at.is_empty() }
+
 // Whether the request at a position was accepted, and hasn't closed.
 pub fn Log.is_open(self, position: Position) -> Bool {
   @verdict(position) is some(:accepted) and @close_of(position) is none

@@ -24,7 +24,8 @@ fn SideIndex.remove(edit self, party: Party, position: Position) {
   }
 
   edit positions = @positions[party]
-  positions.retain(at => at != position)
+  start = positions.partition_point(at => at < position)
+  positions.remove_range(start, positions.partition_point(at => at <= position))
   if positions.is_empty() { @positions.swap_remove(party) }
 }
 

@@ -1,0 +1,34 @@
+#!/bin/sh
+# Runs large scenarios with closes through the built program, $PROGRAM, and checks their totals.
+set -eu
+
+expect_totals() {
+  timeout 60 "$PROGRAM" run "$1" > out || { echo "$1: failed, or took over a minute"; exit 1; }
+  tail -n 1 out | grep -qE "$2" || { echo "$1: expected '$2', but got: $(tail -n 1 out)"; exit 1; }
+}
+
+# A long history: 50,000 requests on alternate sides of one dispute, each closed before the next.
+history() {
+  awk -v setting="$1" 'BEGIN {
+    print "offices o0 o1 o2\n" setting
+    for (i = 0; i < 50000; i++) {
+      printf "at %ds request r%d in o%d for P%d against P%d\n", i, i, i % 3, i % 2, 1 - i % 2
+      printf "at %d500ms close r%d\n", i, i
+    }
+  }' > "history, $1"
+  expect_totals "history, $1" "^0 accepted, $2\$"
+}
+
+history 'cooling 500ms' '0 refused, 0 waiting, 50000 closed, 0 withdrawn'
+history 'cooling 365d' '25000 refused, 0 waiting, 25000 closed, 0 withdrawn'
+history 'crash o2' '0 refused, 16666 waiting, 0 closed, 33334 withdrawn'
+
+# 50,000 engagements for one client are open at once, and then all close.
+awk 'BEGIN {
+  print "offices a b\nat 2d request last in b for Y against X"
+  for (i = 0; i < 50000; i++) printf "at %ds request r%d in a for X against Y\nat 1d close r%d\n", i, i, i
+}' > loyal
+expect_totals loyal '^1 accepted, 0 refused, 0 waiting, 50000 closed, 0 withdrawn$'
+
+"$PROGRAM" generate --offices 5 --requests 5000 --faults 100 --closes 5000 > brief
+expect_totals brief '^0 accepted, [0-9]+ refused, 0 waiting, '
