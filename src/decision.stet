@@ -212,7 +212,13 @@ pub fn standing(logs: [Log], request: Request, cooling: Cooling) -> Standing {
     if find_rival_closed_late(log, request) is some(rival) { return :decided(:refused(rival)) }
   }
 
-  for log in logs {
+  for done, log in logs {
+    invariant every office in 0..done {
+      every position in 0..logs[office].entries.size {
+        not cools(logs[office], position, request, cooling)
+      }
+    }
+
     if find_rival_cooling(log, request, cooling) is some(rival) { return :decided(:refused(rival)) }
   }
 
