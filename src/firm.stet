@@ -26,6 +26,8 @@ pub type Firm {
   // Each verdict is justified by the offices' whole logs, and not only by what its office had read.
   claim every log in own_logs(@offices) { is_justified(log, own_logs(@offices), @cooling) }
 
+  claim every method { @cooling == old @cooling }
+
   // Nothing is ever taken out of an office's own log, even by a restart.
   claim every method {
     decision.all_grow_into(own_logs(old @offices), own_logs(@offices))
@@ -50,6 +52,18 @@ pub spec fn Firm.adds_only(self, before: Firm, added: RequestId?) -> Bool {
   }
 }
 
+// Whether the request has been closed or withdrawn.
+pub spec fn Firm.has_ended(self, id: RequestId) -> Bool {
+  @close_of(id) is not none or @verdict(id) is some(:withdrawn)
+}
+
+// Whether every request that has ended, other than `ended`, had already done so.
+pub spec fn Firm.ends_only(self, before: Firm, ended: RequestId?) -> Bool {
+  every id: RequestId {
+    if id != ended and @has_ended(id) { before.has_ended(id) }
+  }
+}
+
 pub fn Firm.new(office_count: Size, cooling: Cooling) -> Firm {
   claim result.offices.size == office_count and result.cooling == cooling
   claim every id: RequestId { result.request(id) is none }
@@ -66,7 +80,7 @@ pub fn Firm.file(edit self, at: OfficeId, engagement: Frozen<Engagement>, now: T
   claim @request(result) is some(request)
     and identical(request.engagement, engagement)
     and request.time == now
-  claim result.office == at and @adds_only(old self, result)
+  claim result.office == at and @adds_only(old self, result) and @ends_only(old self, none)
 
   spec before = @offices
   id = @offices[at].file(engagement, now)
@@ -75,7 +89,11 @@ pub fn Firm.file(edit self, at: OfficeId, engagement: Frozen<Engagement>, now: T
 }
 
 pub fn Firm.close(edit self, id: RequestId, now: Time) {
-  claim @adds_only(old self, none)
+  claim @adds_only(old self, none) and @ends_only(old self, id)
+
+  // An open request closes, no earlier than now, and a waiting one is withdrawn.
+  claim if (old self).is_open(id) { @close_of(id) is some(close) and close.time >= now }
+  claim if (old self).verdict(id) is none { @verdict(id) is some(:withdrawn) }
 
   spec before = @offices
   @offices[id.office].close(id.position, now)
@@ -93,7 +111,7 @@ pub fn Firm.send(edit self, from: OfficeId, to: OfficeId) -> Ticket {
 
 // The message stays in flight until it's discarded, so it can be delivered more than once.
 pub fn Firm.deliver(edit self, ticket: Ticket) {
-  claim @adds_only(old self, none)
+  claim @adds_only(old self, none) and @ends_only(old self, none)
 
   message = @in_flight[ticket]
   spec before = @offices
@@ -106,7 +124,7 @@ pub fn Firm.discard(edit self, ticket: Ticket) { @in_flight.swap_remove(ticket) 
 // The office forgets everything but its own log.
 pub fn Firm.restart(edit self, id: OfficeId) {
   claim every peer, log in @offices[id].logs { peer == id or log.entries.size == 0 }
-  claim @adds_only(old self, none)
+  claim @adds_only(old self, none) and @ends_only(old self, none)
 
   @offices[id] = Office.start(@offices[id].own_log(), @offices.size, @cooling)
 }

@@ -2,7 +2,9 @@
 // them. It joins the proofs of the reader, the simulator and the firm.
 import ./lexer { Word }
 import ./log { RequestId }
-import ./meaning { action_in, asks_for, is_side, ownership_lists, request_lists, request_name }
+import ./meaning {
+  action_in, asks_for, asks_to_close, is_side, ownership_lists, request_lists, request_name,
+}
 import ./names { mentions }
 import ./parties { Side }
 import ./scenario { Scenario }
@@ -87,6 +89,21 @@ pub proof fn written_rivals_are_never_both_open(
       from_opponent.size - 1,
     )
   }
+}
+
+// A request is only closed or withdrawn if a close line names it. So with no such line for either
+// of two rivals, they're never both accepted.
+pub proof fn only_written_closes_end_a_request(
+  lines: [List<Word>],
+  script: Scenario,
+  simulation: Simulation,
+  id: RequestId,
+) {
+  require script.agrees_with(lines), identical(simulation.cues, script.cues)
+  require simulation.firm.has_ended(id)
+
+  claim simulation.firm.request(id) is some(request)
+    and any line in lines { asks_to_close(action_in(line), request.engagement.name) }
 }
 
 // The request came from some line, and no other line has its name.

@@ -31,6 +31,11 @@ pub spec fn request_name(line: [Word]) -> Text? {
   if action.size > 1 and begins_with(action, "request") { action[1].text } else { none }
 }
 
+// Whether the words are: close NAME
+pub spec fn asks_to_close(action: [Word], name: Text) -> Bool {
+  action.size == 2 and begins_with(action, "close") and action[1].text == name
+}
+
 pub spec fn has_distinct_names(lines: [List<Word>]) -> Bool {
   every later in 0..lines.size {
     every earlier in 0..later {

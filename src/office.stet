@@ -77,9 +77,11 @@ pub spec fn Office.has_copies_of(self, before: Office) -> Bool {
   every office, log in @logs { office == @id or identical(log, before.logs[office]) }
 }
 
-// Whether its own log has nothing but outcomes from `start` on.
+// Whether its own log has nothing but acceptances and refusals from `start` on.
 pub spec fn Office.only_decides_from(self, start: Int) -> Bool {
-  every at, entry in @own_log().entries { at < start or entry is :outcome(_, _) }
+  every at, entry in @own_log().entries {
+    at < start or entry is :outcome(_, :accepted | :refused(_))
+  }
 }
 
 fn Office.next_stamp(self, now: Time) -> Stamp { max(now, @own_log().clock + 1) }
@@ -110,7 +112,7 @@ pub fn Office.close(edit self, position: Position, now: Time) {
   claim not @own_log().is_open(position)
   claim every at in (old self).own_log().entries.size..@own_log().entries.size {
     match @own_log().entries[at] {
-      :outcome(_, _) => true
+      :outcome(decided, verdict) => decided == position or verdict is not :withdrawn
       :close(close) => close.id.position == position and close.time >= now
       :request(_) | :acknowledgment(_, _) => false
     }
@@ -160,11 +162,11 @@ pub fn Office.receive(edit self, message: Message) {
     if @logs[message.from].request(at) is some(request) { @own_log().vouches_for(request) }
   }
 
-  // It files and closes nothing, and only acknowledges a request that it has read.
+  // It files, closes and withdraws nothing, and only acknowledges a request that it has read.
   claim every at in (old self).own_log().entries.size..@own_log().entries.size {
     match @own_log().entries[at] {
       :request(_) | :close(_) => false
-      :outcome(_, _) => true
+      :outcome(_, verdict) => verdict is not :withdrawn
       :acknowledgment(peer, stamp) =>
         peer == message.from and @logs[peer].has_request_stamped(stamp)
     }

@@ -4,7 +4,7 @@ import time
 import ./lexer { Problem, Word }
 import ./log { OfficeId }
 import ./meaning {
-  action_in, asks_for, begins_with, has_distinct_names, has_party_list, is_listed,
+  action_in, asks_for, asks_to_close, begins_with, has_distinct_names, has_party_list, is_listed,
   keeps_to_party_list, knows_only_listed_parties, request_name,
 }
 import ./names { Spellings }
@@ -45,10 +45,20 @@ pub spec fn Cue.is_from(self, line: [Word], spellings: Spellings, parents: Paren
     and asks_for(action_in(line), engagement.value, spellings, parents)
 }
 
-// Whether the scenario has every parent and request in the lines, and no other request, and
-// each request has a name of its own.
+// Whether some line asks for each of the closes.
+pub spec fn has_only_written_closes(cues: [Cue], lines: [List<Word>]) -> Bool {
+  every cue in cues {
+    if cue.action is :close(name) {
+      any line in lines { asks_to_close(action_in(line), name) }
+    }
+  }
+}
+
+// Whether the scenario has every parent and request in the lines, and no request or close that
+// isn't in them, and each request has a name of its own.
 pub spec fn Scenario.agrees_with(self, lines: [List<Word>]) -> Bool {
   has_distinct_names(lines)
+    and has_only_written_closes(@cues, lines)
     and (every line in lines {
       if begins_with(line, "parent") { is_listed(line, @spellings, @parents) }
     })
@@ -198,11 +208,14 @@ fn Reader.read_cues(edit self, lines: [List<Word>]) -> List<Cue> {
     }
   }
 
-  claim if succeeds { has_distinct_names(lines) }
+  claim if succeeds {
+    has_distinct_names(lines) and has_only_written_closes(result, lines)
+  }
 
   var cues = List<Cue>(), request_names = Set<Text>()
   for index, line in lines {
     invariant has_distinct_names(lines[..index])
+    invariant has_only_written_closes(cues, lines)
     invariant every at in 0..index {
       if request_name(lines[at]) is some(name) { request_names.has(name) }
     }
@@ -350,6 +363,7 @@ fn Reader.read_ownership(edit self, words: [Word]) {
 
 fn Reader.read_cue(edit self, words: [Word]) -> Cue {
   claim (old @spellings).grows_into(@spellings)
+  claim if succeeds and result.action is :close(name) { asks_to_close(action_in(words), name) }
   claim if succeeds
       and (begins_with(action_in(words), "request") or result.action is :request(_, _)) {
     result.is_from(words, @spellings, @parents)
@@ -364,6 +378,7 @@ fn Reader.read_cue(edit self, words: [Word]) -> Cue {
 
 fn Reader.read_action(edit self, words: [Word]) -> Action {
   claim (old @spellings).grows_into(@spellings)
+  claim if succeeds and result is :close(name) { asks_to_close(words, name) }
   claim if succeeds and (begins_with(words, "request") or result is :request(_, _)) {
     result is :request(_, engagement) and asks_for(words, engagement.value, @spellings, @parents)
   }

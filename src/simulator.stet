@@ -62,6 +62,17 @@ pub type Simulation {
     }
   }
 
+  // A request is only closed or withdrawn if the scenario says so.
+  claim every id: RequestId {
+    if @firm.has_ended(id) {
+      @firm.request(id) is some(request) and is_to_close(@cues, request.engagement.name)
+    }
+  }
+
+  claim every name, id in @ids {
+    @firm.request(id) is some(request) and request.engagement.name == name
+  }
+
   claim every at, errands in @held {
     every errand in errands { errand.is_from(@cues, at) }
   }
@@ -78,12 +89,23 @@ pub spec fn is_requested(cues: [Cue], at: Int, engagement: Engagement) -> Bool {
   }
 }
 
+pub spec fn is_to_close(cues: [Cue], name: Text) -> Bool {
+  any cue in cues { cue.action is :close(closed) and closed == name }
+}
+
 spec fn Errand.is_from(self, cues: [Cue], at: Int) -> Bool {
-  if self is :file(engagement) { is_requested(cues, at, engagement.value) }
+  match self {
+    :file(engagement) => is_requested(cues, at, engagement.value)
+    :close(name) => is_to_close(cues, name)
+  }
 }
 
 spec fn Job.is_from(self, cues: [Cue]) -> Bool {
-  if self is :play(:request(at, engagement)) { is_requested(cues, at, engagement.value) }
+  match self {
+    :play(:request(at, engagement)) => is_requested(cues, at, engagement.value)
+    :play(:close(name)) => is_to_close(cues, name)
+    else => true
+  }
 }
 
 // Runs until the scenario is over and no message could change anything more.
@@ -176,7 +198,7 @@ fn Simulation.ask(edit self, at: OfficeId, errand: Errand) {
 
   match errand {
     :file(engagement) => @file(at, engagement)
-    :close(name) => @close(@ids[name])
+    :close(name) => @close(name)
   }
 }
 
@@ -193,7 +215,10 @@ fn Simulation.file(edit self, at: OfficeId, engagement: Frozen<Engagement>) {
   @wake_office(at)
 }
 
-fn Simulation.close(edit self, id: RequestId) {
+fn Simulation.close(edit self, name: Text) {
+  proved require is_to_close(@cues, name)
+
+  id = @ids[name]
   own_size = @log_size(id.office)
   @firm.close(id, micros(@now))
   @close_times[id] = @now
