@@ -2,13 +2,13 @@
 
 A law firm's offices must never take opposite sides. This program has the rules by which each office
 decides its own requests from the logs that the offices exchange, and a simulator that plays them
-over a bad network and explains every acceptance, refusal and wait.
+over a bad network and explains every acceptance, refusal, wait and close.
 
     stet build                                  # writes tmp/main
     tmp/main run scenarios/race.txt             # two rivals cross in flight
     tmp/main run scenarios/race.txt --seed 2    # the same, with other delays
     tmp/main run scenarios/outage.txt           # an office goes silent, with an unseen rival
-    tmp/main generate --offices 5 --requests 40 --faults 9 --seed 7 | tmp/main run --summary
+    tmp/main generate --offices 5 --requests 40 --faults 9 --closes 12 --seed 7 | tmp/main run --summary
 
 `run` prints what happens as it happens, in lines such as this one, and then how each request ended.
 `--summary` prints only the ending.
@@ -24,11 +24,13 @@ Two engagements conflict if one acts for a party and the other opposes it, count
 company above a party as that party too.
 
 1. An office writes each new request in its own log, stamped with the time, or later if need be to
-   come after every request that it has filed or acknowledged. Requests take turns by their stamps.
+   come after all that it has filed, closed or acknowledged. Requests and closes take turns by their
+   stamps.
 2. It keeps sending its log to each peer. When it reads a new request, it logs an acknowledgment.
-3. A request waits until every peer's log has acknowledged it. Whatever a peer files after that has
-   a later turn, so the office has now seen every request that's ahead of this one.
-4. It's refused if a rival ahead of it was accepted, waits if one is undecided, and else is accepted.
+3. A request waits until every peer's log has acknowledged it. Whatever a peer files or closes after
+   that has a later turn, so the office has now seen all that's ahead of this one.
+4. It's refused if a rival ahead of it was accepted and, at its turn, hadn't closed or was still
+   cooling. Otherwise it waits if a rival ahead of it is undecided, and else is accepted.
 
 An office keeps only its own log through a restart. The price of never guessing is that one silent
 office holds up every new request in the firm.
@@ -37,6 +39,7 @@ office holds up every new request in the firm.
     offices london paris tokyo                  # A comment starts with #.
     parties Acme and Acme Rail and Acme Air and Bolt and Crux and "Marks and Sparks"
     parent Acme owns Acme Rail and Acme Air
+    cooling 90d
     delay 10ms to 300ms
     loss 20% between paris tokyo
     request claim in london for Acme Rail and Crux against Bolt
@@ -45,10 +48,29 @@ office holds up every new request in the firm.
     at 1s cut london paris
     at 2s restart tokyo
     at 1m heal london paris
+    at 30d close claim
 
-Any line but `offices`, `parties` and `parent` may begin with `at TIME`, and happens at 0 otherwise.
-`delay` takes one time or a range, and is 20ms to 80ms at first. `delay` and `loss` apply to every
-link unless they end with `between`. NOTES.md has the finer points.
+Any line but `offices`, `parties`, `parent` and `cooling` may begin with `at TIME`, and happens at 0
+otherwise. `delay` takes one time or a range, and is 20ms to 80ms at first. `delay` and `loss` apply
+to every link unless they end with `between`. NOTES.md has the finer points.
+
+`close NAME` goes to that request's office, and needs no acknowledgment. An accepted request is
+**closed**, a waiting one is **withdrawn**, and a refused one stays refused. It's a mistake to close
+an unknown request, to close one twice, or to close one before it's requested.
+
+`cooling TIME` may appear once, anywhere, and is 0 by default. A closed engagement still refuses a
+request against one of its clients that's filed less than that long after the close was carried out.
+Merely acting for its former opponent is free at once, and a withdrawn request has no cooling.
+
+    claim  london  closed     at 2.000s
+    bid    paris   withdrawn  at 3.000s
+    reply  paris   refused    conflicts with claim in london over Acme, a former client
+    lease  tokyo   accepted   to be closed, as its office is down
+    1 accepted, 1 refused, 0 waiting, 1 closed, 1 withdrawn
+
+The last two totals are only printed if the scenario has a `close` line. `generate --closes N` adds
+closes for N different requests, a third of them soon enough to withdraw them if there's more than
+one office.
 
 There may be any number of `parties` lines, anywhere, and together they make one list. If there's a
 list, a party in a `request` or `parent` line that isn't on it is a mistake, and each party is
@@ -73,16 +95,24 @@ These hold for any number of offices, with any messages delayed, lost, repeated 
 restarts and any clock readings (src/firm.stet). They assume that offices don't lie, and that an
 office's log is on its disk before it's sent.
 
-- Two conflicting engagements are never both accepted.
-- No request is decided until each other office has logged an acknowledgment of it.
+- Two conflicting engagements are never open at the same time. If both have been accepted, one was
+  closed before the other's turn.
+- A request against a closed engagement's client, with a later turn than that engagement, is never
+  accepted if it was filed before the cooling ended. That goes by the two offices' own clocks.
+- No request is accepted or refused until each other office has logged an acknowledgment of it.
 - Every refusal names a request that was accepted, and a party that's on opposite sides of the two.
-- Nothing is taken out of an office's own log, and no verdict changes.
+  If that request had closed by the refused one's turn, it was still cooling, and the party is on its
+  clients' side and the refused one's opponents' side.
+- A close ends an open request and withdraws a waiting one. Nothing else ends a request.
+- Nothing is taken out of an office's own log, and no verdict changes. So a restart loses no close or
+  withdrawal that was carried out, and a withdrawn request is never accepted or refused.
 
 The first is also proved of a scenario's own words, through the reader and the simulator
-(src/guarantee.stet). If two `request` lines are both accepted, no client of one is an opponent of
-the other, or leads up to the same company as one through `parent` lines. That counts every name in
-every list. The proof starts once the lines are split into words, takes the rule for matching two
-spellings as given, and stops at the verdicts in the offices' logs.
+(src/guarantee.stet). Say that two `request` lines are both accepted, and that a client of one is an
+opponent of the other, or leads up to the same company as one through `parent` lines. Then one was
+closed before the other's turn, and a `close` line names it. That counts every name in every list.
+The proof starts once the lines are split into words, takes the rule for matching two spellings as
+given, and stops at the verdicts and closes in the offices' logs.
 
 A scenario with a `parties` line is only read if every name in its `request` and `parent` lines
 matches a name in a `parties` line (src/scenario.stet). This too starts from the words, and takes the
@@ -102,15 +132,19 @@ And of the parts:
   naming them all, or for a rival ahead of it whose outcome hasn't been read (src/decision.stet).
 
 ## What's only tested
-- That every request is filed and gets an answer once the faults are mended, and that the printed
-  answers are those of one clerk who takes the requests in turn (src/clerk.tests).
+- That every request is filed and gets an answer or is withdrawn once the faults are mended, and that
+  the printed answers are those of one clerk who takes the requests and closes in turn
+  (src/clerk.tests).
+- That every `close` line is carried out, at its time or in order after a restart, and that the
+  offices are given the scenario's cooling and the right time.
 - Splitting a line into words and a comment, matching the spellings of a name, and refusing what
   could be misread (src/lexer.tests, src/names.tests).
 - That adding a list of all the parties changes no verdict, which spelling is printed, and what's
   said of a party that isn't listed.
-- The rest of the reader: that it accepts a sound scenario, adds no ownership of its own, and reads
-  offices, times and faults.
-- What the simulator does for a delay, a loss, a cut, a crash or a restart, and how it stamps requests.
+- The rest of the reader: that it accepts a sound scenario, adds no ownership of its own, refuses a
+  wrong close, and reads offices, times, the cooling and faults.
+- What the simulator does for a delay, a loss, a cut, a crash or a restart, and how it stamps
+  requests and closes.
 - The generator, and the printed explanations and summary. The proof about refusals is of what's
   logged, so it's only tested that the printed line names the same request and party.
 
@@ -120,5 +154,6 @@ never panics, and the proofs are about runs that finish.
 ## Size
 With 5 offices and 100 faults, 5,000 generated requests take under a second. With 1,000 faults,
 50,000 take about 25 s and 320 MB, since an office reads every log again after a restart. 150,000 on
-the two sides of one dispute take a few seconds. Time grows with the square of the number of requests
-that wait behind rivals at once: 5,000 take about 5 s.
+the two sides of one dispute take a few seconds, and so do 50,000 that are each closed before the
+next. Time grows with the square of the number of requests that wait behind rivals at once: 5,000
+take about 5 s.
