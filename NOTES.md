@@ -39,8 +39,8 @@
 - Within one millisecond, every office's first request takes its turn, in the order in which the
   offices are listed, then every office's second, and so on. Each is stamped a microsecond after the
   last, so an office's 1,001st counts as its first of the next millisecond.
-- If several rivals stand in a request's way, its refusal names one of them, and one that was still
-  open before one that was cooling. So another cooling may end later than the one that it gives.
+- If several rivals stand in a request's way, its refusal names one of them. So when the cooling that
+  it gives has ended, another rival may still be open or cooling.
 - An office that's down holds its requests and closes, and carries them out in order when it restarts.
 - After a restart, an office's undecided requests wait until it has read their acknowledgments again.
 - `restart` of an office that's up is a crash and a restart at once.

@@ -149,7 +149,7 @@ fn Clerk.answers(self, told: [Text]) -> List<(Case, List<Cause>)> {
     }
 
     for (rival, cooling_end) in closed {
-      if time >= cooling_end or not open.all(other => case.contested(other).is_empty()) { continue }
+      if time >= cooling_end { continue }
       for company in rival.clients.intersection(case.opponents) {
         causes.push(Cause { rival, company, cooling_end })
       }

@@ -167,3 +167,17 @@ test "cooling goes by the clock, even when the stamps have run ahead of it" {
   id = only.ask("Crux", "Acme", filed)
   expect (only.verdict(id) == :accepted) == is_free
 }
+
+test "a cooling rival refuses a request without waiting for an undecided one" {
+  var london = Office.start(Log.new(0), 2, 10), paris = Office.start(Log.new(1), 2, 10)
+  former = london.ask("Acme", "Bolt", 0)
+  paris.hear(london)
+  london.hear(paris)
+  london.close(former.position, 1)
+  undecided = london.ask("Acme", "Crux", 2)
+  reply = paris.ask("Dyna", "Acme", 3)
+  london.hear(paris)
+  paris.hear(london)
+  expect london.verdict(undecided) is none
+  expect paris.verdict(reply) == :refused(Rival { id: former, party: "Acme" })
+}
