@@ -1,8 +1,10 @@
 # Notes
 
 ## Open questions about the spec
-- **May a cooling be longer than 365 days?** Taken as no, since it's a time like any other in a
-  scenario. So `cooling 2y` is a mistake.
+- **What if a rival was accepted while an engagement was closed?** The ticket for `reopen` doesn't
+  say, and simply reopening it would break rules 1, 3 and 10. So a reopen is checked as a new request
+  would be: it takes a turn, waits for every acknowledgment, and may be refused. The engagement then
+  stays closed.
 
 ## Rules that must always hold
 1. Two conflicting engagements are never open at the same time: the second is only accepted once the
@@ -13,14 +15,18 @@
    acknowledged it.
 4. Every refusal names the party that caused it, and a rival request that was really accepted and
    that, at the request's turn, hadn't closed or was still cooling.
-5. A decision is final, and a restart loses no request, decision, close or withdrawal.
+5. A decision is final, and a restart loses no request, decision, close, withdrawal or reopen.
 6. Once every office is up and can reach the others, every request that isn't withdrawn gets its
    answer.
-7. Every acceptance, refusal, wait and close is explained.
+7. Every acceptance, refusal, wait, close and reopen is explained.
 8. A scenario with a list of parties never runs if it names a party that isn't on it.
 9. Adding a list of all of a scenario's parties changes no verdict.
 10. No request against a former client is accepted if it was filed during the cooling.
 11. A withdrawn request is never accepted or refused, and counts against no request.
+12. A reopened engagement has exactly the parties that it had before.
+13. Reopening or closing again never changes the reason given for an earlier refusal.
+
+In rules 1 to 4, 6 and 10, a reopen counts as a request.
 
 ## Other rules
 - Conflicts go by parties, whatever the matter: two requests conflict whenever one acts for a party
@@ -35,13 +41,22 @@
   the withdrawal.
 - Cooling goes by the times at which the close was carried out and the request was filed, and not by
   their stamps. A held request is filed when its office restarts. A cooling of 0 refuses nothing.
-- If a request is closed twice, the mistake is on the later line, whatever their times.
+- If a request is closed twice with no reopen between, the mistake is on the later line, whatever
+  their times.
+- A close never withdraws a reopen. If the reopen is still waiting, the close takes its turn at once,
+  and the reopen is still decided. If that's accepted, the engagement counts as open between the two
+  turns, and cools from that close. Meanwhile it only holds up the requests that it would then refuse.
+- A refused reopen leaves the engagement's last close and cooling as they were. The close that follows
+  it takes a turn but changes nothing, and the next reopen is checked afresh.
+- An engagement whose reopen is undecided is still cooling, so it may refuse a request as a former
+  client without waiting for that outcome.
 - Within one millisecond, every office's first request takes its turn, in the order in which the
   offices are listed, then every office's second, and so on. Each is stamped a microsecond after the
   last, so an office's 1,001st counts as its first of the next millisecond.
 - If several rivals stand in a request's way, its refusal names one of them. So when the cooling that
   it gives has ended, another rival may still be open or cooling.
-- An office that's down holds its requests and closes, and carries them out in order when it restarts.
+- An office that's down holds its requests, closes and reopens, and carries them out in order when it
+  restarts.
 - After a restart, an office's undecided requests wait until it has read their acknowledgments again.
 - `restart` of an office that's up is a crash and a restart at once.
 - Offices don't pass on each other's logs, so a cut link holds up the requests at both of its ends.
