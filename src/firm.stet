@@ -100,6 +100,27 @@ pub fn Firm.close(edit self, id: RequestId, now: Time) {
   proof step_keeps_verdicts_justified(before, @offices, id.office, @cooling)
 }
 
+// Returns the id under which the reopen is decided, and later closed.
+pub fn Firm.reopen(edit self, id: RequestId, now: Time) -> RequestId? {
+  claim @adds_only(old self, result) and @ends_only(old self, none)
+
+  // Only a closed request is filed again, and with just the engagement that it had.
+  claim (result is none) == ((old self).close_of(id) is none)
+  claim if result is some(again) {
+    again.office == id.office
+      and (old self).request(id) is some(closed)
+      and @request(again) is some(request)
+      and identical(request.engagement, closed.engagement)
+      and request.time == now
+      and request.reopens == id.position
+  }
+
+  spec before = @offices
+  again = @offices[id.office].reopen(id.position, now)
+  proof step_keeps_verdicts_justified(before, @offices, id.office, @cooling)
+  again
+}
+
 pub fn Firm.send(edit self, from: OfficeId, to: OfficeId) -> Ticket {
   require from != to
 

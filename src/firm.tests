@@ -7,7 +7,8 @@ type Reading = Int where 0 <= it <= 5
 
 type Step =
   | file(Place, Company, Company, Reading)
-  | close(u8, Reading)  // any request, even one that has been closed
+  | close(u8, Reading)   // any request, even one that has been closed
+  | reopen(u8, Reading)  // any request, even one that hasn't been closed
   | send(Place, Place)
   | deliver(u8)  // any message that hasn't been lost, even a stale one or one that came before
   | lose(u8)
@@ -52,6 +53,12 @@ fn Firm.take_step(edit self, step: Step, edit filed: List<Filed>) {
       if @verdict(one.id) is none { one.is_withdrawn = true }
       @close(one.id, now)
       expect (@close_of(one.id) is not none) == (@verdict(one.id) is some(:accepted))
+    }
+    :reopen(choice, now) => if not filed.is_empty() {
+      one = copy filed[Int(choice) % filed.size]
+      again = @reopen(one.id, now)
+      expect (again is none) == (@close_of(one.id) is none)
+      if again is some(id) { filed.push(Filed { ..one, id, time: now }) }
     }
     :send(from, to) => if from != to { _ = @send(from, to) }
     :deliver(choice) => if @any_ticket(choice) is some(ticket) { @deliver(ticket) }

@@ -15,7 +15,16 @@ pub type Time = Int
 pub type Stamp = Int
 
 pub data RequestId { office: OfficeId, position: Position }
-pub data Request { id: RequestId, stamp: Stamp, time: Time, engagement: Frozen<Engagement> }
+
+// A reopen is logged as a request of its own, since rivals may have been accepted since the close.
+// It gets its own outcome and close, so all that was logged of the earlier one stays true.
+pub data Request {
+  id: RequestId,
+  stamp: Stamp,
+  time: Time,
+  engagement: Frozen<Engagement>,
+  reopens: Position? = none,  // the engagement's previous request in the same log
+}
 
 // The order in which requests take their turn. Every office agrees on it.
 pub fn Request.precedes(self, other: Request) -> Bool {

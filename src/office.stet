@@ -86,21 +86,35 @@ pub spec fn Office.only_decides_from(self, start: Int) -> Bool {
 
 fn Office.next_stamp(self, now: Time) -> Stamp { max(now, @own_log().clock + 1) }
 
-// Files a new request. `now` only sets its turn and whether it's in a cooling, so a wrong clock is
+// Files a request. `now` only sets its turn and whether it's in a cooling, so a wrong clock is
 // unfair but never lets two rivals be open at once.
-pub fn Office.file(edit self, take engagement: Frozen<Engagement>, now: Time) -> RequestId {
+pub fn Office.file(
+  edit self,
+  take engagement: Frozen<Engagement>,
+  now: Time,
+  reopens: Position? = none,
+) -> RequestId {
   claim @follows(old self) and @has_copies_of(old self)
   claim result.office == @id and result.position == (old self).own_log().entries.size
   claim @only_decides_from(result.position + 1)
   claim @own_log().request(result.position) is some(request)
     and identical(request.engagement, old engagement)
     and request.time == now
+    and request.reopens == reopens
 
   id = RequestId { office: @id, position: @own_log().entries.size }
-  @logs[@id].append(:request(Request { id, stamp: @next_stamp(now), time: now, engagement }))
+  stamp = @next_stamp(now)
+  @logs[@id].append(:request(Request { id, stamp, time: now, engagement, reopens }))
   @pending.push(id.position)
   @decide_pending()  // An office with no peers has nobody to wait for.
   id
+}
+
+// Files the engagement of a closed request again. Any other stays as it is.
+pub fn Office.reopen(edit self, position: Position, now: Time) -> RequestId? {
+  if @own_log().close_of(position) is none { return none }
+  closed = @own_log().request(position) else panic("a close follows its request")
+  @file(closed.engagement, now, reopens: position)
 }
 
 // Closes one of its requests if it's open, or withdraws it if it's still waiting. Any other stays

@@ -181,3 +181,69 @@ test "a cooling rival refuses a request without waiting for an undecided one" {
   expect london.verdict(undecided) is none
   expect paris.verdict(reply) == :refused(Rival { id: former, party: "Acme" })
 }
+
+fn Office.ask_again(edit self, id: RequestId, now: Time) -> ignorable RequestId {
+  @reopen(id.position, now) else panic("it was closed")
+}
+
+// Two offices, the first of which has accepted Acme against Bolt, and closed it at 1.
+fn after_a_close(cooling: Cooling) -> (Office, Office, RequestId) {
+  var london = Office.start(Log.new(0), 2, cooling), paris = Office.start(Log.new(1), 2, cooling)
+  id = london.ask("Acme", "Bolt", 0)
+  paris.hear(london)
+  london.hear(paris)
+  london.close(id.position, 1)
+  (london, paris, id)
+}
+
+fn settle(edit london: Office, edit paris: Office) {
+  for _ in 0..4 {
+    paris.hear(london)
+    london.hear(paris)
+  }
+}
+
+test "a reopen waits for acknowledgment, outlasts a restart, and then blocks rivals" {
+  var (london, paris, closed) = after_a_close(0)
+  again = london.ask_again(closed, 2)
+  if each(false, true) { london = london.restarted() }
+  expect london.wait(again.position) == :unacknowledged([1])
+
+  reply = paris.ask("Bolt", "Crux", 3)
+  settle(edit london, edit paris)
+  expect london.own_log().is_open(again.position)
+  expect paris.verdict(reply) == :refused(Rival { id: again, party: "Bolt" })
+}
+
+test "a reopen is refused for a rival that its office hadn't seen" {
+  var (london, paris, closed) = after_a_close(0)
+  reply = paris.ask("Crux", "Acme", 2)
+  again = london.ask_again(closed, 3)
+  settle(edit london, edit paris)
+  expect paris.verdict(reply) == :accepted
+  expect london.verdict(again) == :refused(Rival { id: reply, party: "Acme" })
+}
+
+test "a reopen is refused while its opponent is a former client" {
+  var only = Office.start(Log.new(0), 1, 10)
+  closed = only.ask("Acme", "Bolt", 0)
+  only.close(closed.position, 1)
+  lease = only.ask("Bolt", "Crux", 2)
+  only.close(lease.position, 3)
+  (now, verdict) = each((12, Verdict.refused(Rival { id: lease, party: "Bolt" })), (13, :accepted))
+  again = only.ask_again(closed, now)
+  expect only.verdict(again) == verdict
+}
+
+test "reopening a request that isn't closed changes nothing" {
+  var (london, paris) = two_offices()
+  open = london.ask("Acme", "Bolt", 0)
+  refused = london.ask("Crux", "Acme", 1)
+  withdrawn = london.ask("Dyna", "Echo", 2)
+  london.close(withdrawn.position, 3)
+  settle(edit london, edit paris)
+  waiting = london.ask("Flint", "Gale", 4)
+  before = copy london
+  expect london.reopen(each(open, refused, withdrawn, waiting).position, 9) is none
+  expect london == before
+}
