@@ -47,13 +47,18 @@ pub spec fn cools(log: Log, position: Position, request: Request, cooling: Cooli
     and request.time < close.time + cooling
 }
 
+// Whether the request at this position was closed before the turn of `request`, and isn't cooling.
+pub spec fn is_past(log: Log, position: Position, request: Request, cooling: Cooling) -> Bool {
+  is_closed_before(log, position, request) and not cools(log, position, request, cooling)
+}
+
 // Whether the log shows that each of the request's rivals in it was refused or withdrawn, or has
 // closed and isn't cooling.
 pub spec fn clears(log: Log, request: Request, cooling: Cooling) -> Bool {
   every position in 0..log.entries.size {
     if has_rival_at(log, position, request) {
       log.verdict(position) is some(:refused(_) | :withdrawn)
-        or (is_closed_before(log, position, request) and not cools(log, position, request, cooling))
+        or is_past(log, position, request, cooling)
     }
   }
 }
@@ -89,21 +94,43 @@ pub spec fn justifies(logs: [Log], request: Request, verdict: Verdict, cooling: 
   }
 }
 
+fn closed_request(log: Log, close: Close) -> read Request {
+  log.request(close.id.position) else panic("a close follows its request")
+}
+
+// Whether the request at this position, if it's accepted, is still open or cooling at the turn of
+// `request`. A reopen can be closed before it's decided, and then only holds up such requests.
+fn lasts_until(log: Log, position: Position, request: Request, cooling: Cooling) -> Bool {
+  close = log.close_of(position) else return true
+  not close.precedes(request)
+    or (is_cooling(close, request, cooling)
+      and closed_request(log, close).engagement.clients.shared_party(request.engagement.opponents)
+        is not none)
+}
+
 // One of the request's rivals in the log that's in this state. Stamps rise through a log, so if a
 // party's first request doesn't come ahead of this one, none of its others do.
-fn find_rival(log: Log, request: Request, state: Blocking) -> Rival? {
+fn find_rival(log: Log, request: Request, state: Blocking, cooling: Cooling) -> Rival? {
   claim match result {
     some(rival) => rival.id.office == log.office
       and log.is_in_state(rival.id.position, state)
+      and not is_past(log, rival.id.position, request, cooling)
       and log.request(rival.id.position) is some(other)
       and other.precedes(request)
       and parties.is_on_both_sides(rival.party, other.engagement.value, request.engagement.value)
     none => every position in 0..log.entries.size {
-      if has_rival_at(log, position, request) { not log.is_in_state(position, state) }
+      if has_rival_at(log, position, request) and log.is_in_state(position, state) {
+        is_past(log, position, request, cooling)
+      }
     }
   }
 
-  for position in log.opposing(request.engagement.value, state) {
+  firsts = log.opposing(
+    request.engagement.value,
+    state,
+    position => lasts_until(log, position, request, cooling),
+  )
+  for position in firsts {
     other = log.request(position) else panic("only requests are indexed")
     if not other.precedes(request) { continue }
     party = parties.contested_party(other.engagement.value, request.engagement.value)
@@ -114,15 +141,8 @@ fn find_rival(log: Log, request: Request, state: Blocking) -> Rival? {
   none
 }
 
-// The engagement that a rival's close ended. A rival with a later turn can't have been accepted
-// while the request waits, so it can't have closed either.
-fn closed_rival(log: Log, close: Close, request: Request) -> read Request {
-  other = log.request(close.id.position) else panic("a close follows its request")
-  if not other.precedes(request) { panic("a later rival waits for this request") }
-  other
-}
-
-// One of the request's rivals in the log that has closed, but only after the request's turn.
+// One of the request's accepted rivals in the log that has closed, but only after the request's
+// turn.
 fn find_rival_closed_late(log: Log, request: Request) -> Rival? {
   claim match result {
     some(rival) => rival.id.office == log.office
@@ -132,16 +152,18 @@ fn find_rival_closed_late(log: Log, request: Request) -> Rival? {
       and other.precedes(request)
       and parties.is_on_both_sides(rival.party, other.engagement.value, request.engagement.value)
     none => every position in 0..log.entries.size {
-      if has_rival_at(log, position, request) and log.close_of(position) is some(close) {
+      if has_rival_at(log, position, request)
+          and log.verdict(position) is some(:accepted)
+          and log.close_of(position) is some(close) {
         close.precedes(request)
       }
     }
   }
 
   if not log.has_closes() { return none }
-  for close in log.last_rival_closes(request.engagement.value) {
+  for close in log.last_rival_closes(request) {
     if close.precedes(request) { continue }
-    other = closed_rival(log, close, request)
+    other = closed_request(log, close)
     party = parties.contested_party(other.engagement.value, request.engagement.value)
       else panic("the index only finds rivals")
     return Rival { id: other.id, party }
@@ -150,7 +172,8 @@ fn find_rival_closed_late(log: Log, request: Request) -> Rival? {
   none
 }
 
-// One of the request's rivals in the log that's still cooling for a client that it's against.
+// One of the request's accepted rivals in the log that's still cooling for a client that it's
+// against.
 fn find_rival_cooling(log: Log, request: Request, cooling: Cooling) -> Rival? {
   claim match result {
     some(rival) => rival.id.office == log.office
@@ -158,13 +181,15 @@ fn find_rival_cooling(log: Log, request: Request, cooling: Cooling) -> Rival? {
       and is_former_client(log, rival, request, cooling)
       and log.request(rival.id.position) is some(other)
       and other.precedes(request)
-    none => every position in 0..log.entries.size { not cools(log, position, request, cooling) }
+    none => every position in 0..log.entries.size {
+      if log.accepts_ahead_of(position, request) { not cools(log, position, request, cooling) }
+    }
   }
 
   if not log.has_closes() { return none }
-  for close in log.last_client_closes(request.engagement.value) {
+  for close in log.last_client_closes(request) {
     if not is_cooling(close, request, cooling) { continue }
-    other = closed_rival(log, close, request)
+    other = closed_request(log, close)
     party = other.engagement.clients.shared_party(request.engagement.opponents)
       else panic("the index only finds clients")
     return Rival { id: other.id, party }
@@ -195,7 +220,9 @@ pub fn standing(logs: [Log], request: Request, cooling: Cooling) -> Standing {
   }
 
   claim if result is :waiting(:behind(rival)) {
-    is_rival(logs, rival, request) and logs[rival.id.office].verdict(rival.id.position) is none
+    is_rival(logs, rival, request)
+      and logs[rival.id.office].verdict(rival.id.position) is none
+      and not is_past(logs[rival.id.office], rival.id.position, request, cooling)
   }
 
   var silent = List<OfficeId>()
@@ -208,14 +235,16 @@ pub fn standing(logs: [Log], request: Request, cooling: Cooling) -> Standing {
   if not silent.is_empty() { return :waiting(:unacknowledged(silent)) }
 
   for log in logs {
-    if find_rival(log, request, :open) is some(rival) { return :decided(:refused(rival)) }
+    if find_rival(log, request, :open, cooling) is some(rival) { return :decided(:refused(rival)) }
     if find_rival_closed_late(log, request) is some(rival) { return :decided(:refused(rival)) }
   }
 
   for done, log in logs {
     invariant every office in 0..done {
       every position in 0..logs[office].entries.size {
-        not cools(logs[office], position, request, cooling)
+        if logs[office].accepts_ahead_of(position, request) {
+          not cools(logs[office], position, request, cooling)
+        }
       }
     }
 
@@ -223,7 +252,9 @@ pub fn standing(logs: [Log], request: Request, cooling: Cooling) -> Standing {
   }
 
   for log in logs {
-    if find_rival(log, request, :undecided) is some(rival) { return :waiting(:behind(rival)) }
+    if find_rival(log, request, :undecided, cooling) is some(rival) {
+      return :waiting(:behind(rival))
+    }
   }
 
   :decided(:accepted)

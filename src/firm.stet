@@ -91,9 +91,15 @@ pub fn Firm.file(edit self, at: OfficeId, engagement: Frozen<Engagement>, now: T
 pub fn Firm.close(edit self, id: RequestId, now: Time) {
   claim @adds_only(old self, none) and @ends_only(old self, id)
 
-  // An open request closes, no earlier than now, and a waiting one is withdrawn.
-  claim if (old self).is_open(id) { @close_of(id) is some(close) and close.time >= now }
-  claim if (old self).verdict(id) is none { @verdict(id) is some(:withdrawn) }
+  // An open request or a reopen closes, no earlier than now. Any other that waits is withdrawn.
+  claim if (old self).is_open(id)
+      or ((old self).is_reopen(id) and (old self).close_of(id) is none) {
+    @close_of(id) is some(close) and close.time >= now
+  }
+
+  claim if (old self).verdict(id) is none and not (old self).is_reopen(id) {
+    @verdict(id) is some(:withdrawn)
+  }
 
   spec before = @offices
   @offices[id.office].close(id.position, now)
@@ -162,6 +168,10 @@ pub fn Firm.is_open(self, id: RequestId) -> Bool {
   @verdict(id) is some(:accepted) and @close_of(id) is none
 }
 
+pub fn Firm.is_reopen(self, id: RequestId) -> Bool {
+  @request(id) is some(request) and request.reopens is not none
+}
+
 pub fn Firm.close_of(self, id: RequestId) -> Close? {
   (try @offices.get(id.office)).own_log().close_of(id.position)
 }
@@ -202,6 +212,7 @@ pub proof fn former_clients_are_protected(firm: Firm, closed: RequestId, id: Req
     and firm.request(id) is some(request)
     and former.precedes(request)
     and parties.turns_on_client(former.engagement.value, request.engagement.value)
+  require firm.verdict(closed) is none | some(:accepted)  // A refused reopen has no cooling.
   require firm.verdict(id) is some(:accepted)
 
   claim not firm.is_filed_while_cooling(closed, id)

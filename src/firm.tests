@@ -22,6 +22,7 @@ data Filed {
   opponent: Company,
   time: Time,
   is_withdrawn: Bool = false,
+  is_reopen: Bool = false,
 }
 
 fn Filed.opposes(self, other: Filed) -> Bool {
@@ -50,15 +51,16 @@ fn Firm.take_step(edit self, step: Step, edit filed: List<Filed>) {
     }
     :close(choice, now) => if not filed.is_empty() {
       edit one = filed[Int(choice) % filed.size]
-      if @verdict(one.id) is none { one.is_withdrawn = true }
+      if @verdict(one.id) is none and not one.is_reopen { one.is_withdrawn = true }
       @close(one.id, now)
-      expect (@close_of(one.id) is not none) == (@verdict(one.id) is some(:accepted))
+      expect (@close_of(one.id) is not none)
+        == (one.is_reopen or @verdict(one.id) is some(:accepted))
     }
     :reopen(choice, now) => if not filed.is_empty() {
       one = copy filed[Int(choice) % filed.size]
       again = @reopen(one.id, now)
       expect (again is none) == (@close_of(one.id) is none)
-      if again is some(id) { filed.push(Filed { ..one, id, time: now }) }
+      if again is some(id) { filed.push(Filed { ..one, id, time: now, is_reopen: true }) }
     }
     :send(from, to) => if from != to { _ = @send(from, to) }
     :deliver(choice) => if @any_ticket(choice) is some(ticket) { @deliver(ticket) }

@@ -31,7 +31,9 @@ pub fn Request.precedes(self, other: Request) -> Bool {
   @stamp < other.stamp or (@stamp == other.stamp and @id.office < other.id.office)
 }
 
-// The end of an accepted engagement, which takes a turn just as a request does.
+// The end of an accepted engagement, which takes a turn just as a request does. A reopen can be
+// closed whatever its outcome, or before it has one, and the close counts if the reopen is
+// accepted.
 pub data Close { id: RequestId, stamp: Stamp, time: Time }
 
 pub fn Close.precedes(self, request: Request) -> Bool {
@@ -80,7 +82,7 @@ pub type Log {
   close_at: Map<Position, Position> = Map(),    // where each closed request's close is
   undecided: PartyIndex = PartyIndex.new(),
   open: PartyIndex = PartyIndex.new(),
-  closes: PartyIndex = PartyIndex.new(),  // by the positions of the closes, and not of the requests
+  closes: PartyIndex = PartyIndex.new(),  // of accepted requests, by the positions of the closes
 }
   // A request is stamped after everything that its log had already filed or acknowledged.
   claim every later, entry in @entries {
@@ -102,14 +104,18 @@ pub type Log {
     at < @entries.size and @entries[at] is :outcome(decided, _) and decided == position
   }
 
-  // A close is stamped as a request is. It ends an accepted request, which has no other close.
+  // A close is stamped as a request is. It ends an accepted request or a reopen, which has no other
+  // close.
   claim every later, entry in @entries {
     if entry is :close(close) {
       close.id.office == @office
         and @close_at.get(close.id.position) == later
-        and @outcome_at.get(close.id.position) is some(at)
-        and at < later
-        and @entries[at] is :outcome(_, :accepted)
+        and close.id.position < later
+        and @entries[close.id.position] is :request(request)
+        and (request.reopens is not none
+          or (@outcome_at.get(close.id.position) is some(at)
+            and at < later
+            and @entries[at] is :outcome(_, :accepted)))
         and every earlier in 0..later { @entries[earlier].is_stamped_by(close.stamp - 1) }
     }
   }
@@ -162,7 +168,9 @@ pub type Log {
 
   claim every at: Position {
     if @entries.get(at) is some(:close(close))
-        and @entries.get(close.id.position) is some(:request(request)) {
+        and @entries.get(close.id.position) is some(:request(request))
+        and @outcome_at.get(close.id.position) is some(decided_at)
+        and @entries.get(decided_at) is some(:outcome(_, :accepted)) {
       @closes.lists(at, request.engagement.value)
     } else {
       @closes.omits(at)
@@ -206,7 +214,14 @@ pub fn Log.is_open(self, position: Position) -> Bool {
   @verdict(position) is some(:accepted) and @close_of(position) is none
 }
 
-// The states in which a request stands in the way of every later rival.
+// Whether the request at a position is open, or is a reopen that hasn't closed.
+pub fn Log.can_close(self, position: Position) -> Bool {
+  @close_of(position) is none
+    and (@verdict(position) is some(:accepted)
+      or @request(position) is some(Request { reopens: some(_), .. }))
+}
+
+// The states in which a request stands in the way of later rivals.
 pub type Blocking = undecided | open
 
 pub spec fn Log.is_in_state(self, position: Position, state: Blocking) -> Bool {
@@ -222,19 +237,24 @@ pub spec fn Log.opposes(self, position: Position, engagement: Engagement, state:
     and @is_in_state(position, state)
 }
 
-// The positions of requests in this state that conflict with an engagement: the first for each of
-// its parties.
-pub fn Log.opposing(self, engagement: Engagement, state: Blocking) -> List<Position> {
-  claim every first in result { @opposes(first, engagement, state) }
+// The positions of requests in this state that conflict with an engagement: the first that counts
+// for each of its parties.
+pub fn Log.opposing(
+  self,
+  engagement: Engagement,
+  state: Blocking,
+  counts: fn(Position) -> Bool,
+) -> List<Position> {
+  claim every first in result { @opposes(first, engagement, state) and counts(first) }
   claim every position in 0..@entries.size {
-    if @opposes(position, engagement, state) {
+    if @opposes(position, engagement, state) and counts(position) {
       any first in result { first <= position }
     }
   }
 
   match state {
-    :undecided => @undecided.first_opposing(engagement)
-    :open => @open.first_opposing(engagement)
+    :undecided => @undecided.first_opposing(engagement, counts)
+    :open => @open.first_opposing(engagement, counts)
   }
 }
 
@@ -245,16 +265,38 @@ pub spec fn Log.closes_rival(self, close: Close, engagement: Engagement) -> Bool
     and parties.conflict(request.engagement.value, engagement)
 }
 
-// Closes of requests that conflict with an engagement: the last for each of its parties.
-pub fn Log.last_rival_closes(self, engagement: Engagement) -> List<Close> {
-  claim every last in result { @closes_rival(last, engagement) }
+// Whether the request at a position was accepted, and its turn is ahead of this one's.
+pub spec fn Log.accepts_ahead_of(self, position: Position, request: Request) -> Bool {
+  @verdict(position) is some(:accepted)
+    and @request(position) is some(other)
+    and other.precedes(request)
+}
+
+// Whether the entry closes a request whose turn is ahead of this one's. One with a later turn can
+// be accepted and closed first, if this is a reopen that was closed while it waited.
+fn Log.closes_one_ahead_of(self, at: Position, request: Request) -> Bool {
+  @entries.get(at) is some(:close(close))
+    and @request(close.id.position) is some(other)
+    and other.precedes(request)
+}
+
+// Closes of the accepted rivals ahead of a request: the last for each of its parties.
+pub fn Log.last_rival_closes(self, request: Request) -> List<Close> {
+  claim every last in result {
+    @closes_rival(last, request.engagement.value) and @accepts_ahead_of(last.id.position, request)
+  }
+
   claim every position in 0..@entries.size {
-    if @close_of(position) is some(close) and @closes_rival(close, engagement) {
+    if @close_of(position) is some(close)
+        and @closes_rival(close, request.engagement.value)
+        and @accepts_ahead_of(position, request) {
       any last in result { last.stamp >= close.stamp }
     }
   }
 
-  @closes.last_opposing(engagement).map(at => @close_entry(at))
+  @closes
+    .last_opposing(request.engagement.value, at => @closes_one_ahead_of(at, request))
+    .map(at => @close_entry(at))
 }
 
 // Whether this is one of the log's closes, and the engagement is against a client of its request.
@@ -264,21 +306,31 @@ pub spec fn Log.closes_client(self, close: Close, engagement: Engagement) -> Boo
     and parties.turns_on_client(request.engagement.value, engagement)
 }
 
-// Closes of requests whose clients an engagement is against: the last for each of its opponents.
-pub fn Log.last_client_closes(self, engagement: Engagement) -> List<Close> {
-  claim every last in result { @closes_client(last, engagement) }
+// Closes of the accepted rivals ahead of a request whose clients it's against: the last for each of
+// its opponents.
+pub fn Log.last_client_closes(self, request: Request) -> List<Close> {
+  claim every last in result {
+    @closes_client(last, request.engagement.value) and @accepts_ahead_of(last.id.position, request)
+  }
+
   claim every position in 0..@entries.size {
-    if @close_of(position) is some(close) and @closes_client(close, engagement) {
+    if @close_of(position) is some(close)
+        and @closes_client(close, request.engagement.value)
+        and @accepts_ahead_of(position, request) {
       any last in result { last.time >= close.time }
     }
   }
 
-  @closes.last_acting_for(engagement.opponents).map(at => @close_entry(at))
+  @closes
+    .last_acting_for(request.engagement.opponents, at => @closes_one_ahead_of(at, request))
+    .map(at => @close_entry(at))
 }
 
 // Whether the log closed any of the request's rivals before its turn.
 pub fn Log.closes_rival_before(self, request: Request) -> Bool {
-  @closes.first_opposing(request.engagement.value).any(at => @close_entry(at).precedes(request))
+  @closes
+    .first_opposing(request.engagement.value, _ => true)
+    .any(at => @close_entry(at).precedes(request))
 }
 
 // Whether the log has acknowledged the request, or filed it itself.
@@ -300,7 +352,7 @@ pub fn Log.admits(self, entry: Entry) -> Bool {
       and request.stamp > @clock
     :outcome(position, _) => @request(position) is not none and @verdict(position) is none
     :close(close) => close.id.office == @office
-      and @is_open(close.id.position)
+      and @can_close(close.id.position)
       and close.stamp > @clock
       and close.time >= @last_close_time
     :acknowledgment(peer, _) => peer != @office
@@ -322,14 +374,22 @@ pub fn Log.append(edit self, take entry: Entry) {
       :request(request) = @entries[position] else panic("an outcome follows its request")
       @outcome_at[position] = @entries.size
       @undecided.remove(position, request.engagement.value)
-      if verdict is :accepted { @open.add(position, request.engagement.value) }
+      if verdict is :accepted {
+        match @close_at.get(position) {
+          none => @open.add(position, request.engagement.value)
+          some(at) => @closes.add(at, request.engagement.value)
+        }
+      }
     }
     :close(close) => {
       position = close.id.position
       :request(request) = @entries[position] else panic("a close follows its request")
+      if @is_open(position) {
+        @open.remove(position, request.engagement.value)
+        @closes.add(@entries.size, request.engagement.value)
+      }
+
       @close_at[position] = @entries.size
-      @open.remove(position, request.engagement.value)
-      @closes.add(@entries.size, request.engagement.value)
       @clock = close.stamp
       @last_close_time = close.time
     }

@@ -45,21 +45,23 @@ test "a log finds the requests that oppose an engagement, on either side" {
   log.append(:request(request_at(0, 0, 5)))
   state = each(Blocking.all)
   if state is :open { log.append(:outcome(0, :accepted)) }
-  expect log.opposing(suit("Crux", "Acme"), state) == [0]
-  expect log.opposing(suit("Bolt", "Crux"), state) == [0]
-  expect log.opposing(suit("Acme", "Bolt"), state).is_empty()
+  expect log.opposing(suit("Crux", "Acme"), state, _ => true) == [0]
+  expect log.opposing(suit("Bolt", "Crux"), state, _ => true) == [0]
+  expect log.opposing(suit("Acme", "Bolt"), state, _ => true).is_empty()
 }
 
 test "a log finds only a party's first request in each state, whatever order they're decided in" {
   var log = Log.new(0)
   for position in 0..4 { log.append(:request(request_at(0, position, position))) }
   rival = suit("Crux", "Acme")
-  expect log.opposing(rival, :undecided) == [0] and log.opposing(rival, :open).is_empty()
+  expect log.opposing(rival, :undecided, _ => true) == [0]
+    and log.opposing(rival, :open, _ => true).is_empty()
 
   log.append(:outcome(3, :accepted))
   log.append(:outcome(1, :accepted))
   log.append(:outcome(0, :refused(Rival { id: request_at(1, 0, 0).id, party: "Acme" })))
-  expect log.opposing(rival, :undecided) == [2] and log.opposing(rival, :open) == [1]
+  expect log.opposing(rival, :undecided, _ => true) == [2]
+    and log.opposing(rival, :open, _ => true) == [1]
 }
 
 fn close_of(position: Position, stamp: Stamp) -> Close {
@@ -84,6 +86,8 @@ test "a log finds a party's last close, whatever order its requests were filed i
   log.append(:close(close_of(2, 8)))
   log.append(:close(close_of(0, 9)))
   rival = each(suit("Crux", "Acme"), suit("Bolt", "Crux"))
-  expect log.last_rival_closes(rival) == [close_of(0, 9)] and log.opposing(rival, :open) == [1]
-  expect log.last_rival_closes(suit("Acme", "Bolt")).is_empty()
+  request = Request { ..request_at(1, 0, 10), engagement: Frozen.of(rival) }
+  expect log.last_rival_closes(request) == [close_of(0, 9)]
+    and log.opposing(rival, :open, _ => true) == [1]
+  expect log.last_rival_closes(request_at(1, 0, 10)).is_empty()
 }

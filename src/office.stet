@@ -117,8 +117,9 @@ pub fn Office.reopen(edit self, position: Position, now: Time) -> RequestId? {
   @file(closed.engagement, now, reopens: position)
 }
 
-// Closes one of its requests if it's open, or withdraws it if it's still waiting. Any other stays
-// as it is.
+// Closes one of its requests if it's open or is a reopen, or else withdraws it if it's still
+// waiting. Any other stays as it is. A reopen isn't withdrawn, since each close has to start a full
+// cooling.
 pub fn Office.close(edit self, position: Position, now: Time) {
   require @own_log().request(position) is not none
 
@@ -132,19 +133,23 @@ pub fn Office.close(edit self, position: Position, now: Time) {
     }
   }
 
-  claim if (old self).own_log().verdict(position) is none {
-    @own_log().verdict(position) is some(:withdrawn)
+  claim if (old self).own_log().request(position) is some(request) {
+    if request.reopens is not none {
+      @own_log().close_of(position) is not none
+    } else if (old self).own_log().verdict(position) is none {
+      @own_log().verdict(position) is some(:withdrawn)
+    }
   }
 
-  if @own_log().verdict(position) is none {
-    @logs[@id].append(:outcome(position, :withdrawn))
-    _ = @pending.remove(@pending.partition_point(earlier => earlier < position))
-    @decide_pending()  // Some may have been waiting behind it.
-  } else if @own_log().is_open(position) {
+  if @own_log().can_close(position) {
     // Every pending request has an earlier turn, so this frees none of them.
     id = RequestId { office: @id, position }
     time = max(now, @own_log().last_close_time)  // The clock may have been set back.
     @logs[@id].append(:close(Close { id, stamp: @next_stamp(now), time }))
+  } else if @own_log().verdict(position) is none and @own_log().close_of(position) is none {
+    @logs[@id].append(:outcome(position, :withdrawn))
+    _ = @pending.remove(@pending.partition_point(earlier => earlier < position))
+    @decide_pending()  // Some may have been waiting behind it.
   }
 }
 

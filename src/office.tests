@@ -247,3 +247,67 @@ test "reopening a request that isn't closed changes nothing" {
   expect london.reopen(each(open, refused, withdrawn, waiting).position, 9) is none
   expect london == before
 }
+
+test "a reopen that's closed while it waits counts between its two turns, and then cools" {
+  var (london, paris, closed) = after_a_close(10)
+  again = london.ask_again(closed, 20)
+  london.close(again.position, 22)
+  if each(false, true) { london = london.restarted() }
+  between = paris.ask("Bolt", "Crux", 21)
+  after = paris.ask("Bolt", "Dyna", 23)
+  soon = paris.ask("Echo", "Acme", 31)
+  free = paris.ask("Flint", "Acme", 32)
+
+  // Only those that it would refuse wait for its outcome.
+  london.hear(paris)
+  paris.hear(london)
+  expect london.verdict(again) is none and paris.pending == [between.position, soon.position]
+  expect paris.verdict(after) == :accepted and paris.verdict(free) == :accepted
+
+  settle(edit london, edit paris)
+  expect london.verdict(again) == :accepted and not london.own_log().is_open(again.position)
+  expect paris.verdict(between) == :refused(Rival { id: again, party: "Bolt" })
+  expect paris.verdict(soon) == :refused(Rival { id: again, party: "Acme" })
+}
+
+test "a refused reopen starts no cooling when it's closed, and can be tried again" {
+  var (london, paris, closed) = after_a_close(10)
+  reply = paris.ask("Crux", "Acme", 20)
+  refused = london.ask_again(closed, 21)
+  if each(false, true) { settle(edit london, edit paris) }
+  london.close(refused.position, 22)
+  free = paris.ask("Dyna", "Acme", 23)
+  settle(edit london, edit paris)
+  expect paris.verdict(free) == :accepted
+
+  for id in [reply, free] { paris.close(id.position, 24) }
+  again = london.ask_again(refused, 30)
+  settle(edit london, edit paris)
+  expect london.verdict(again) == :accepted
+  expect london.verdict(refused) == :refused(Rival { id: reply, party: "Acme" })
+}
+
+test "a later rival that has come and gone neither refuses a waiting reopen nor hides one that does" {
+  var (london, paris, closed) = after_a_close(10)
+  (client, opponent, closed_at, party) = each(
+    ("Crux", "Dyna", 21, none),
+    ("Bolt", "Dyna", 21, some("Bolt")),  // It's cooling at the reopen's turn.
+    ("Crux", "Acme", 23, some("Acme")),  // It's open at the reopen's turn.
+  )
+  earlier = paris.ask(client, opponent, 20)
+  settle(edit london, edit paris)
+  paris.close(earlier.position, closed_at)
+  again = london.ask_again(closed, 22)
+  london.close(again.position, 24)
+  later = paris.ask("Bolt", "Acme", 40)
+  london.hear(paris)
+  paris.hear(london)
+  paris.close(later.position, 41)
+  expect paris.verdict(later) == :accepted and london.verdict(again) is none
+
+  london.hear(paris)
+  expect london.verdict(again) == match party {
+    some(name) => Verdict.refused(Rival { id: earlier, party: name })
+    none => :accepted
+  }
+}

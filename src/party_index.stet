@@ -29,15 +29,15 @@ fn SideIndex.remove(edit self, party: Party, position: Position) {
   if positions.is_empty() { @positions.swap_remove(party) }
 }
 
-// For each of the side's parties, the position of the first request that has it.
-fn SideIndex.firsts(self, side: Side) -> List<Position> {
+// For each of the side's parties, the first position that's listed under it and counts.
+fn SideIndex.firsts(self, side: Side, counts: fn(Position) -> Bool) -> List<Position> {
   claim every first in result {
-    any party in side.family { @has(party, first) }
+    counts(first) and any party in side.family { @has(party, first) }
   }
 
   claim every party in side.family {
     every position: Position {
-      if @has(party, position) {
+      if @has(party, position) and counts(position) {
         any first in result { first <= position }
       }
     }
@@ -45,21 +45,22 @@ fn SideIndex.firsts(self, side: Side) -> List<Position> {
 
   var found = List<Position>()
   for party in side.family {
-    if @positions.get(party) is some([first, ..]) { found.push(first) }
+    positions = @positions.get(party) else continue
+    if positions.find_where(counts) is some(index) { found.push(positions[index]) }
   }
 
   found
 }
 
-// For each of the side's parties, the last position that's listed under it.
-fn SideIndex.lasts(self, side: Side) -> List<Position> {
+// For each of the side's parties, the last position that's listed under it and counts.
+fn SideIndex.lasts(self, side: Side, counts: fn(Position) -> Bool) -> List<Position> {
   claim every last in result {
-    any party in side.family { @has(party, last) }
+    counts(last) and any party in side.family { @has(party, last) }
   }
 
   claim every party in side.family {
     every position: Position {
-      if @has(party, position) {
+      if @has(party, position) and counts(position) {
         any last in result { last >= position }
       }
     }
@@ -67,7 +68,8 @@ fn SideIndex.lasts(self, side: Side) -> List<Position> {
 
   var found = List<Position>()
   for party in side.family {
-    if @positions.get(party) is some([.., last]) { found.push(last) }
+    positions = @positions.get(party) else continue
+    if positions.find_last_where(counts) is some(index) { found.push(positions[index]) }
   }
 
   found
@@ -122,16 +124,20 @@ pub spec fn PartyIndex.opposes(self, position: Position, engagement: Engagement)
     or (any party in engagement.clients.family { @by_opponent.has(party, position) })
 }
 
-// For each of the engagement's parties, the position of the first request on its other side.
-pub fn PartyIndex.first_opposing(self, engagement: Engagement) -> List<Position> {
-  claim every first in result { @opposes(first, engagement) }
+// For each of the engagement's parties, the first position on its other side that counts.
+pub fn PartyIndex.first_opposing(
+  self,
+  engagement: Engagement,
+  counts: fn(Position) -> Bool,
+) -> List<Position> {
+  claim every first in result { @opposes(first, engagement) and counts(first) }
   claim every position: Position {
-    if @opposes(position, engagement) {
+    if @opposes(position, engagement) and counts(position) {
       any first in result { first <= position }
     }
   }
 
-  @by_client.firsts(engagement.opponents) + @by_opponent.firsts(engagement.clients)
+  @by_client.firsts(engagement.opponents, counts) + @by_opponent.firsts(engagement.clients, counts)
 }
 
 // Whether the position is listed with a client that's one of the side's parties.
@@ -139,26 +145,34 @@ pub spec fn PartyIndex.acts_for(self, position: Position, side: Side) -> Bool {
   any party in side.family { @by_client.has(party, position) }
 }
 
-// For each of the side's parties, the last position that's listed with it as a client.
-pub fn PartyIndex.last_acting_for(self, side: Side) -> List<Position> {
-  claim every last in result { @acts_for(last, side) }
+// For each of the side's parties, the last position that has it as a client and counts.
+pub fn PartyIndex.last_acting_for(
+  self,
+  side: Side,
+  counts: fn(Position) -> Bool,
+) -> List<Position> {
+  claim every last in result { @acts_for(last, side) and counts(last) }
   claim every position: Position {
-    if @acts_for(position, side) {
+    if @acts_for(position, side) and counts(position) {
       any last in result { last >= position }
     }
   }
 
-  @by_client.lasts(side)
+  @by_client.lasts(side, counts)
 }
 
-// For each of the engagement's parties, the last position that's listed on its other side.
-pub fn PartyIndex.last_opposing(self, engagement: Engagement) -> List<Position> {
-  claim every last in result { @opposes(last, engagement) }
+// For each of the engagement's parties, the last position on its other side that counts.
+pub fn PartyIndex.last_opposing(
+  self,
+  engagement: Engagement,
+  counts: fn(Position) -> Bool,
+) -> List<Position> {
+  claim every last in result { @opposes(last, engagement) and counts(last) }
   claim every position: Position {
-    if @opposes(position, engagement) {
+    if @opposes(position, engagement) and counts(position) {
       any last in result { last >= position }
     }
   }
 
-  @by_client.lasts(engagement.opponents) + @by_opponent.lasts(engagement.clients)
+  @by_client.lasts(engagement.opponents, counts) + @by_opponent.lasts(engagement.clients, counts)
 }
