@@ -646,3 +646,130 @@ test "generate closes some requests late enough, and no more than it has" with s
     expect run_command("generate --closes {each("9", "-1", "1 --requests 0")}").exit_code == 2
   })
 }
+
+test "a reopened engagement keeps its row and its parties, and blocks rivals" with scenarios {
+  input = """
+    offices london paris
+    parent Acme owns Acme Rail and Acme Air
+    request claim in london for Acme Rail against Bolt
+    at 2s close claim
+    at 3s request lease in paris for Flint against Gale
+    at 5s reopen claim
+    at 8s request reply in paris for Bolt against Dyna
+    at 9s request sister in paris for Crux against Acme Air
+    """
+  with_tool(() => {
+    expect run_command("run --summary", input: input) == printed([
+      "claim   london  accepted  reopened",
+      "lease   paris   accepted",
+      "reply   paris   refused   conflicts with claim in london over Bolt",
+      "sister  paris   refused   conflicts with claim in london over Acme",
+      "2 accepted, 2 refused, 0 waiting, 0 closed, 0 withdrawn",
+    ])
+  })
+}
+
+test "each close starts a full cooling, and leaves the reasons for earlier refusals alone"
+    with scenarios {
+  input = """
+    offices london paris
+    cooling 10s
+    request claim in london for Acme against Bolt
+    at 20s close claim
+    at 2s close claim
+    at 5s reopen claim
+    at 3s request first in paris for Crux against Acme
+    at 8s request second in paris for Dyna against Acme
+    at 29999ms request third in paris for Echo against Acme
+    at 30s request fourth in paris for Flint against Acme
+    """
+  with_tool(() => {
+    expect run_command("run --summary", input: input) == printed([
+      "claim   london  closed    at 20.000s",
+      "first   paris   refused   conflicts with claim in london over Acme, a former client",
+      "second  paris   refused   conflicts with claim in london over Acme",
+      "third   paris   refused   conflicts with claim in london over Acme, a former client",
+      "fourth  paris   accepted",
+      "1 accepted, 3 refused, 0 waiting, 1 closed, 0 withdrawn",
+    ])
+  })
+}
+
+test "reopening a refused or withdrawn request changes nothing, nor does closing it again"
+    with scenarios {
+  input = """
+    offices london paris
+    request claim in london for Acme against Bolt
+    at 1s request reply in paris for Crux against Acme
+    at 2s request bid in paris for Flint against Gale
+    at 2s close bid
+    at 3s close reply
+    at 4s close claim
+    at 5s reopen reply
+    at 5s reopen bid
+    at 7s request late in london for Gale against Echo
+    at 9s close bid
+    """
+  with_tool(() => {
+    expect run_command("run --summary", input: input) == printed([
+      "claim  london  closed     at 4.000s",
+      "reply  paris   refused    conflicts with claim in london over Acme",
+      "bid    paris   withdrawn  at 2.000s",
+      "late   london  accepted",
+      "1 accepted, 1 refused, 0 waiting, 1 closed, 1 withdrawn",
+    ])
+  })
+}
+
+test "an office that's down holds its reopens in order, and a restart loses none" with scenarios {
+  input = """
+    offices london paris
+    request claim in london for Acme against Bolt
+    at 1s request lease in london for Flint against Gale
+    at 2s request audit in london for Dyna against Echo
+    at 3s close lease
+    at 3s close audit
+    at 4s reopen audit
+    at 6s crash london
+    at 7s close claim
+    at 8s reopen claim
+    at 10s restart london
+    at 13s restart london
+    at 15s request reply in paris for Crux against Acme
+    at 20s crash london
+    at 21s reopen lease
+    at 22s close audit
+    """
+  with_tool(() => {
+    expect run_command("run --summary", input: input) == printed([
+      "claim  london  accepted  reopened",
+      "lease  london  closed    at 3.000s",
+      "audit  london  accepted  to be closed, as its office is down",
+      "reply  paris   refused   conflicts with claim in london over Acme",
+      "2 accepted, 1 refused, 0 waiting, 1 closed, 0 withdrawn",
+    ])
+  })
+}
+
+test "a wrong reopen is given with its own line, and so is a second close after one"
+    with scenarios {
+  (lines, message) = each(
+    ("at 3s close claim\nat 2s reopen claim", "line 4: claim is reopened when it isn't closed"),
+    (
+      "at 1s close claim\nat 2s reopen claim\nat 4s reopen claim",
+      "line 5: claim is reopened when it isn't closed",
+    ),
+    (
+      "at 1s close claim\nat 2s reopen claim\nat 4s close claim\nat 5s close claim",
+      "line 6: claim is closed twice",
+    ),
+    (
+      "at 1s close claim\nat 2s reopen claim\nat 3s reopen lease",
+      "line 5: lease isn't one of the requests",
+    ),
+  )
+  input = "offices london paris\nrequest claim in london for Acme against Bolt\n{lines}\n"
+  with_tool(() => {
+    expect run_command("run --summary", input: input) == mistake(message)
+  })
+}

@@ -22,6 +22,7 @@ pub data Pair { a: OfficeId, b: OfficeId } where a != b
 pub type Action =
   | request(OfficeId, Frozen<Engagement>)
   | close(Text)  // the request with this name
+  | reopen(Text)
   | crash(OfficeId)
   | restart(OfficeId)
   | cut(Pair)
@@ -137,7 +138,7 @@ fn read_lines(lines: [List<Word>], take spellings: Spellings) -> Scenario {
 
   var cues = reader.read_cues(lines)
   check_splits_no_name(lines, reader.spellings)
-  check_closes(lines, cues)
+  check_closes_and_reopens(lines, cues)
   cues.sort_by(cue => cue.time)
   Scenario {
     offices: reader.offices,
@@ -257,24 +258,47 @@ fn check_splits_no_name(lines: [List<Word>], spellings: Spellings) {
   }
 }
 
-// The cues are in the order of their lines. A close may be written above its request.
-fn check_closes(lines: [List<Word>], cues: [Cue]) {
-  var requested_at = Map<Text, (Millis, Int)>(), closed = Set<Text>()
+// The places of the cues that close a request a second time, or reopen one that isn't closed. Cues
+// are taken by time and then by line, but of two closes it's the later line that's at fault.
+fn out_of_sequence(cues: [Cue]) -> Set<Int> {
+  var orders = List<Int>(), closed_by = Map<Text, Int>(), found = Set<Int>()
+  for order, cue in cues {
+    if cue.action is :close(_) | :reopen(_) { orders.push(order) }
+  }
+
+  orders.sort_by_int(order => cues[order].time)
+  for order in orders {
+    if cues[order].action is :close(name) {
+      edit first = closed_by.get_or_insert(name, order)
+      if first != order { found.add(max(first, order)) }
+      first = min(first, order)
+    } else if cues[order].action is :reopen(name) and closed_by.swap_remove(name) is none {
+      found.add(order)
+    }
+  }
+
+  found
+}
+
+// The cues are in the order of their lines. A close or a reopen may be written above its request.
+fn check_closes_and_reopens(lines: [List<Word>], cues: [Cue]) {
+  var requested_at = Map<Text, (Millis, Int)>()
   for order, cue in cues {
     if cue.action is :request(_, engagement) { requested_at[engagement.name] = (cue.time, order) }
   }
 
+  misplaced = out_of_sequence(cues)
   cue_lines = List.filled_by(lines.size, index => index).filter(index => is_cue(lines[index]))
   for order, cue in cues {
-    :close(name) = cue.action else continue
+    :close(name) | :reopen(name) = cue.action else continue
+    is_close = cue.action is :close(_)
     message = match requested_at.get(name) {
       none => "{name} isn't one of the requests"
-      some(_) if closed.has(name) => "{name} is closed twice"
-      some(request) if (cue.time, order) < request => "{name} is closed before it's requested"
-      some(_) => {
-        closed.add(name)
-        continue
-      }
+      some(_) if misplaced.has(order) and is_close => "{name} is closed twice"
+      some(_) if misplaced.has(order) => "{name} is reopened when it isn't closed"
+      some(request) if is_close and (cue.time, order) < request =>
+        "{name} is closed before it's requested"
+      some(_) => continue
     }
 
     fail mistake_at(cue_lines[order], Problem { message })
@@ -386,7 +410,8 @@ fn Reader.read_action(edit self, words: [Word]) -> Action {
   match texts(words) {
     ["request", ..] => @read_request(words)
     ["close", name] => :close(name)
-    ["close", ..] => fail expected("close REQUEST")
+    ["reopen", name] => :reopen(name)
+    ["close" | "reopen", ..] => fail expected("{words[0].text} REQUEST")
     ["crash", office] => :crash(@office(office))
     ["restart", office] => :restart(@office(office))
     ["crash" | "restart", ..] => fail expected("{words[0].text} OFFICE")
@@ -402,7 +427,8 @@ fn Reader.read_action(edit self, words: [Word]) -> Action {
       message: "{words[0].text} can't be given a time",
     }
     else => fail expected(
-      "offices, parent, parties, cooling, request, close, crash, restart, cut, heal, delay or loss"
+      "offices, parent, parties, cooling, request, close, reopen, crash, restart, cut, heal, "
+        + "delay or loss"
     )
   }
 }

@@ -279,3 +279,45 @@ test "cooling is given once, anywhere, with no time of its own" {
     message: "cooling is given twice",
   }
 }
+
+test "a reopen names one request, exactly, and comes next after a close by time and then by line" {
+  closed = "{one_request}\nat 3s close r"
+  expect complaint(each("reopen", "reopen r s")) == "expected: reopen REQUEST"
+  expect complaint("at 4s reopen R\n{closed}") == "R isn't one of the requests"
+  expect complaint("at 4s reopen r\n{one_request}") == "r is reopened when it isn't closed"
+  expect complaint("at {each("1s", "3s")} reopen r\n{closed}")
+    == "r is reopened when it isn't closed"
+  expect complaint("at 5s reopen r\n{closed}\nat 4s reopen r")
+    == "r is reopened when it isn't closed"
+  expect complaint("at 3001ms reopen r\n{closed}") == "no complaint"
+  expect complaint("{closed}\nat 3s reopen r\nat 3s close r\nat 3s reopen r") == "no complaint"
+}
+
+type Verb = close | reopen
+type Second = Int where 2 <= it <= 6
+
+test "closes and reopens are read if they alternate, and else the first line at fault is given" (
+  lines: List<(Second, Verb)>,
+) {
+  turns = List.filled_by(lines.size, at => (lines[at].0, at))
+  reopens_before =
+    turns.map(turn => turns.count(other => other < turn and lines[other.1].1 is :reopen))
+
+  // A close is at fault if there's one above it with as many reopens before it, and a reopen if
+  // there's no such close anywhere.
+  fault = turns.find_where(((_, at)) => {
+    closes = turns.filter(
+      ((_, other)) => lines[other].1 is :close and reopens_before[other] == reopens_before[at]
+    )
+    if lines[at].1 is :close { closes[0].1 < at } else { closes.is_empty() }
+  })
+
+  text = "offices paris\n{one_request}\n"
+    + lines.map(((time, verb)) => "at {time}s {verb.name} r\n").join("")
+  _ = parse_text(text) catch mistake {
+    expect mistake.line == fault.map(at => at + 3)
+    return
+  }
+
+  expect fault is none
+}

@@ -4,12 +4,12 @@
 import random
 import ./decision { Wait }
 import ./firm { Firm, Ticket }
-import ./log { OfficeId, Position, RequestId, Verdict }
+import ./log { Close, OfficeId, Position, RequestId, Verdict }
 import ./parties { Engagement }
 import ./scenario { Action, Cue, Delay, Loss, Pair, Scenario }
 
 // What an office is asked to do. It has to be up to do it.
-pub type Errand = file(Frozen<Engagement>) | close(Text)
+pub type Errand = file(Frozen<Engagement>) | close(Text) | reopen(Text)
 
 pub type Happening =
   | cue(Action)             // anything in the scenario other than an errand
@@ -18,7 +18,9 @@ pub type Happening =
   | waits(RequestId, Wait)  // for a new reason
   | decided(RequestId, Verdict)
   | closed(RequestId)
-  | left_refused(RequestId)  // by its close
+  | closed_undecided(RequestId)  // a reopen that's still waiting
+  | not_closed(RequestId)        // as it was refused or withdrawn
+  | not_reopened(RequestId)      // for the same reasons
 
 pub data Event { time: Int, happening: Happening }  // The time is in milliseconds.
 
@@ -43,11 +45,11 @@ pub type Simulation {
   pub readonly firm: Firm,
   pub readonly events: List<Event> = [],
   pub readonly is_up: List<Bool>,
-  pub readonly held: List<List<Errand>>,                  // for each office, until it restarts
+  pub readonly held: List<List<Errand>>,  // for each office, until it restarts
   pub readonly close_times: Map<RequestId, Int> = Map(),  // when each close was carried out
-  links: List<List<Link>>,                                // by sender, and then by receiver
-  offices_asked: Map<Text, OfficeId> = Map(),             // by the request's name
-  ids: Map<Text, RequestId> = Map(),                      // the same, once it's filed
+  pub readonly ids: Map<Text, RequestId> = Map(),  // by name: the request, or its latest reopen
+  links: List<List<Link>>,  // by sender, and then by receiver
+  offices_asked: Map<Text, OfficeId> = Map(),  // by the request's name
   last_waits: Map<RequestId, Wait> = Map(),
   agenda: Heap<Appointment> = Heap(),
   appointments_made: Int = 0,
@@ -97,6 +99,7 @@ spec fn Errand.is_from(self, cues: [Cue], at: Int) -> Bool {
   match self {
     :file(engagement) => is_requested(cues, at, engagement.value)
     :close(name) => is_to_close(cues, name)
+    :reopen(_) => true
   }
 }
 
@@ -161,13 +164,14 @@ fn Simulation.record(edit self, take happening: Happening) {
 fn Simulation.play(edit self, action: Action) {
   proved require Job.play(action).is_from(@cues)
 
-  if action is not :request(_, _) | :close(_) { @record(:cue(action)) }
+  if action is not :request(_, _) | :close(_) | :reopen(_) { @record(:cue(action)) }
   match action {
     :request(at, engagement) => {
       @offices_asked[engagement.name] = at
       @ask(at, :file(engagement))
     }
     :close(name) => @ask(@offices_asked[name], :close(name))
+    :reopen(name) => @ask(@offices_asked[name], :reopen(name))
     :crash(at) => @is_up[at] = false
     :restart(at) => @restart(at)
     :cut(pair) => @change_links(pair, (edit link) => link.is_cut = true)
@@ -199,6 +203,7 @@ fn Simulation.ask(edit self, at: OfficeId, errand: Errand) {
   match errand {
     :file(engagement) => @file(at, engagement)
     :close(name) => @close(name)
+    :reopen(name) => @reopen(name)
   }
 }
 
@@ -210,9 +215,21 @@ fn Simulation.file(edit self, at: OfficeId, engagement: Frozen<Engagement>) {
 
   id = @firm.file(at, engagement, micros(@now))
   @ids[engagement.name] = id
-  @record_entries(at, id.position)
+  @announce(id)
+}
+
+fn Simulation.reopen(edit self, name: Text) {
+  previous = @ids[name]
+  id = @firm.reopen(previous, micros(@now)) else return @record(:not_reopened(previous))
+  @ids[name] = id
+  @announce(id)
+}
+
+// Records a request that has just been filed, and has it sent.
+fn Simulation.announce(edit self, id: RequestId) {
+  @record_entries(id.office, id.position)
   if @firm.verdict(id) is none { @record_wait(id) }
-  @wake_office(at)
+  @wake_office(id.office)
 }
 
 fn Simulation.close(edit self, name: Text) {
@@ -220,11 +237,16 @@ fn Simulation.close(edit self, name: Text) {
 
   id = @ids[name]
   own_size = @log_size(id.office)
+  changes_nothing = @firm.verdict(id) is some(:refused(_) | :withdrawn)
   @firm.close(id, micros(@now))
-  @close_times[id] = @now
-  @record_entries(id.office, own_size)
-  if @firm.verdict(id) is some(:refused(_)) { @record(:left_refused(id)) }
-  if @firm.verdict(id) is some(:withdrawn) { @record_waits_behind(id.office) }
+  if changes_nothing {
+    @record(:not_closed(id))
+  } else {
+    @close_times[id] = @now
+    @record_entries(id.office, own_size)
+    if @firm.verdict(id) is some(:withdrawn) { @record_waits_behind(id.office) }
+  }
+
   @wake_office(id.office)
 }
 
@@ -251,7 +273,8 @@ fn Simulation.record_entries(edit self, at: OfficeId, start: Position) {
         @last_waits.swap_remove(id)
         @record(:decided(id, verdict))
       }
-      :close(close) => @record(:closed(close.id))
+      :close(Close { id, .. }) =>
+        @record(if @firm.verdict(id) is none { :closed_undecided(id) } else { :closed(id) })
       :acknowledgment(_, _) => {}
     }
   }

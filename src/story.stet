@@ -27,14 +27,15 @@ fn Story.describe(self, event: Event) -> (OfficeId?, Text) {
     :held(at, :file(engagement)) =>
       (at, "{engagement.name} waits to be filed until {@office(at)} restarts")
     :held(at, :close(name)) => (at, "the close of {name} is held until {@office(at)} restarts")
+    :held(at, :reopen(name)) => (at, "the reopen of {name} is held until {@office(at)} restarts")
     :filed(id) => {
-      Engagement { name, clients, opponents } = @engagement(id)
+      Engagement { clients, opponents, .. } = @engagement(id)
       (
         id.office,
-        "files {name}, for {clients.named.join(" and ")} against {opponents.named.join(" and ")}",
+        "files {@title(id)}, for {clients.named.join(" and ")} against {opponents.named.join(" and ")}",
       )
     }
-    :waits(id, wait) => (id.office, "{@engagement(id).name} waits {@explain_wait(id, wait)}")
+    :waits(id, wait) => (id.office, "{@title(id)} waits {@explain_wait(id, wait)}")
     :decided(id, verdict) => {
       verb = match verdict {
         :accepted => "ACCEPTS"
@@ -42,17 +43,22 @@ fn Story.describe(self, event: Event) -> (OfficeId?, Text) {
         :withdrawn => "WITHDRAWS"
       }
 
-      (id.office, "{verb} {@engagement(id).name}: {@explain_verdict(id, verdict, event.time)}")
+      (id.office, "{verb} {@title(id)}: {@explain_verdict(id, verdict, event.time)}")
     }
     :closed(id) => (id.office, "CLOSES {@engagement(id).name}: {@explain_close(id)}")
-    :left_refused(id) =>
-      (id.office, "the close of {@engagement(id).name} changes nothing, as it was refused")
+    :closed_undecided(id) => (
+      id.office,
+      "CLOSES {@engagement(id).name}: if its waiting reopen is accepted, {@explain_close(id)}",
+    )
+    :not_closed(id) => (id.office, "the close of {@explain_no_change(id)}")
+    :not_reopened(id) => (id.office, "the reopen of {@explain_no_change(id)}")
   }
 }
 
 fn Story.describe_cue(self, action: Action) -> (OfficeId?, Text) {
   match action {
-    :request(_, _) | :close(_) => panic("an errand is recorded as held, or by what it does")
+    :request(_, _) | :close(_) | :reopen(_) =>
+      panic("an errand is recorded as held, or by what it does")
     :crash(at) => (at, "goes down, and decides nothing until it restarts")
     :restart(at) => (at, "restarts with only its own log, and has to read the others again")
     :cut(pair) => (none, "{@links(pair)} is cut")
@@ -70,7 +76,8 @@ fn Story.explain_wait(self, id: RequestId, wait: Wait) -> Text {
     :unacknowledged(silent) =>
       "for acknowledgment from {in_words(silent.map(peer => @office(peer)))}"
     :behind(rival) =>
-      "for the outcome of {@rival(rival)}, which is ahead of it. {@explain_conflict(id, rival)}"
+      "for the outcome of {@title(rival.id)} in {@office(rival.id.office)}, which is ahead of it. "
+        + @explain_conflict(id, rival)
   }
 }
 
@@ -97,12 +104,13 @@ fn Story.explain_rivals(self, id: RequestId) -> Text {
 
 // Why a rival counts against a request that's refused at this time.
 fn Story.explain_standing(self, id: RequestId, rival: Rival, time: Int) -> Text {
+  taken = if @simulation.firm.is_reopen(rival.id) { "was reopened" } else { "was accepted" }
   if @simulation.firm.is_closed_before(rival.id, id) {
     "closed at {@close_time(rival.id)}, and its cooling ends at {@cooling_end(rival.id)}"
   } else if @simulation.close_times.get(rival.id) is some(closed) and closed <= time {
-    "was accepted, and was still open at this request's turn"
+    "{taken}, and was still open at this request's turn"
   } else {
-    "was accepted"
+    taken
   }
 }
 
@@ -113,6 +121,12 @@ fn Story.explain_close(self, id: RequestId) -> Text {
     } else {
       ""
     }
+}
+
+fn Story.explain_no_change(self, id: RequestId) -> Text {
+  what = if @simulation.firm.is_reopen(id) { "its reopen" } else { "it" }
+  fate = if @simulation.firm.verdict(id) is some(:withdrawn) { "withdrawn" } else { "refused" }
+  "{@engagement(id).name} changes nothing, as {what} was {fate}"
 }
 
 // Says how each of the two requests is tied to the party that they're on opposite sides of.
@@ -147,14 +161,16 @@ pub fn Story.summary(self) -> Text {
           "to be filed, as its office is down",
         ])
         :close(name) => to_close.add(name)
+        :reopen(_) => {}
       }
     }
   }
 
   for event in @simulation.events {
-    if event.happening is :filed(id) {
-      (state, reason) = @final_state(id, to_close)
-      rows.push([@engagement(id).name, @office(id.office), state, reason])
+    if event.happening is :filed(id) and not @simulation.firm.is_reopen(id) {
+      name = @engagement(id).name
+      (state, reason) = @final_state(@simulation.ids[name], to_close)
+      rows.push([name, @office(id.office), state, reason])
     }
   }
 
@@ -165,22 +181,35 @@ pub fn Story.summary(self) -> Text {
   "{unicode.format_table(rows, [])}{totals.join(", ")}\n"
 }
 
-// `to_close` names the requests whose closes are still held.
+// `id` is a request, or its latest reopen. `to_close` names those whose closes are still held.
 fn Story.final_state(self, id: RequestId, to_close: Set<Text>) -> (Text, Text) {
   claim (result.0 == "accepted") == @simulation.firm.is_open(id)
 
   match @simulation.firm.verdict(id) {
-    some(:accepted) if not @simulation.firm.is_open(id) => ("closed", "at {@close_time(id)}")
+    some(:accepted) | none if @simulation.firm.close_of(id) is not none =>
+      ("closed", "at {@close_time(id)}")
     some(:accepted) if to_close.has(@engagement(id).name) =>
       ("accepted", "to be closed, as its office is down")
-    some(:accepted) => ("accepted", "")
+    some(:accepted) => ("accepted", if @simulation.firm.is_reopen(id) { "reopened" } else { "" })
     some(:refused(rival)) => {
       note = if @simulation.firm.is_closed_before(rival.id, id) { ", a former client" } else { "" }
-      ("refused", "conflicts with {@rival(rival)} over {rival.party}{note}")
+      reason = "conflicts with {@rival(rival)} over {rival.party}{note}"
+      if not @simulation.firm.is_reopen(id) { return ("refused", reason) }
+      ("closed", "at {@close_time(@last_unrefused(id))}; reopen refused: {reason}")
     }
     some(:withdrawn) => ("withdrawn", "at {@close_time(id)}")
     none => ("waiting", @final_wait(id))
   }
+}
+
+// Goes back past an engagement's refused reopens, whose closes changed nothing.
+fn Story.last_unrefused(self, latest: RequestId) -> RequestId {
+  var id = latest
+  while @simulation.firm.verdict(id) is some(:refused(_)) {
+    id.position = @request(id).reopens else panic("a refused request is never reopened")
+  }
+
+  id
 }
 
 fn Story.final_wait(self, id: RequestId) -> Text {
@@ -204,6 +233,11 @@ fn Story.request(self, id: RequestId) -> read Request {
 }
 
 fn Story.engagement(self, id: RequestId) -> read Engagement { @request(id).engagement.value }
+
+fn Story.title(self, id: RequestId) -> Text {
+  name = @engagement(id).name
+  if @simulation.firm.is_reopen(id) { "the reopen of {name}" } else { name }
+}
 
 fn Story.close_time(self, id: RequestId) -> Text { seconds(@simulation.close_times[id]) }
 
