@@ -773,3 +773,141 @@ test "a wrong reopen is given with its own line, and so is a second close after 
     expect run_command("run --summary", input: input) == mistake(message)
   })
 }
+
+test "each reopen is explained, whatever it does" with scenarios {
+  input = """
+    offices a b
+    delay 10ms
+    request one in a for X against Y
+    at 1s close one
+    at 2s request two in b for Y against X
+    at 3s reopen one
+    at 4s close one
+    at 5s close two
+    at 6s reopen one
+    at 6s request three in b for Z against X
+    at 7s close three
+    at 8s reopen three
+    at 9s crash b
+    at 10s reopen two
+    at 11s close two
+    at 12s request four in a for P against Q
+    at 13s close four
+    at 14s reopen four
+    at 15s close four
+    at 16s close one
+    at 17s reopen one
+    at 18s close one
+    """
+  cause = "They conflict over X: one is for X, and three is against X"
+  with_tool(() => {
+    expect run_command("run", input: input).stdout.lines()[8..] == [
+      " 3.000s  a  files the reopen of one, for X against Y",
+      " 3.000s  a  the reopen of one waits for acknowledgment from b",
+      " 3.020s  a  REFUSES the reopen of one: two in b was accepted. "
+        + "They conflict over Y: two is for Y, and one is against Y",
+      " 4.000s  a  the close of one changes nothing, as its reopen was refused",
+      " 5.000s  b  CLOSES two: it only counts against rivals that are ahead of this close",
+      " 6.000s  a  files the reopen of one, for X against Y",
+      " 6.000s  a  the reopen of one waits for acknowledgment from b",
+      " 6.000s  b  files three, for Z against X",
+      " 6.000s  b  three waits for acknowledgment from a",
+      " 6.020s  b  three waits for the outcome of the reopen of one in a, which is ahead of it. {cause}",
+      " 6.020s  a  ACCEPTS the reopen of one: every office has acknowledged it, "
+        + "and each accepted rival ahead of it has closed",
+      " 6.030s  b  REFUSES three: one in a was reopened. {cause}",
+      " 7.000s  b  the close of three changes nothing, as it was refused",
+      " 8.000s  b  the reopen of three changes nothing, as it was refused",
+      " 9.000s  b  goes down, and decides nothing until it restarts",
+      "10.000s  b  the reopen of two is held until b restarts",
+      "11.000s  b  the close of two is held until b restarts",
+      "12.000s  a  files four, for P against Q",
+      "12.000s  a  four waits for acknowledgment from b",
+      "13.000s  a  WITHDRAWS four: it was still waiting, and now counts against no request",
+      "14.000s  a  the reopen of four changes nothing, as it was withdrawn",
+      "15.000s  a  the close of four changes nothing, as it was withdrawn",
+      "16.000s  a  CLOSES one: it only counts against rivals that are ahead of this close",
+      "17.000s  a  files the reopen of one, for X against Y",
+      "17.000s  a  the reopen of one waits for acknowledgment from b",
+      "18.000s  a  CLOSES one: if its waiting reopen is accepted, "
+        + "it only counts against rivals that are ahead of this close",
+      "",
+      "one    a  closed     at 18.000s",
+      "two    b  closed     at 5.000s",
+      "three  b  refused    conflicts with one in a over X",
+      "four   a  withdrawn  at 13.000s",
+      "0 accepted, 1 refused, 0 waiting, 2 closed, 1 withdrawn",
+    ]
+  })
+}
+
+const closed_claim = """
+  offices london paris
+  cooling 10s
+  request claim in london for Acme against Bolt
+  at 2s close claim
+  """
+
+test "an engagement stays closed if a rival is open or cooling when it's reopened" with scenarios {
+  (rival_close, rival_row, note, totals) = each(
+    ("", "accepted", "", "1 accepted, 0 refused, 0 waiting, 1 closed"),
+    (
+      "at 4s close reply",
+      "closed  at 4.000s",
+      ", a former client",
+      "0 accepted, 0 refused, 0 waiting, 2 closed",
+    ),
+  )
+  again = each("", "at 6s close claim", "at 5s close claim\nat 7s reopen claim")
+  input = """
+    {closed_claim}
+    at 3s request reply in paris for Bolt against Crux
+    {rival_close}
+    at 5s reopen claim
+    {again}
+    """
+  state = if note == "" { "closed  " } else { "closed" }
+  with_tool(() => {
+    expect run_command("run --summary", input: input) == printed([
+      "claim  london  {state}  at 2.000s; reopen refused: conflicts with reply in paris over Bolt{note}",
+      "reply  paris   {rival_row}",
+      "{totals}, 0 withdrawn",
+    ])
+  })
+}
+
+test "a reopen waits for an office that's silent" with scenarios {
+  input = "{closed_claim}\nat 3s crash paris\nat 4s reopen claim"
+  with_tool(() => {
+    expect run_command("run --summary", input: input) == printed([
+      "claim  london  waiting  for acknowledgment from paris (down)",
+      "0 accepted, 0 refused, 1 waiting, 0 closed, 0 withdrawn",
+    ])
+
+    mended = "{input}\nat 5s restart london\nat 6s restart paris"
+    expect run_command("run --summary", input: mended).stdout
+      .starts_with("claim  london  accepted  reopened\n")
+  })
+}
+
+test "a close that's held behind a reopen starts a full cooling" with scenarios {
+  input = """
+    {closed_claim}
+    at 3s crash london
+    at 4s reopen claim
+    at 5s request between in london for Bolt against Crux
+    at 6s close claim
+    at 20s restart london
+    at 29999ms request soon in paris for Dyna against Acme
+    at 30s request free in paris for Echo against Acme
+    """
+  with_tool(() => {
+    expect run_command("run --summary", input: input) == printed([
+      "claim    london  closed    at 20.000s",
+      "between  london  refused   conflicts with claim in london over Bolt",
+      "soon     paris   refused   conflicts with claim in london over Acme, a former client",
+      "free     paris   accepted",
+      "1 accepted, 2 refused, 0 waiting, 1 closed, 0 withdrawn",
+    ])
+  })
+}
