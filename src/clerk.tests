@@ -51,6 +51,7 @@ type Place = a | b | c
 type Step =
   | request(Place, Mentions, Mentions)
   | close(u8)
+  | reopen(u8)
   | pause(u8)
   | long_pause
   | crash(Place)
@@ -68,7 +69,18 @@ fn family(mentions: Mentions, ownerships: Ownerships) -> Set<Company> {
   found
 }
 
-data Case { name: Text, place: Place, clients: Set<Company>, opponents: Set<Company> }
+// A request, or one of its reopens, which are numbered from 1.
+data Case {
+  name: Text,
+  place: Place,
+  clients: Set<Company>,
+  opponents: Set<Company>,
+  reopen: Int = 0,
+}
+
+fn Case.title(self) -> Text {
+  if @reopen == 0 { @name } else { "the reopen of {@name}" }
+}
 
 fn Case.contested(self, other: Case) -> Set<Company> {
   @clients.intersection(other.opponents).union(@opponents.intersection(other.clients))
@@ -101,7 +113,7 @@ fn Clerk.restart(edit self, place: Place) {
 }
 
 fn Clerk.close_time(self, case: Case) -> Int? {
-  @done.first_where(one => one.errand is :close(closed) and closed.name == case.name)?.time
+  @done.first_where(one => one.errand is :close(closed) and closed == case)?.time
 }
 
 // What a close finds depends on the network, so the clerk reads that from the output, and then
@@ -115,7 +127,11 @@ fn is_told(told: [Text], verb: Str, case: Case) -> Bool {
 fn Clerk.turns(self, told: [Text]) -> List<Done> {
   var turns = List<(Int, Done)>()
   for one in @done {
-    if one.errand is :close(case) and not is_told(told, "closes", case) { continue }
+    case = one.errand.case()
+    if (one.errand is :close(_) or case.reopen > 0) and not is_told(told, "closes", case) {
+      continue
+    }
+
     rank = turns.count(
       ((_, other)) => other.time == one.time
         and other.errand.case().place == one.errand.case().place
@@ -130,13 +146,14 @@ fn Clerk.turns(self, told: [Text]) -> List<Done> {
 // An accepted rival, and a company that it's on the other side of.
 data Cause { rival: Case, company: Company, cooling_end: Int? = none }
 
-// Each request that isn't withdrawn, and the causes that its refusal may name. If it has none, it's
-// accepted.
+// Each request that isn't withdrawn and each reopen of an accepted one, and the causes that its
+// refusal may name. If it has none, it's accepted.
 fn Clerk.answers(self, told: [Text]) -> List<(Case, List<Cause>)> {
   var open = List<Case>(), closed = List<(Case, Int)>(), answers = List<(Case, List<Cause>)>()
   for Done { time, errand } in @turns(told) {
     case = errand.case()
     if errand is :close(_) {
+      if not open.has(case) { continue }  // It's a reopen that was refused.
       open.retain(other => other.name != case.name)
       closed.push((case, time + @cooling))
       continue
@@ -164,24 +181,20 @@ fn Clerk.answers(self, told: [Text]) -> List<(Case, List<Cause>)> {
 
 fn seconds(millis: Int) -> Text { "{(F64(millis) / 1000.0).to_fixed(3)}s" }
 
-fn Cause.row(self, case: Case, names: Names) -> Text {
-  "{case.name} {case.place.name} refused conflicts with "
-    + "{@rival.name} in {@rival.place.name} over {names.printed[@company]}"
+fn Cause.reason(self, names: Names) -> Text {
+  "conflicts with {@rival.name} in {@rival.place.name} over {names.printed[@company]}"
     + if @cooling_end is none { "" } else { ", a former client" }
 }
 
 // What the refusal says of the rival, if it's told at this time.
 fn Cause.standing(self, clerk: Clerk, time: Int) -> Text {
-  closed = clerk.close_time(@rival) else return "was accepted"
+  taken = if @rival.reopen == 0 { "was accepted" } else { "was reopened" }
+  closed = clerk.close_time(@rival) else return taken
   if @cooling_end is some(end) {
     return "closed at {seconds(closed)}, and its cooling ends at {seconds(end)}"
   }
 
-  if time < closed {
-    "was accepted"
-  } else {
-    "was accepted, and was still open at this request's turn"
-  }
+  if time < closed { taken } else { "{taken}, and was still open at this request's turn" }
 }
 
 // Whether the line tells the refusal, and ties the right side of each request to the company.
@@ -190,7 +203,7 @@ fn Cause.is_told(self, case: Case, names: Names, clerk: Clerk, line: Str) -> Boo
   (pro, con) = if case.clients.has(@company) { (case, @rival) } else { (@rival, case) }
   (first, some(second)) = line.cut_text(", and {con.name} is against ") else return false
   time = line.cut('s').0.replace(".", "").to_int() else panic("an event begins with its time")
-  start = "s {case.place.name} refuses {case.name}: {@rival.name} in {@rival.place.name} "
+  start = "s {case.place.name} refuses {case.title()}: {@rival.name} in {@rival.place.name} "
     + "{@standing(clerk, time)}. they conflict over {party}: {pro.name} is for "
   first.contains(start) and [first, second].all(tie => tie.trim_suffix(")").ends_with(party))
 }
@@ -234,7 +247,7 @@ test "from a scenario's text to its output, every answer is the clerk's" (
     + (if listed is some(lines) { party_list(lines, edit names) } else { "" })
   for one in ownerships { names.read(one.owned + one.owners) }
 
-  var clerk = Clerk { cooling: Int(cooling) * 8 }, unclosed = List<Case>()
+  var clerk = Clerk { cooling: Int(cooling) * 8 }, unclosed = List<Case>(), closed = List<Case>()
   var text = "delay 0ms to 200ms\nloss 30%\ncooling {clerk.cooling}ms\n"
   var filing_lines = List<Text>()
   for index, step in steps + Place.all.map(place => Step.restart(place)) {
@@ -260,6 +273,14 @@ test "from a scenario's text to its output, every answer is the clerk's" (
         case = unclosed.remove(Int(choice) % unclosed.size)
         text.add("at {clerk.now}ms close {case.name}\n")
         clerk.ask(:close(case))
+        closed.push(case)
+      }
+      :reopen(choice) => if not closed.is_empty() {
+        var case = closed.remove(Int(choice) % closed.size)
+        case.reopen += 1
+        text.add("at {clerk.now}ms reopen {case.name}\n")
+        clerk.ask(:file(case))
+        unclosed.push(case)
       }
       :pause(length) => clerk.now += length
       :long_pause => clerk.now += 1000  // Most requests are decided in this time.
@@ -281,29 +302,53 @@ test "from a scenario's text to its output, every answer is the clerk's" (
   for filing in filing_lines { expect told.any(line => line.ends_with(filing)) }
   for Done { errand, .. } in clerk.done {
     case = errand.case()
-    if not is_told(told, "withdraws", case) { continue }
+    if case.reopen > 0 or not is_told(told, "withdraws", case) { continue }
     time = clerk.close_time(case) else panic("only a close withdraws a request")
     expect rows.has("{case.name} {case.place.name} withdrawn at {seconds(time)}")
   }
 
+  // Every reopen is either answered, or said to change nothing.
+  expect told.count(line => line.contains(" the reopen of ") and line.contains(" changes nothing"))
+    == clerk.done.count(one => one.errand is :file(case) and case.reopen > 0)
+      - answers.count(((case, _)) => case.reopen > 0)
+
   var accepted = List<Case>()
   for (case, causes) in answers {
     close_time = clerk.close_time(case)
-    expect is_told(told, "closes", case) == (causes.is_empty() and close_time is not none)
+    if case.reopen == 0 {
+      expect is_told(told, "closes", case) == (causes.is_empty() and close_time is not none)
+    }
+
+    // A request's row is that of its last answer.
+    has_row = answers.all(((other, _)) => other.name != case.name or other.reopen <= case.reopen)
+    start = "{case.name} {case.place.name}"
     if causes.is_empty() {
-      state = if close_time is some(time) { "closed at {seconds(time)}" } else { "accepted" }
-      expect rows.has("{case.name} {case.place.name} {state}")
-      line = told.first_where(line => line.contains("s {case.place.name} accepts {case.name}: "))
-      expect line?.ends_with("no rival ahead of it was accepted")
-        == accepted.all(rival => case.contested(rival).is_empty())
+      state = match close_time {
+        some(time) => "closed at {seconds(time)}"
+        none => if case.reopen == 0 { "accepted" } else { "accepted reopened" }
+      }
+
+      if has_row { expect rows.has("{start} {state}") }
+      is_first = accepted.all(rival => case.contested(rival).is_empty())
+      expect told.any(
+        line => line.contains("s {case.place.name} accepts {case.title()}: ")
+          and line.ends_with("no rival ahead of it was accepted") == is_first
+      )
       accepted.push(case)
     } else {
+      state = match accepted.last_where(other => other.name == case.name) {
+        some(last) => "closed at {seconds(clerk.close_time(last) else panic("it was reopened"))}; reopen refused:"
+        none => "refused"
+      }
+
       expect causes.any(
-        cause => rows.has(cause.row(case, names))
+        cause => (not has_row or rows.has("{start} {state} {cause.reason(names)}"))
           and told.any(line => cause.is_told(case, names, clerk, line))
       )
-      expect told.any(line => line.contains("the close of {case.name} changes nothing"))
-        == (close_time is not none)
+      if case.reopen == 0 {
+        expect told.any(line => line.contains("the close of {case.name} changes nothing"))
+          == (close_time is not none)
+      }
     }
   }
 }

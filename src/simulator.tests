@@ -179,6 +179,7 @@ type Short = Int where 0 <= it <= 40
 type Step =
   | request(Place, Company, Company)
   | close(u8)
+  | reopen(u8)
   | pause(Short)
   | crash(Place)
   | restart(Place)
@@ -190,6 +191,7 @@ type Step =
 // The scenario's text, the time at which it ends, and how many requests it has.
 fn write_steps(steps: [Step]) -> (Text, Int, Int) {
   var text = "offices a b c\n", time = 0, request_count = 0, unclosed = List<Int>()
+  var closed = List<Int>()
   for step in steps {
     line = match step {
       :request(at, client, opponent) => {
@@ -200,7 +202,15 @@ fn write_steps(steps: [Step]) -> (Text, Int, Int) {
       }
       :close(choice) => {
         if unclosed.is_empty() { continue }
-        "close r{unclosed.remove(Int(choice) % unclosed.size)}"
+        number = unclosed.remove(Int(choice) % unclosed.size)
+        closed.push(number)
+        "close r{number}"
+      }
+      :reopen(choice) => {
+        if closed.is_empty() { continue }
+        number = closed.remove(Int(choice) % closed.size)
+        unclosed.push(number)
+        "reopen r{number}"
       }
       :pause(length) => {
         time += length
@@ -276,8 +286,20 @@ test "once the faults are mended, each request gets one outcome, and each wait w
   }
 
   simulation = simulate_text(text, seed)
-  names = simulation.decisions().map(((_, name, _)) => copy name)
+  decided = simulation.events.filter_map(event => if event.happening is :decided(id, _) {
+    some(id)
+  } else {
+    none
+  })
+
+  firsts = decided.filter(id => not simulation.firm.is_reopen(id))
+  names = firsts.map(id => copy simulation.firm.request(id)?.engagement.name)
   expect names.size == request_count and Set.of(names).size == request_count
+
+  // So does each reopen, unless it changes nothing.
+  unchanged = simulation.events.count(event => event.happening is :not_reopened(_))
+  expect Set.of(decided).size == decided.size
+  expect decided.size - request_count + unchanged == text.count(" reopen ")
 
   // A request's last wait is for the last thing that it lacked: one office, or one rival.
   var last_wait = Map<RequestId, Wait>()

@@ -32,3 +32,22 @@ expect_totals loyal '^1 accepted, 0 refused, 0 waiting, 50000 closed, 0 withdraw
 
 "$PROGRAM" generate --offices 5 --requests 5000 --faults 100 --closes 5000 > brief
 expect_totals brief '^0 accepted, [0-9]+ refused, 0 waiting, '
+
+# Two rivals take turns to be reopened and closed, 50,000 times in all.
+reopens() {
+  awk -v unit="$1" -v setting="$2" 'BEGIN {
+    print "offices o0 o1 o2\n" setting
+    print "request r0 in o0 for P0 against P1\nat 1s close r0"
+    print "at 2s request r1 in o1 for P1 against P0\nat 3s close r1"
+    for (i = 0; i < 50000; i++) {
+      printf "at %dms reopen r%d\n", 10000 + 2 * i * unit, i % 2
+      printf "at %dms close r%d\n", 10000 + (2 * i + 1) * unit, i % 2
+    }
+    print "at 300d reopen r0"
+  }' > "reopens, $1, $2"
+  expect_totals "reopens, $1, $2" "^$3, 1 closed, 0 withdrawn\$"
+}
+
+reopens 500 'cooling 500ms' '1 accepted, 0 refused, 0 waiting'
+reopens 1 'cooling 0s' '1 accepted, 0 refused, 0 waiting'  # Each is closed before it's decided.
+reopens 500 'at 5s crash o2' '0 accepted, 0 refused, 1 waiting'
