@@ -18,7 +18,7 @@ pub type Cooling = Int where it >= 0
 // Whether the request was filed before the close's cooling ended. One whose turn comes after the
 // close can have been filed just before it, and with no cooling that's free too.
 fn is_cooling(close: Close, request: Request, cooling: Cooling) -> Bool {
-  cooling > 0 and request.time - close.time < cooling
+  cooling > 0 and i128(request.time) - close.time < cooling
 }
 
 // Whether there's one log for each office, in the offices' order.
@@ -101,11 +101,14 @@ fn closed_request(log: Log, close: Close) -> read Request {
 // Whether the request at this position, if it's accepted, is still open or cooling at the turn of
 // `request`. A reopen can be closed before it's decided, and then only holds up such requests.
 fn lasts_until(log: Log, position: Position, request: Request, cooling: Cooling) -> Bool {
+  claim never panics
+  claim result != is_past(log, position, request, cooling)
+
   close = log.close_of(position) else return true
   not close.precedes(request)
     or (is_cooling(close, request, cooling)
-      and closed_request(log, close).engagement.clients.shared_party(request.engagement.opponents)
-        is not none)
+      and log.request(position) is some(other)
+      and other.engagement.clients.shared_party(request.engagement.opponents) is not none)
 }
 
 // One of the request's rivals in the log that's in this state. Stamps rise through a log, so if a

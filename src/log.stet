@@ -252,6 +252,14 @@ pub fn Log.opposing(
     }
   }
 
+  prove every position: Position {
+    if @undecided.opposes(position, engagement) { @opposes(position, engagement, :undecided) }
+  }
+
+  prove every position: Position {
+    if @open.opposes(position, engagement) { @opposes(position, engagement, :open) }
+  }
+
   match state {
     :undecided => @undecided.first_opposing(engagement, counts)
     :open => @open.first_opposing(engagement, counts)
