@@ -29,9 +29,12 @@ pub type Firm {
   claim every method { @cooling == old @cooling }
 
   // Nothing is ever taken out of an office's own log, even by a restart.
-  claim every method {
-    decision.all_grow_into(own_logs(old @offices), own_logs(@offices))
-  }
+  claim every method { (old self).grows_into(self) }
+
+// Whether each office's own log in `later` is the same, with none or more entries added.
+pub spec fn Firm.grows_into(self, later: Firm) -> Bool {
+  decision.all_grow_into(own_logs(@offices), own_logs(later.offices))
+}
 
 spec fn own_logs(offices: [Office]) -> [Log] { offices.map(office => office.own_log()) }
 
@@ -248,6 +251,27 @@ pub proof fn refusals_name_their_cause(firm: Firm, id: RequestId) {
           and winner.engagement.clients.family.has(rival.party)
           and loser.engagement.opponents.family.has(rival.party)
       }
+  }
+}
+
+// No later step, such as a reopen or another close, changes a refusal's rival or party, whether
+// that rival was a former client, or the close from which it was cooling.
+pub proof fn refusals_keep_their_reason(firm: Firm, later: Firm, id: RequestId) {
+  require firm.grows_into(later)
+
+  claim if firm.verdict(id) is some(:refused(rival)) {
+    later.verdict(id) == firm.verdict(id)
+      and later.is_closed_before(rival.id, id) == firm.is_closed_before(rival.id, id)
+      and if firm.is_closed_before(rival.id, id) {
+        later.close_of(rival.id) == firm.close_of(rival.id)
+      }
+  }
+
+  if firm.verdict(id) is some(:refused(rival)) and firm.request(id) is some(request) {
+    prove own_logs(firm.offices)[id.office].grows_into(own_logs(later.offices)[id.office])
+    prove own_logs(firm.offices)[rival.id.office]
+      .grows_into(own_logs(later.offices)[rival.id.office])
+    prove own_logs(firm.offices)[rival.id.office].vouches_for(request)
   }
 }
 

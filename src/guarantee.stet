@@ -24,7 +24,7 @@ pub spec fn leads_up(lines: [List<Word>], list: [Word], chain: [Text]) -> Bool {
     and every i in 1..chain.size { says_owns(lines, chain[i], chain[i - 1]) }
 }
 
-// Whether the request with this id was accepted, under the name that the line gives.
+// Whether the request or reopen with this id was accepted, under the name that the line gives.
 pub spec fn accepts(simulation: Simulation, id: RequestId, line: [Word]) -> Bool {
   simulation.firm.verdict(id) is some(:accepted)
     and simulation.firm.request(id) is some(request)
@@ -106,8 +106,9 @@ pub proof fn only_written_closes_end_a_request(
     and any line in lines { asks_to_close(action_in(line), request.engagement.name) }
 }
 
-// The request came from some line, and no other line has its name.
-proof fn is_filed_as_written(
+// The request came from some line, and no other line has its name. A reopen has that name too, so
+// it has just the parties that the line gives.
+pub proof fn is_filed_as_written(
   lines: [List<Word>],
   script: Scenario,
   simulation: Simulation,
