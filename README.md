@@ -2,7 +2,7 @@
 
 A law firm's offices must never take opposite sides. This program has the rules by which each office
 decides its own requests from the logs that the offices exchange, and a simulator that plays them
-over a bad network and explains every acceptance, refusal, wait and close.
+over a bad network and explains every acceptance, refusal, wait, close and reopen.
 
     stet build                                  # writes tmp/main
     tmp/main run scenarios/race.txt             # two rivals cross in flight
@@ -30,7 +30,11 @@ company above a party as that party too.
 3. A request waits until every peer's log has acknowledged it. Whatever a peer files or closes after
    that has a later turn, so the office has now seen all that's ahead of this one.
 4. It's refused if a rival ahead of it was accepted and, at its turn, hadn't closed or was still
-   cooling. Otherwise it waits if a rival ahead of it is undecided, and else is accepted.
+   cooling. Otherwise it waits if an undecided rival ahead of it could refuse it, and else is
+   accepted.
+
+A reopen goes through the same steps as a new request, since a rival may have been accepted while the
+engagement was closed.
 
 An office keeps only its own log through a restart. The price of never guessing is that one silent
 office holds up every new request in the firm.
@@ -49,6 +53,7 @@ office holds up every new request in the firm.
     at 2s restart tokyo
     at 1m heal london paris
     at 30d close claim
+    at 45d reopen claim
 
 Any line but `offices`, `parties`, `parent` and `cooling` may begin with `at TIME`, and happens at 0
 otherwise. `delay` takes one time or a range, and is 20ms to 80ms at first. `delay` and `loss` apply
@@ -56,7 +61,15 @@ to every link unless they end with `between`. NOTES.md has the finer points.
 
 `close NAME` goes to that request's office, and needs no acknowledgment. An accepted request is
 **closed**, a waiting one is **withdrawn**, and a refused one stays refused. It's a mistake to close
-an unknown request, to close one twice, or to close one before it's requested.
+an unknown request, to close one twice with no reopen between, or to close one before it's requested.
+
+`reopen NAME` asks that office to take a closed engagement up again, with the same name and parties.
+It waits for every acknowledgment, and is refused if a new request with those parties would be, which
+leaves the engagement closed. An engagement may be closed and reopened any number of times, and each
+close starts a full cooling, unless it follows a reopen that's refused. Reopening a refused or
+withdrawn request changes nothing, and nor does closing it again. A request's `close` and `reopen`
+lines are taken by time and then by line. It's a mistake to reopen an unknown request, or for a
+reopen not to come next after a close.
 
 `cooling TIME` may appear once, anywhere, and is 0 by default. A closed engagement still refuses a
 request against one of its clients that's filed less than that long after the close was carried out.
@@ -66,11 +79,14 @@ Merely acting for its former opponent is free at once, and a withdrawn request h
     bid    paris   withdrawn  at 3.000s
     reply  paris   refused    conflicts with claim in london over Acme, a former client
     lease  tokyo   accepted   to be closed, as its office is down
-    1 accepted, 1 refused, 0 waiting, 1 closed, 1 withdrawn
+    audit  london  accepted   reopened
+    loan   paris   closed     at 4.000s; reopen refused: conflicts with audit in london over Crux
+    2 accepted, 1 refused, 0 waiting, 2 closed, 1 withdrawn
 
-The last two totals are only printed if the scenario has a `close` line. `generate --closes N` adds
-closes for N different requests, a third of them soon enough to withdraw them if there's more than
-one office.
+Each request has one row, which reads `waiting` while its reopen waits, unless it has been closed
+again. The last two totals are only printed if the scenario has a `close` line. `generate --closes N`
+adds closes for N different requests, a third of them soon enough to withdraw them if there's more
+than one office.
 
 There may be any number of `parties` lines, anywhere, and together they make one list. If there's a
 list, a party in a `request` or `parent` line that isn't on it is a mistake, and each party is
@@ -93,24 +109,30 @@ nothing left, such as `"..."`, is a mistake.
 ## What's proved
 These hold for any number of offices, with any messages delayed, lost, repeated or reordered, any
 restarts and any clock readings (src/firm.stet). They assume that offices don't lie, and that an
-office's log is on its disk before it's sent.
+office's log is on its disk before it's sent. Each reopen counts here as a request of its own, with
+its own turn, verdict and close.
 
 - Two conflicting engagements are never open at the same time. If both have been accepted, one was
   closed before the other's turn.
 - A request against a closed engagement's client, with a later turn than that engagement, is never
-  accepted if it was filed before the cooling ended. That goes by the two offices' own clocks.
+  accepted if it was filed before the cooling ended. That goes by the two offices' own clocks. A
+  refused reopen has no cooling.
 - No request is accepted or refused until each other office has logged an acknowledgment of it.
 - Every refusal names a request that was accepted, and a party that's on opposite sides of the two.
   If that request had closed by the refused one's turn, it was still cooling, and the party is on its
   clients' side and the refused one's opponents' side.
-- A close ends an open request and withdraws a waiting one. Nothing else ends a request.
-- Nothing is taken out of an office's own log, and no verdict changes. So a restart loses no close or
-  withdrawal that was carried out, and a withdrawn request is never accepted or refused.
+- A close ends an open request or a reopen, and withdraws any other request that's waiting. Nothing
+  else ends a request.
+- Reopening a closed request files just the engagement that it had. Reopening any other files nothing.
+- Nothing is taken out of an office's own log, and no verdict changes. So a restart loses no close,
+  withdrawal or reopen that was carried out, and a withdrawn request is never accepted or refused.
+- No later step changes a refusal's rival or party, or whether that rival had closed by its turn.
 
 The first is also proved of a scenario's own words, through the reader and the simulator
 (src/guarantee.stet). Say that two `request` lines are both accepted, and that a client of one is an
 opponent of the other, or leads up to the same company as one through `parent` lines. Then one was
-closed before the other's turn, and a `close` line names it. That counts every name in every list.
+closed before the other's turn, and a `close` line names it. That counts every name in every list,
+and every accepted reopen, which is proved to have just the parties in its `request` line.
 The proof starts once the lines are split into words, takes the rule for matching two spellings as
 given, and stops at the verdicts and closes in the offices' logs.
 
@@ -133,20 +155,21 @@ And of the parts:
 
 ## What's only tested
 - That every request is filed and gets an answer or is withdrawn once the faults are mended, and that
-  the printed answers are those of one clerk who takes the requests and closes in turn
+  the printed answers are those of one clerk who takes the requests, closes and reopens in turn
   (src/clerk.tests).
-- That every `close` line is carried out, at its time or in order after a restart, and that the
-  offices are given the scenario's cooling and the right time.
+- That every `close` and `reopen` line is carried out, at its time or in order after a restart, that
+  nothing else reopens an engagement, and that the offices are given the scenario's cooling and the
+  right time.
 - Splitting a line into words and a comment, matching the spellings of a name, and refusing what
   could be misread (src/lexer.tests, src/names.tests).
 - That adding a list of all the parties changes no verdict, which spelling is printed, and what's
   said of a party that isn't listed.
 - The rest of the reader: that it accepts a sound scenario, adds no ownership of its own, refuses a
-  wrong close, and reads offices, times, the cooling and faults.
+  wrong close or reopen, and reads offices, times, the cooling and faults.
 - What the simulator does for a delay, a loss, a cut, a crash or a restart, and how it stamps
-  requests and closes.
-- The generator, and the printed explanations and summary. The proof about refusals is of what's
-  logged, so it's only tested that the printed line names the same request and party.
+  requests, closes and reopens.
+- The generator, and the printed explanations and summary. The proofs about refusals are of what's
+  logged, so it's only tested that the printed line gives the same reason.
 
 That each entry may come next in its log is checked as it's added. It isn't proved that the program
 never panics, and the proofs are about runs that finish.
@@ -156,4 +179,5 @@ With 5 offices and 100 faults, 5,000 generated requests take under a second. Wit
 50,000 take about 25 s and 320 MB, since an office reads every log again after a restart. 150,000 on
 the two sides of one dispute take a few seconds, and so do 50,000 that are each closed before the
 next. Time grows with the square of the number of requests that wait behind rivals at once: 5,000
-take about 5 s.
+take about 5 s. 50,000 reopens take under 2 s, or about 10 s if two rivals take turns to be reopened
+and closed while an outage keeps them all undecided. That also grows with the square of their number.
