@@ -128,11 +128,18 @@ fn find_rival(log: Log, request: Request, state: Blocking, cooling: Cooling) -> 
     }
   }
 
-  firsts = log.opposing(
-    request.engagement.value,
-    state,
-    position => lasts_until(log, position, request, cooling),
-  )
+  // This runs for each waiting request after each message, and is much quicker with no test to
+  // make.
+  firsts = if state is :undecided and log.has_closes() {
+    log.opposing(
+      request.engagement.value,
+      state,
+      position => lasts_until(log, position, request, cooling),
+    )
+  } else {
+    log.opposing(request.engagement.value, state, _ => true)
+  }
+
   for position in firsts {
     other = log.request(position) else panic("only requests are indexed")
     if not other.precedes(request) { continue }
