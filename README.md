@@ -107,40 +107,44 @@ are one party, but `Fund 1.5` and `Fund 15` are two. Accents and all other marks
 nothing left, such as `"..."`, is a mistake.
 
 ## What's proved
-These hold for any number of offices, with any messages delayed, lost, repeated or reordered, any
-restarts and any clock readings (src/firm.stet). They assume that offices don't lie, and that an
-office's log is on its disk before it's sent. Each reopen counts here as a request of its own, with
-its own turn, verdict and close.
+These rules are proved of what the offices write in their logs (src/firm.stet). They hold for any
+number of offices, with any messages delayed, lost, repeated or reordered, any restarts and any clock
+readings. They assume that offices don't lie, and that an office's log is on its disk before it's
+sent. Each reopen counts here as a request of its own, with its own turn, verdict and close.
 
 - Two conflicting engagements are never open at the same time. If both have been accepted, one was
   closed before the other's turn.
-- A request against a closed engagement's client, with a later turn than that engagement, is never
-  accepted if it was filed before the cooling ended. That goes by the two offices' own clocks. A
-  refused reopen has no cooling.
-- No request is accepted or refused until each other office has logged an acknowledgment of it.
-- Every refusal names a request that was accepted, and a party that's on opposite sides of the two.
-  If that request had closed by the refused one's turn, it was still cooling, and the party is on its
-  clients' side and the refused one's opponents' side.
-- A close ends an open request or a reopen, and withdraws any other request that's waiting. Nothing
-  else ends a request.
-- Reopening a closed request files just the engagement that it had. Reopening any other files nothing.
-- Nothing is taken out of an office's own log, and no verdict changes. So a restart loses no close,
-  withdrawal or reopen that was carried out, and a withdrawn request is never accepted or refused.
-- No later step changes a refusal's rival or party, or whether that rival had closed by its turn.
+- A request against a closed engagement's client is never accepted if its turn is after that
+  engagement's and it was filed before the cooling ended. That goes by the two offices' own clocks.
+  A refused reopen has no cooling.
+- No request is accepted or refused until every other office has acknowledged it.
+- Every refusal names a rival that was accepted, and a party that's on opposite sides of the two. If
+  the rival had closed before the request's turn, it was still cooling, and the request is against
+  its former client.
+- Closing an open engagement or a reopen ends it. Closing a new request that's still waiting withdraws
+  it. Nothing else ends a request.
+- Reopening a closed engagement files it again with the same name and parties. Reopening anything
+  else files nothing.
+- Nothing is taken out of an office's own log, and no verdict changes. So a restart loses no request,
+  close, withdrawal or reopen that was logged, and a withdrawn request is never accepted or refused.
+- Nothing that happens later changes a refusal's rival or party, or whether it was for a former client.
 
-The first is also proved of a scenario's own words, through the reader and the simulator
-(src/guarantee.stet). Say that two `request` lines are both accepted, and that a client of one is an
-opponent of the other, or leads up to the same company as one through `parent` lines. Then one was
-closed before the other's turn, and a `close` line names it. That counts every name in every list,
-and every accepted reopen, which is proved to have just the parties in its `request` line.
-The proof starts once the lines are split into words, takes the rule for matching two spellings as
-given, and stops at the verdicts and closes in the offices' logs.
+None of them says that a request ever gets an answer, or that a cooling isn't too long. Those are
+only tested.
 
-A scenario with a `parties` line is only read if every name in its `request` and `parent` lines
-matches a name in a `parties` line (src/scenario.stet). This too starts from the words, and takes the
-rule for matching as given.
+These are proved of the scenario as it's written (src/guarantee.stet, src/scenario.stet). The proofs
+start once its lines are split into words, take the rule for matching two spellings as given, and
+stop at the offices' logs.
 
-And of the parts:
+- Two `request` lines that conflict, directly or through `parent` lines, are only both accepted if one
+  was closed before the other's turn. That counts every party that they name, and their reopens too.
+- A request is only closed or withdrawn if some `close` line names it. The proof doesn't say when, or
+  how often, so it's only tested that a reopened engagement stays open until its next `close` line.
+- An accepted reopen has just the parties in its `request` line.
+- A scenario with a list of parties only runs if every party in its `request` and `parent` lines is on
+  the list.
+
+And these are proved of the program's parts:
 
 - A scenario that's read has every ownership and every request in its lines, and no other request.
   Each side names just the parties that its line gives (src/meaning.stet, src/scenario.stet).
@@ -148,18 +152,21 @@ And of the parts:
   (src/simulator.stet).
 - A side of an engagement counts the parties that it names, every listed company above them, and no
   others (src/parties.stet).
-- An office reads all of a message that leaves no gap in its copy of a log. It acknowledges every
-  request that it reads, and no other (src/office.stet).
-- The rule only tells a request to wait for the offices whose acknowledgments haven't been read,
-  naming them all, or for a rival ahead of it whose outcome hasn't been read (src/decision.stet).
+- An office reads all of a message, unless it has missed an earlier part of that log. It acknowledges
+  every request that it reads, and no other (src/office.stet).
+- A request is only told to wait for acknowledgments that its office hasn't read, or for a rival ahead
+  of it whose outcome its office hasn't read. A wait names every office whose acknowledgment is
+  missing (src/decision.stet).
 
 ## What's only tested
 - That every request is filed and gets an answer or is withdrawn once the faults are mended, and that
   the printed answers are those of one clerk who takes the requests, closes and reopens in turn
   (src/clerk.tests).
-- That every `close` and `reopen` line is carried out, at its time or in order after a restart, that
-  nothing else reopens an engagement, and that the offices are given the scenario's cooling and the
-  right time.
+- That an office takes up its waiting requests and reopens again after a restart.
+- That every `close` and `reopen` line is carried out, at its time or in order after a restart, and
+  that nothing else reopens an engagement.
+- That the offices are given the scenario's cooling and the right time, and that a cooling starts no
+  later than its close.
 - Splitting a line into words and a comment, matching the spellings of a name, and refusing what
   could be misread (src/lexer.tests, src/names.tests).
 - That adding a list of all the parties changes no verdict, which spelling is printed, and what's
