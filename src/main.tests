@@ -272,6 +272,41 @@ test "a full stop, a comma, a dash or a space hides no conflict" with scenarios 
   })
 }
 
+test "a Hebrew quote, an Armenian apostrophe or an Arabic stretch hides no conflict"
+    with scenarios {
+  teva = """
+    offices london paris
+    request claim in london for "טבע בע\\"מ" against Bolt
+    at 1s request reply in paris for Crux against "טבע בע\u{05f4}מ"
+    """
+  others = """
+    offices london paris
+    request one in london for "ג'ורג'" and "Ժաննա դ'Արկ" and أرامكو and "Fund 1'5" against Bolt
+    at 1s request two in paris for Crux against "ג׳ורג׳"
+    at 2s request three in paris for Crux against "Ժաննա դ՚Արկ"
+    at 3s request four in paris for Crux against أرامـــكو
+    at 4s request five in paris for Crux against "Fund 1\u{5f3}5"
+    at 5s request six in paris for Crux against "Fund 1\u{640}5"
+    """
+  with_tool(() => {
+    expect run_command("run --summary", input: teva) == printed([
+      "claim  london  accepted",
+      "reply  paris   refused   conflicts with claim in london over טבע בע\"מ",
+      "1 accepted, 1 refused, 0 waiting",
+    ])
+
+    expect run_command("run --summary", input: others) == printed([
+      "one    london  accepted",
+      "two    paris   refused   conflicts with one in london over ג'ורג'",
+      "three  paris   refused   conflicts with one in london over Ժաննա դ'Արկ",
+      "four   paris   refused   conflicts with one in london over أرامكو",
+      "five   paris   refused   conflicts with one in london over Fund 1'5",
+      "six    paris   accepted",
+      "2 accepted, 4 refused, 0 waiting",
+    ])
+  })
+}
+
 test "accents, other marks and what's between two digits still tell parties apart" with scenarios {
   input = """
     offices london paris
