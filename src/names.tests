@@ -190,6 +190,32 @@ test "every dash, quotation mark and space is left out, as are other scripts' st
   expect key_around("ㄱ ㅏ") == key_around("ㄱㅏ")
 }
 
+// The punctuation and the modifiers of these scripts that aren't quotes, dashes, stops or commas.
+table Script | marks_that_count: Str {
+  hebrew     | "\u{5c0}\u{5c3}\u{5c6}"
+  armenian   | "\u{559}\u{55b}\u{55c}\u{55e}\u{55f}"
+  arabic     | "\u{609}\u{60a}\u{60d}\u{61b}\u{61d}\u{61e}\u{61f}\u{66a}\u{66b}\u{66c}\u{66d}\u{6e5}\u{6e6}\u{8c9}\u{204f}\u{2e41}\u{fd3e}\u{fd3f}\u{10ec5}\u{10ed0}"
+}
+
+test "each mark of Hebrew, Armenian and Arabic writing is left out, unless it's known to count" {
+  script = each(Script.all)
+  counting = chars_with("scx={script.name}").filter(c => {
+    category = unicode.category(c).label
+    (category.starts_with("P") or category == "Lm") and key_around("{c}") != key_around("")
+  })
+
+  expect counting == script.marks_that_count.char_list()
+}
+
+test "anywhere in any name, another script's mark matches as the keyboard's does" (
+  before: List<Sign>,
+  after: List<Sign>,
+) {
+  (start, end) = (before.map(sign => sign.typed).join(""), after.map(sign => sign.typed).join(""))
+  (mark, plain) = each(("\u{5f3}", "'"), ("\u{5f4}", `"`), ("\u{55a}", "'"), ("\u{640}", "-"))
+  expect key([Word { text: "{start}{mark}{end}" }]) == key([Word { text: "{start}{plain}{end}" }])
+}
+
 test "a name that's all left out is a mistake" {
   name = each(`"..."`, `"-"`, `"', '"`, `"\"—\""`, "ʼ")
   expect parties_in(each(name, "X and {name}")) fails Problem { .. }
