@@ -71,6 +71,8 @@ In rules 1 to 4, 6 and 10, a reopen counts as a request.
 - The full stops and commas that a match leaves out include those of Chinese, Japanese, Arabic,
   Armenian, Ethiopic and Indic writing. Between two digits, of any script, all apostrophes and quotes
   are alike, as are all dashes, and a run of spaces is one.
+- The Hebrew quote and apostrophe (U+05F4, U+05F3) and the Armenian apostrophe (U+055A) match as other
+  quotes do, and the Arabic stretch (U+0640) as a dash does.
 - A `parties` line names at least one party, written just as in a request. Listing one twice does no
   harm.
 - With no list, a party is printed as it's first read: the `parent` lines come before the requests,

@@ -31,7 +31,9 @@ fn plain_form(c: Char) -> Char {
   match c {
     '"' | '`' | 'ʻ' | 'ʼ' | '′' | '\u{2018}'..='\u{201f}' | '«' | '»' | '‹' | '›' | '⹂' => '\''
     '「'..='』' | '\u{301d}'..='\u{301f}' => '\''
+    '\u{5f3}' | '\u{5f4}' | '\u{55a}' => '\''  // Hebrew and Armenian
     '−' | '⁓' => '-'
+    '\u{640}' => '-'  // It stretches an Arabic word.
     'ı' => 'i'
     else => if unicode.category(c) is :dash_punctuation { '-' } else { c }
   }
