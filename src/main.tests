@@ -867,7 +867,7 @@ test "each reopen is explained, whatever it does" with scenarios {
       "18.000s  a  CLOSES one: if its waiting reopen is accepted, "
         + "it only counts against rivals that are ahead of this close",
       "",
-      "one    a  closed     at 18.000s",
+      "one    a  closed     at 16.000s; reopen undecided",
       "two    b  closed     at 5.000s",
       "three  b  refused    conflicts with one in a over X",
       "four   a  withdrawn  at 13.000s",
@@ -944,5 +944,89 @@ test "a close that's held behind a reopen starts a full cooling" with scenarios 
       "free     paris   accepted",
       "1 accepted, 2 refused, 0 waiting, 1 closed, 0 withdrawn",
     ])
+  })
+}
+
+test "a row doesn't give the close of a reopen that's undecided" with scenarios {
+  beside_a_rival = """
+    offices london paris
+    request claim in london for Acme against Bolt
+    at 2s close claim
+    at 3s request other in paris for Bolt against Dyna
+    at 4s cut london paris
+    at 5s reopen claim
+    at 20s close claim
+    """
+  several = """
+    offices london paris tokyo
+    request claim in london for Acme against Bolt
+    at 1s request lease in paris for Flint against Gale
+    at 2s close claim
+    at 2s close lease
+    at 3s reopen claim
+    at 5s close claim
+    at 6s cut london tokyo
+    at 7s reopen claim
+    at 8s close claim
+    at 9s reopen claim
+    at 10s close claim
+    at 11s cut paris tokyo
+    at 12s reopen lease
+    at 13s close lease
+    at 30s heal paris tokyo
+    """
+  with_tool(() => {
+    expect run_command("run --summary", input: beside_a_rival) == printed([
+      "claim  london  closed    at 2.000s; reopen undecided",
+      "other  paris   accepted",
+      "1 accepted, 0 refused, 0 waiting, 1 closed, 0 withdrawn",
+    ])
+
+    expect run_command("run --summary", input: several) == printed([
+      "claim  london  closed  at 5.000s; reopen undecided",
+      "lease  paris   closed  at 13.000s",
+      "0 accepted, 0 refused, 0 waiting, 2 closed, 0 withdrawn",
+    ])
+  })
+}
+
+test "a refused reopen's row skips an earlier reopen that's undecided" with scenarios {
+  // The first reopen waits behind stuck, which the cut keeps undecided.
+  input = """
+    offices a b c d
+    request claim in a for Acme against Bolt
+    at 1s close claim
+    at 2s cut c d
+    at 3s request stuck in c for Crux against Acme
+    at 4s reopen claim
+    at 5s close claim
+    at 6s request other in b for Bolt against Dyna
+    at 7s reopen claim
+    """
+  with_tool(() => {
+    expect run_command("run --summary", input: input).stdout.lines()[0]
+      == "claim  a  closed    at 1.000s; reopen refused: conflicts with other in b over Bolt"
+  })
+}
+
+test "a reopen that's accepted after its close is said to have closed" with scenarios {
+  // The acceptance comes at 3.020s, after a close that's written for that time.
+  (close, note) = each(
+    ("3010ms", ". It has already closed, at 3.010s"),
+    ("3020ms", ". It has already closed, at 3.020s"),
+    ("3021ms", ""),
+  )
+  input = "{closed_claim}\ndelay 10ms\nat 3s reopen claim\nat {close} close claim"
+  acceptance = "ACCEPTS the reopen of claim: "
+  with_tool(() => {
+    expect run_command("run", input: input).stdout.contains(
+      "3.020s  london  {acceptance}every office has acknowledged it, "
+        + "and no rival ahead of it was accepted{note}\n"
+    )
+
+    // With one office, it's accepted and then closed within a millisecond.
+    alone = "offices a\nrequest claim in a for X against Y\nclose claim\nreopen claim\nclose claim"
+    expect run_command("run", input: alone).stdout
+      .contains("{acceptance}no rival ahead of it was accepted\n")
   })
 }
