@@ -186,8 +186,7 @@ fn Story.final_state(self, id: RequestId, to_close: Set<Text>) -> (Text, Text) {
   claim (result.0 == "accepted") == @simulation.firm.is_open(id)
 
   match @simulation.firm.verdict(id) {
-    some(:accepted) | none if @simulation.firm.close_of(id) is not none =>
-      ("closed", "at {@close_time(id)}")
+    some(:accepted) | none if @simulation.firm.close_of(id) is not none => @closed_state(id, "")
     some(:accepted) if to_close.has(@engagement(id).name) =>
       ("accepted", "to be closed, as its office is down")
     some(:accepted) => ("accepted", if @simulation.firm.is_reopen(id) { "reopened" } else { "" })
@@ -195,11 +194,18 @@ fn Story.final_state(self, id: RequestId, to_close: Set<Text>) -> (Text, Text) {
       note = if @simulation.firm.is_closed_before(rival.id, id) { ", a former client" } else { "" }
       reason = "conflicts with {@rival(rival)} over {rival.party}{note}"
       if not @simulation.firm.is_reopen(id) { return ("refused", reason) }
-      ("closed", "at {@close_time(@last_unrefused(id))}; reopen refused: {reason}")
+      @closed_state(@last_unrefused(id), "; reopen refused: {reason}")
     }
     some(:withdrawn) => ("withdrawn", "at {@close_time(id)}")
     none => ("waiting", @final_wait(id))
   }
+}
+
+// A close only counts if its request or reopen is accepted, so a row gives no other.
+fn Story.closed_state(self, id: RequestId, note: Str) -> (Text, Text) {
+  proved require @simulation.firm.verdict(id) is some(:accepted)
+
+  ("closed", "at {@close_time(id)}{note}")
 }
 
 // Goes back past an engagement's refused reopens, whose closes changed nothing.
