@@ -1,10 +1,7 @@
 # Notes
 
 ## Open questions about the spec
-- **What if a rival was accepted while an engagement was closed?** The ticket for `reopen` doesn't
-  say, and simply reopening it would break rules 1, 3 and 10. So a reopen is checked as a new request
-  would be: it takes a turn, waits for every acknowledgment, and may be refused. The engagement then
-  stays closed.
+None.
 
 ## Rules that must always hold
 1. Two conflicting engagements are never open at the same time: the second is only accepted once the
@@ -25,6 +22,7 @@
 11. A withdrawn request is never accepted or refused, and counts against no request.
 12. A reopened engagement has exactly the parties that it had before.
 13. Reopening or closing again never changes the reason given for an earlier refusal.
+14. No row gives a close that a later verdict could take back.
 
 In rules 1 to 4, 6 and 10, a reopen counts as a request.
 

@@ -81,12 +81,17 @@ Merely acting for its former opponent is free at once, and a withdrawn request h
     lease  tokyo   accepted   to be closed, as its office is down
     audit  london  accepted   reopened
     loan   paris   closed     at 4.000s; reopen refused: conflicts with audit in london over Crux
-    2 accepted, 1 refused, 0 waiting, 2 closed, 1 withdrawn
+    sale   tokyo   closed     at 5.000s; reopen undecided
+    2 accepted, 1 refused, 0 waiting, 3 closed, 1 withdrawn
 
-Each request has one row, which reads `waiting` while its reopen waits, unless it has been closed
-again. The last two totals are only printed if the scenario has a `close` line. `generate --closes N`
-adds closes for N different requests, a third of them soon enough to withdraw them if there's more
-than one office.
+Each request has one row, which reads `waiting` while its latest reopen waits. If that reopen has
+been closed too, the row reads `closed`, and ends with `reopen undecided`. A closed row's time is that
+of the latest close whose request or reopen has been accepted. If a reopen is accepted after its
+close, the line that accepts it says that it has already closed, and when.
+
+The last two totals are only printed if the scenario has a `close` line. `generate --closes N` adds
+closes for N different requests, a third of them soon enough to withdraw them if there's more than
+one office.
 
 There may be any number of `parties` lines, anywhere, and together they make one list. If there's a
 list, a party in a `request` or `parent` line that isn't on it is a mistake, and each party is

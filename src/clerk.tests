@@ -332,7 +332,9 @@ test "from a scenario's text to its output, every answer is the clerk's" (
       is_first = accepted.all(rival => case.contested(rival).is_empty())
       expect told.any(
         line => line.contains("s {case.place.name} accepts {case.title()}: ")
-          and line.ends_with("no rival ahead of it was accepted") == is_first
+          and line.cut_text(". it has already closed, at ").0
+              .ends_with("no rival ahead of it was accepted")
+            == is_first
       )
       accepted.push(case)
     } else {

@@ -207,6 +207,11 @@ fn Log.close_entry(self, at: Position) -> Close {
   close
 }
 
+// Whether the request at a position was closed while it waited, and has been decided since.
+pub fn Log.is_decided_after_close(self, position: Position) -> Bool {
+  @close_at.get(position) is some(closed) and @outcome_at.get(position) is some(at) and closed < at
+}
+
 pub fn Log.has_closes(self) -> Bool { not @close_at.is_empty() }
 
 // Whether the request at a position was accepted, and hasn't closed.

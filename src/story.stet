@@ -84,7 +84,7 @@ fn Story.explain_wait(self, id: RequestId, wait: Wait) -> Text {
 fn Story.explain_verdict(self, id: RequestId, verdict: Verdict, time: Int) -> Text {
   match verdict {
     :accepted if @scenario.offices.size == 1 => @explain_rivals(id)
-    :accepted => "every office has acknowledged it, and {@explain_rivals(id)}"
+    :accepted => "every office has acknowledged it, and {@explain_rivals(id)}{@earlier_close(id)}"
     :refused(rival) =>
       "{@rival(rival)} {@explain_standing(id, rival, time)}. {@explain_conflict(id, rival)}"
     :withdrawn => "it was still waiting, and now counts against no request"
@@ -100,6 +100,13 @@ fn Story.explain_rivals(self, id: RequestId) -> Text {
   } else {
     "no rival ahead of it was accepted"
   }
+}
+
+// A reopen can be accepted after its close, when a rival may already be open.
+fn Story.earlier_close(self, id: RequestId) -> Text {
+  own_log = @simulation.firm.offices[id.office].own_log()
+  if not own_log.is_decided_after_close(id.position) { return "" }
+  ". It has already closed, at {@close_time(id)}"
 }
 
 // Why a rival counts against a request that's refused at this time.
@@ -186,7 +193,7 @@ fn Story.final_state(self, id: RequestId, to_close: Set<Text>) -> (Text, Text) {
   claim (result.0 == "accepted") == @simulation.firm.is_open(id)
 
   match @simulation.firm.verdict(id) {
-    some(:accepted) | none if @simulation.firm.close_of(id) is not none => @closed_state(id, "")
+    some(:accepted) if @simulation.firm.close_of(id) is not none => @closed_state(id, "")
     some(:accepted) if to_close.has(@engagement(id).name) =>
       ("accepted", "to be closed, as its office is down")
     some(:accepted) => ("accepted", if @simulation.firm.is_reopen(id) { "reopened" } else { "" })
@@ -194,9 +201,11 @@ fn Story.final_state(self, id: RequestId, to_close: Set<Text>) -> (Text, Text) {
       note = if @simulation.firm.is_closed_before(rival.id, id) { ", a former client" } else { "" }
       reason = "conflicts with {@rival(rival)} over {rival.party}{note}"
       if not @simulation.firm.is_reopen(id) { return ("refused", reason) }
-      @closed_state(@last_unrefused(id), "; reopen refused: {reason}")
+      @closed_state(@last_accepted(id), "; reopen refused: {reason}")
     }
     some(:withdrawn) => ("withdrawn", "at {@close_time(id)}")
+    none if @simulation.firm.close_of(id) is not none =>
+      @closed_state(@last_accepted(id), "; reopen undecided")
     none => ("waiting", @final_wait(id))
   }
 }
@@ -208,11 +217,11 @@ fn Story.closed_state(self, id: RequestId, note: Str) -> (Text, Text) {
   ("closed", "at {@close_time(id)}{note}")
 }
 
-// Goes back past an engagement's refused reopens, whose closes changed nothing.
-fn Story.last_unrefused(self, latest: RequestId) -> RequestId {
+// Goes back past an engagement's reopens that are refused or undecided.
+fn Story.last_accepted(self, latest: RequestId) -> RequestId {
   var id = latest
-  while @simulation.firm.verdict(id) is some(:refused(_)) {
-    id.position = @request(id).reopens else panic("a refused request is never reopened")
+  while @simulation.firm.verdict(id) is not some(:accepted) {
+    id.position = @request(id).reopens else panic("only an accepted request is ever reopened")
   }
 
   id
