@@ -792,7 +792,12 @@ test "a wrong reopen is given with its own line, and so is a second close after 
     ("at 3s close claim\nat 2s reopen claim", "line 4: claim is reopened when it isn't closed"),
     (
       "at 1s close claim\nat 2s reopen claim\nat 4s reopen claim",
-      "line 5: claim is reopened when it isn't closed",
+      "line 5: claim is reopened twice with no close between",
+    ),
+    (
+      "at 1s close claim\nat 2s request other in paris for Bolt against Dyna\n"
+        + "at 3s reopen claim\nat 5s close other\nat 6s reopen claim",
+      "line 7: claim is reopened twice with no close between",
     ),
     (
       "at 1s close claim\nat 2s reopen claim\nat 4s close claim\nat 5s close claim",

@@ -288,7 +288,7 @@ test "a reopen names one request, exactly, and comes next after a close by time 
   expect complaint("at {each("1s", "3s")} reopen r\n{closed}")
     == "r is reopened when it isn't closed"
   expect complaint("at 5s reopen r\n{closed}\nat 4s reopen r")
-    == "r is reopened when it isn't closed"
+    == "r is reopened twice with no close between"
   expect complaint("at 3001ms reopen r\n{closed}") == "no complaint"
   expect complaint("{closed}\nat 3s reopen r\nat 3s close r\nat 3s reopen r") == "no complaint"
 }
