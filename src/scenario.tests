@@ -315,7 +315,14 @@ test "closes and reopens are read if they alternate, and else the first line at 
   text = "offices paris\n{one_request}\n"
     + lines.map(((time, verb)) => "at {time}s {verb.name} r\n").join("")
   _ = parse_text(text) catch mistake {
-    expect mistake.line == fault.map(at => at + 3)
+    at = fault else panic("no line is at fault")
+    expect mistake.line == at + 3
+    expect mistake.message == match lines[at].1 {
+      :close => "r is closed twice"
+      :reopen if reopens_before[at] > 0 => "r is reopened twice with no close between"
+      :reopen => "r is reopened when it isn't closed"
+    }
+
     return
   }
 
