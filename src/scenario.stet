@@ -258,10 +258,11 @@ fn check_splits_no_name(lines: [List<Word>], spellings: Spellings) {
   }
 }
 
-// The places of the cues that close a request a second time, or reopen one that isn't closed. Cues
+// What's wrong with each close or reopen that doesn't alternate with the others, by its place. Cues
 // are taken by time and then by line, but of two closes it's the later line that's at fault.
-fn out_of_sequence(cues: [Cue]) -> Set<Int> {
-  var orders = List<Int>(), closed_by = Map<Text, Int>(), found = Set<Int>()
+fn out_of_sequence(cues: [Cue]) -> Map<Int, Text> {
+  var orders = List<Int>(), closed_by = Map<Text, Int>(), reopened = Set<Text>()
+  var found = Map<Int, Text>()
   for order, cue in cues {
     if cue.action is :close(_) | :reopen(_) { orders.push(order) }
   }
@@ -270,10 +271,16 @@ fn out_of_sequence(cues: [Cue]) -> Set<Int> {
   for order in orders {
     if cues[order].action is :close(name) {
       edit first = closed_by.get_or_insert(name, order)
-      if first != order { found.add(max(first, order)) }
+      if first != order { found[max(first, order)] = "{name} is closed twice" }
       first = min(first, order)
-    } else if cues[order].action is :reopen(name) and closed_by.swap_remove(name) is none {
-      found.add(order)
+    } else if cues[order].action is :reopen(name) {
+      is_first = reopened.add(name)
+      if closed_by.swap_remove(name) is not none { continue }
+      found[order] = if is_first {
+        "{name} is reopened when it isn't closed"
+      } else {
+        "{name} is reopened twice with no close between"
+      }
     }
   }
 
@@ -294,8 +301,7 @@ fn check_closes_and_reopens(lines: [List<Word>], cues: [Cue]) {
     is_close = cue.action is :close(_)
     message = match requested_at.get(name) {
       none => "{name} isn't one of the requests"
-      some(_) if misplaced.has(order) and is_close => "{name} is closed twice"
-      some(_) if misplaced.has(order) => "{name} is reopened when it isn't closed"
+      some(_) if misplaced.has(order) => misplaced[order]
       some(request) if is_close and (cue.time, order) < request =>
         "{name} is closed before it's requested"
       some(_) => continue
