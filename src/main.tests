@@ -406,6 +406,14 @@ test "'and' between two offices doesn't make a third" with scenarios {
   })
 }
 
+test "a comma between two offices doesn't become part of a name" with scenarios {
+  input = "offices london, paris\nrequest claim in paris for Acme against Bolt\n"
+  with_tool(() => {
+    expect run_command("run --summary", input: input)
+      == mistake("line 1: offices are separated by spaces alone, without commas")
+  })
+}
+
 test "a close frees later rivals, outlasts a restart and leaves a refusal alone" with scenarios {
   input = """
     offices london paris
