@@ -245,6 +245,14 @@ test "no office is called 'and', in any case or place, with or without quotes" {
   expect complaint("offices {list}").contains("separated by spaces alone")
 }
 
+test "no office has a comma in its name, in any place or script, with or without quotes" {
+  comma = each(",，﹐︐、､\u{60c}՝፣".char_list())
+  word = each("{comma}", "{comma}oslo", "oslo{comma}", "oslo{comma}lima")
+  office = each(word, "\"{word}\"")
+  list = each(office, "{office} rome", "rome {office}")
+  expect complaint("offices {list}") == "offices are separated by spaces alone, without commas"
+}
+
 test "an office may have 'and' in its name" {
   expect complaint(`offices andorra poland a.n.d "trinidad and tobago"`) == "no complaint"
 }
