@@ -81,6 +81,6 @@ In rules 1 to 4, 6 and 10, a reopen counts as a request.
   for any matching spelling that has `and` as a word, such as `X-and-Y`. The two parties are then
   written `"X" and "Y"`. `Sandy` doesn't make `S and Y` need quotes.
 - Offices are separated by spaces alone. One called `and` is a mistake, in any case or typesetting,
-  with or without quotes.
+  with or without quotes. So is one with a comma in its name, of any script that's named above.
 - Every request names at least one client and one opponent, and has a name of its own.
 - Times, delays and the cooling are whole milliseconds, up to 365 days. Loss is at most 99%.

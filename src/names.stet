@@ -40,11 +40,13 @@ fn plain_form(c: Char) -> Char {
 }
 
 // Whether a character of a folded name is a space, a dash, a quote, a full stop or a comma.
-fn is_separator(c: Char) -> Bool {
-  c is ' ' | '-' | '\'' | '.' | ','
-    or c is '。' | '、' | '\u{6d4}' | '\u{60c}'  // Chinese, Japanese and Arabic
-    or c is '։' | '՝' | '።' | '፣' | '।'          // Armenian, Ethiopic and Indic
-}
+fn is_separator(c: Char) -> Bool { c is ' ' | '-' | '\'' or is_full_stop(c) or is_comma(c) }
+
+// Latin, Chinese and Japanese, Arabic, Armenian, Ethiopic and Indic.
+fn is_full_stop(c: Char) -> Bool { c is '.' | '。' | '\u{6d4}' | '։' | '።' | '।' }
+
+// The same scripts' commas, once a name is folded.
+pub fn is_comma(c: Char) -> Bool { c is ',' | '、' | '\u{60c}' | '՝' | '፣' }
 
 // Those between two digits are kept, so that Fund 1.5 isn't Fund 15.
 fn without_separators(folded: Str) -> Text {

@@ -357,8 +357,13 @@ fn Reader.read_declaration(edit self, words: [Word]) {
   match texts(words) {
     ["offices"] => fail expected("offices NAME...")
     ["offices", ..] => for word in words[1..] {
-      if names.fold([word]) == "and" {
+      folded = names.fold([word])
+      if folded == "and" {
         fail Problem { message: "offices are separated by spaces alone, without \"and\"" }
+      }
+
+      if folded.chars.any(names.is_comma) {
+        fail Problem { message: "offices are separated by spaces alone, without commas" }
       }
 
       name = word.text
