@@ -960,6 +960,35 @@ test "a close that's held behind a reopen starts a full cooling" with scenarios 
   })
 }
 
+test "rivals that are reopened in turn during an outage are decided in turn" with scenarios {
+  input = """
+    offices london paris tokyo
+    cooling 1s
+    request claim in london for Acme against Bolt
+    at 1s close claim
+    at 3s request reply in paris for Bolt against Acme
+    at 4s close reply
+    at 5s crash tokyo
+    at 1d restart tokyo
+    at 10s reopen claim
+    at 10500ms close claim
+    at 11s reopen reply
+    at 11500ms close reply
+    at 12s reopen claim
+    at 12500ms close claim
+    at 13s reopen reply
+    at 13500ms close reply
+    """
+  with_tool(() => {
+    expect run_command("run --summary", input: input) == printed([
+      "claim  london  closed  at 12.500s",
+      "reply  paris   closed  at 4.000s; reopen refused: "
+        + "conflicts with claim in london over Acme, a former client",
+      "0 accepted, 0 refused, 0 waiting, 2 closed, 0 withdrawn",
+    ])
+  })
+}
+
 test "a row doesn't give the close of a reopen that's undecided" with scenarios {
   beside_a_rival = """
     offices london paris
