@@ -31,3 +31,33 @@ awk 'BEGIN {
   print " against Zed"
 }' | cat busy - > class
 expect_totals class '8873 accepted, 11127 refused, 2 waiting'
+
+# Each kind of backlog builds up in a, behind a request that each kind of fault keeps undecided.
+# Meanwhile b files 20,000 requests that have nothing to do with it. A day later, all is mended.
+for fault in 'cut c d' 'delay 10h between c d'; do
+  for backlog in one-side both-sides chain class reopens; do
+    awk -v fault="$fault" -v backlog="$backlog" 'BEGIN {
+      print "offices a b c d\ncooling 1s\nat 1d heal c d"
+      print "request again in a for P1 against P0\nat 1s close again"
+      print "at 5s " fault "\nat 5s request stuck in d for P0 against P1"
+      for (i = 1; i <= 20000; i++) printf "at %ds request u%d in b for U%d against V%d\n", 10 + i, i, i, i
+      if (backlog == "class") printf "at 6s request class in a for C0"
+      for (i = 1; i <= 10000; i++) {
+        start = sprintf("at %dms request r%d in a", 6000 + i, i)
+        if (backlog == "one-side") printf "%s for P1 against P0\n", start
+        if (backlog == "both-sides") printf "%s for P%d against P%d\n", start, i % 2, 1 - i % 2
+        if (backlog == "chain") printf "%s for P%d against P%d\n", start, i, i + 1
+        if (backlog == "class") printf " and C%d", i
+        if (backlog == "reopens") printf "at %dms reopen again\nat %dms close again\n", 6000 + i, 6000 + i
+      }
+      if (backlog == "class") print " against P0"
+    }' > "$backlog, $fault"
+    case $backlog in
+      one-side) totals='20001 accepted, 10000 refused' ;;
+      both-sides | chain) totals='25001 accepted, 5000 refused' ;;
+      class) totals='20001 accepted, 1 refused' ;;
+      reopens) totals='20001 accepted, 0 refused' ;;
+    esac
+    expect_totals "$backlog, $fault" "$totals, 0 waiting, 1 closed, 0 withdrawn"
+  done
+done
