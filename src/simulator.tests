@@ -339,3 +339,61 @@ test "a withdrawal is recorded with the new wait of a request that was behind it
       is some(Event { time: 3000, happening: :waits(_, :behind(rival)) })
     and rival.id.office == 1
 }
+
+type Companies = List<Company> where 1 <= it.size <= 2
+
+// Office d is the far end of every cut, so the others go on acknowledging each other's requests.
+type Jam =
+  | request(Place, Companies, Companies)
+  | close_or_reopen(u8)
+  | pause(Short)
+  | cut(Place)
+  | heal(Place)
+  | restart(Place)
+
+test "in a backlog, each wait and verdict comes as soon as a check from scratch would give it" (
+  steps: List<Jam>,
+  first_cut: Place,
+  cooling: Short,
+  seed: u64,
+) {
+  // Three engagements have closed, so that there's something to reopen from the start.
+  var text = "offices a b c d\ndelay 1ms to 9ms\ncooling {cooling * 4}ms\n", time = 1000
+  var is_closed = List<Bool>()
+  for at in Place.all {
+    (number, start) = (Int(at), Int(at) * 300)
+    sides = "for {Company.all[number].name} against {Company.all[(number + 1) % 3].name}"
+    text.add("at {start}ms request r{number} in {at.name} {sides}\n")
+    text.add("at {start + 100}ms close r{number}\n")
+    is_closed.push(true)
+  }
+
+  for step in [Jam.cut(first_cut)] + steps + Place.all.map(at => Jam.heal(at)) {
+    line = match step {
+      :request(at, clients, opponents) => {
+        others = opponents.filter(company => not clients.has(company))
+        if others.is_empty() { continue }  // The reader refuses a party on both sides.
+        sides = [clients, others].map(side => side.map(company => company.name).join(" and "))
+        is_closed.push(false)
+        "request r{is_closed.size - 1} in {at.name} for {sides[0]} against {sides[1]}"
+      }
+      :close_or_reopen(choice) => {
+        number = Int(choice) % is_closed.size
+        is_closed[number] = not is_closed[number]
+        "{if is_closed[number] { "close" } else { "reopen" }} r{number}"
+      }
+      :pause(length) => {
+        time += length
+        continue
+      }
+      :cut(at) => "cut {at.name} d"
+      :heal(at) => "heal {at.name} d"
+      :restart(at) => "restart {at.name}"
+    }
+
+    time += 5
+    text.add("at {time}ms {line}\n")
+  }
+
+  expect simulate_text(text, seed).firm.offices.all(office => office.pending.is_empty())
+}
