@@ -100,7 +100,13 @@ fn closed_request(log: Log, close: Close) -> read Request {
 
 // Whether the request at this position, if it's accepted, is still open or cooling at the turn of
 // `request`. A reopen can be closed before it's decided, and then only holds up such requests.
-fn lasts_until(log: Log, position: Position, request: Request, cooling: Cooling) -> Bool {
+// It's inline because `find_rival` may call it for each of thousands of such reopens.
+pub inline fn lasts_until(
+  log: Log,
+  position: Position,
+  request: Request,
+  cooling: Cooling,
+) -> Bool {
   claim never panics
   claim result != is_past(log, position, request, cooling)
 

@@ -2,7 +2,7 @@
 // with any clock readings, so what's proved here holds for every delay, loss and restart.
 import ./decision { Cooling }
 import ./log { Close, Log, OfficeId, Request, RequestId, Time, Verdict }
-import ./office { Message, Office }
+import ./office { Message, NewWaits, Office }
 import ./parties { Engagement }
 
 // Names a message that's on its way.
@@ -91,7 +91,7 @@ pub fn Firm.file(edit self, at: OfficeId, engagement: Frozen<Engagement>, now: T
   id
 }
 
-pub fn Firm.close(edit self, id: RequestId, now: Time) {
+pub fn Firm.close(edit self, id: RequestId, now: Time) -> ignorable NewWaits {
   claim @adds_only(old self, none) and @ends_only(old self, id)
 
   // An open request or a reopen closes, no earlier than now. Any other that waits is withdrawn.
@@ -105,8 +105,9 @@ pub fn Firm.close(edit self, id: RequestId, now: Time) {
   }
 
   spec before = @offices
-  @offices[id.office].close(id.position, now)
+  new_waits = @offices[id.office].close(id.position, now)
   proof step_keeps_verdicts_justified(before, @offices, id.office, @cooling)
+  new_waits
 }
 
 // Returns the id under which the reopen is decided, and later closed.
@@ -140,13 +141,14 @@ pub fn Firm.send(edit self, from: OfficeId, to: OfficeId) -> Ticket {
 }
 
 // The message stays in flight until it's discarded, so it can be delivered more than once.
-pub fn Firm.deliver(edit self, ticket: Ticket) {
+pub fn Firm.deliver(edit self, ticket: Ticket) -> ignorable NewWaits {
   claim @adds_only(old self, none) and @ends_only(old self, none)
 
   message = @in_flight[ticket]
   spec before = @offices
-  @offices[message.to].receive(message)
+  new_waits = @offices[message.to].receive(message)
   proof step_keeps_verdicts_justified(before, @offices, message.to, @cooling)
+  new_waits
 }
 
 pub fn Firm.discard(edit self, ticket: Ticket) { @in_flight.swap_remove(ticket) }

@@ -2,8 +2,9 @@
 //
 // An office's own log is all that it keeps on disk, and each step's entries are there before the
 // office sends anything more. Everything else is lost in a restart, and learned again from peers.
+import ./backlog { Backlog }
 import ./decision { Cooling, Wait }
-import ./log { Close, Entry, Log, OfficeId, Position, Request, RequestId, Stamp, Time }
+import ./log { Close, Entry, Log, OfficeId, Position, Request, RequestId, Rival, Stamp, Time }
 import ./parties { Engagement }
 
 // A stretch of the sender's log. It may be lost, repeated or overtaken.
@@ -21,12 +22,16 @@ pub spec fn Message.quotes(self, log: Log) -> Bool {
     and every i in 0..@entries.size { identical(@entries[i], log.entries[@start + i]) }
 }
 
+// The requests that a step has put behind a rival, or behind a different one, oldest first.
+pub type NewWaits = List<(Position, Rival)>
+
 pub type Office {
   pub readonly id: OfficeId,
   pub readonly cooling: Cooling,
   pub readonly logs: List<Log>,          // its own log, and as much of each peer's as it has read
   pub readonly wanted: List<Position>,   // where each peer last asked it to send its log from
   pub readonly pending: List<Position>,  // its undecided requests, oldest first
+  backlog: Backlog = Backlog.new(),      // which of those are worth checking
 }
   claim @id < @logs.size and decision.in_office_order(@logs)
 
@@ -106,7 +111,7 @@ pub fn Office.file(
   stamp = @next_stamp(now)
   @logs[@id].append(:request(Request { id, stamp, time: now, engagement, reopens }))
   @pending.push(id.position)
-  @decide_pending()  // An office with no peers has nobody to wait for.
+  _ = @decide_pending()  // An office with no peers has nobody to wait for.
   id
 }
 
@@ -120,7 +125,7 @@ pub fn Office.reopen(edit self, position: Position, now: Time) -> RequestId? {
 // Closes one of its requests if it's open or is a reopen, or else withdraws it if it's still
 // waiting. Any other stays as it is. A reopen isn't withdrawn, since each close has to start a full
 // cooling.
-pub fn Office.close(edit self, position: Position, now: Time) {
+pub fn Office.close(edit self, position: Position, now: Time) -> ignorable NewWaits {
   require @own_log().request(position) is not none
 
   claim @follows(old self) and @has_copies_of(old self)
@@ -148,9 +153,11 @@ pub fn Office.close(edit self, position: Position, now: Time) {
     @logs[@id].append(:close(Close { id, stamp: @next_stamp(now), time }))
   } else if @own_log().verdict(position) is none and @own_log().close_of(position) is none {
     @logs[@id].append(:outcome(position, :withdrawn))
-    _ = @pending.remove(@pending.partition_point(earlier => earlier < position))
-    @decide_pending()  // Some may have been waiting behind it.
+    @retire(position)
+    return @decide_pending()  // Some may have been waiting behind it.
   }
+
+  []
 }
 
 // What to send a peer next: all that it isn't known to have. An office sends these again and again.
@@ -162,7 +169,7 @@ pub fn Office.message_for(self, peer: OfficeId) -> Message {
   Message { from: @id, to: peer, start, entries, wants: @logs[peer].entries.size }
 }
 
-pub fn Office.receive(edit self, message: Message) {
+pub fn Office.receive(edit self, message: Message) -> ignorable NewWaits {
   require message.to == @id, message.from != @id
 
   claim @follows(old self)
@@ -196,12 +203,13 @@ pub fn Office.receive(edit self, message: Message) {
 
   size_before = @logs[message.from].entries.size
   newest = read_into(edit @logs[message.from], message)
-  if @logs[message.from].entries.size == size_before { return }
+  if @logs[message.from].entries.size == size_before { return [] }
 
   if newest is some(request) and not @own_log().has_seen(request) {
     @logs[@id].append(:acknowledgment(message.from, request.stamp))
   }
 
+  @backlog.read_outcomes(@logs[@id], @logs[message.from], size_before, @cooling)
   @decide_pending()
 }
 
@@ -260,25 +268,36 @@ pub fn Office.count_acknowledged(self, peer: OfficeId) -> Int {
   @pending.partition_point(position => @logs[peer].has_seen(@pending_request(position)))
 }
 
+// Follows up the outcome that the office has just logged for one of its pending requests.
+fn Office.retire(edit self, position: Position) {
+  _ = @pending.remove(@pending.partition_point(earlier => earlier < position))
+  @backlog.remove(@pending_request(position))
+  @backlog.read_outcomes(@logs[@id], @logs[@id], @logs[@id].entries.size - 1, @cooling)
+}
+
 // A request only depends on earlier ones, so one pass decides all that can be decided.
-fn Office.decide_pending(edit self) {
+fn Office.decide_pending(edit self) -> NewWaits {
   claim @follows(old self) and @has_copies_of(old self)
   claim @only_decides_from((old self).own_log().entries.size)
 
-  var next = 0
-  while next < @pending.size {
-    position = @pending[next]
+  var new_waits: NewWaits = []
+  while @backlog.next_to_check(@pending) is some(position) {
     match @standing(position) {
       :decided(verdict) => {
         spec before = self
         @logs[@id].append(:outcome(position, verdict))
         proof outcome_keeps_evidence(before, self, (old self).own_log().entries.size)
-        _ = @pending.remove(next)
+        @retire(position)
       }
-      :waiting(:behind(_)) => next += 1
+      :waiting(:behind(rival)) => {
+        @backlog.put_to_sleep(@pending_request(position), rival.id)
+        new_waits.push((position, rival))
+      }
       :waiting(:unacknowledged(_)) => break  // The later ones are unacknowledged too.
     }
   }
+
+  new_waits
 }
 
 // Adding an outcome that's justified leaves the earlier ones justified too.

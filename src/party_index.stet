@@ -75,6 +75,17 @@ fn SideIndex.lasts(self, side: Side, counts: fn(Position) -> Bool) -> List<Posit
   found
 }
 
+// The positions that are listed under the side's parties, past those at the start that are skipped.
+fn SideIndex.tails(self, side: Side, is_skipped: fn(Position) -> Bool) -> List<Position> {
+  var found = List<Position>()
+  for party in side.family {
+    positions = @positions.get(party) else continue
+    found.extend(positions[positions.partition_point(is_skipped)..])
+  }
+
+  found
+}
+
 pub type PartyIndex { by_client: SideIndex = SideIndex {}, by_opponent: SideIndex = SideIndex {} }
 
 pub fn PartyIndex.new() -> PartyIndex { PartyIndex {} }
@@ -175,4 +186,15 @@ pub fn PartyIndex.last_opposing(
   }
 
   @by_client.lasts(engagement.opponents, counts) + @by_opponent.lasts(engagement.clients, counts)
+}
+
+// For each of the engagement's parties, all the positions on its other side that aren't skipped.
+// If a position is skipped, all that are lower have to be.
+pub fn PartyIndex.all_opposing(
+  self,
+  engagement: Engagement,
+  is_skipped: fn(Position) -> Bool,
+) -> List<Position> {
+  @by_client.tails(engagement.opponents, is_skipped)
+    + @by_opponent.tails(engagement.clients, is_skipped)
 }

@@ -5,6 +5,7 @@ import random
 import ./decision { Wait }
 import ./firm { Firm, Ticket }
 import ./log { Close, OfficeId, Position, RequestId, Verdict }
+import ./office { NewWaits }
 import ./parties { Engagement }
 import ./scenario { Action, Cue, Delay, Loss, Pair, Scenario }
 
@@ -238,13 +239,13 @@ fn Simulation.close(edit self, name: Text) {
   id = @ids[name]
   own_size = @log_size(id.office)
   changes_nothing = @firm.verdict(id) is some(:refused(_) | :withdrawn)
-  @firm.close(id, micros(@now))
+  new_waits = @firm.close(id, micros(@now))
   if changes_nothing {
     @record(:not_closed(id))
   } else {
     @close_times[id] = @now
     @record_entries(id.office, own_size)
-    if @firm.verdict(id) is some(:withdrawn) { @record_waits_behind(id.office) }
+    @record_waits_behind(id.office, new_waits)
   }
 
   @wake_office(id.office)
@@ -281,17 +282,18 @@ fn Simulation.record_entries(edit self, at: OfficeId, start: Position) {
 }
 
 // Records why a pending request waits, if the reason is new.
-fn Simulation.record_wait(edit self, id: RequestId) -> ignorable Wait {
-  wait = @firm.offices[id.office].wait(id.position)
-  if @last_waits.put(id, wait) != wait { @record(:waits(id, wait)) }
-  wait
+fn Simulation.record_wait(edit self, id: RequestId) {
+  @record_if_new(id, @firm.offices[id.office].wait(id.position))
 }
 
-// Does the same for each of an office's requests that's behind a rival.
-fn Simulation.record_waits_behind(edit self, at: OfficeId) {
-  for index in 0..@firm.offices[at].pending.size {
-    if @record_wait(@pending_id(at, index)) is :unacknowledged(_) { break }
+fn Simulation.record_waits_behind(edit self, at: OfficeId, new_waits: NewWaits) {
+  for (position, rival) in new_waits {
+    @record_if_new(RequestId { office: at, position }, :behind(rival))
   }
+}
+
+fn Simulation.record_if_new(edit self, id: RequestId, wait: Wait) {
+  if @last_waits.put(id, wait) != wait { @record(:waits(id, wait)) }
 }
 
 fn Simulation.pending_id(self, at: OfficeId, index: Int) -> RequestId {
@@ -350,14 +352,14 @@ fn Simulation.arrive(edit self, from: OfficeId, to: OfficeId, ticket: Ticket) {
 
 fn Simulation.deliver(edit self, from: OfficeId, to: OfficeId, ticket: Ticket) {
   office = @firm.offices[to]
-  (own_size, copy_size) = (@log_size(to), office.logs[from].entries.size)
+  own_size = @log_size(to)
   first_unacknowledged = office.pending.get(office.count_acknowledged(from)) else own_size
 
-  @firm.deliver(ticket)
+  new_waits = @firm.deliver(ticket)
   @record_entries(to, own_size)
-  if @firm.offices[to].logs[from].entries.size > copy_size {
-    @record_new_waits(from, to, first_unacknowledged)
-  }
+  @record_waits_behind(to, new_waits)
+  past_those = if new_waits.last() is some((last, _)) { last + 1 } else { 0 }
+  @record_acknowledged(from, to, max(first_unacknowledged, past_those))
 
   if @log_size(to) > own_size {
     @wake_office(to)
@@ -367,16 +369,10 @@ fn Simulation.deliver(edit self, from: OfficeId, to: OfficeId, ticket: Ticket) {
   }
 }
 
-// A message only changes the waits of requests that are behind a rival, which are the oldest, and
-// of those that it acknowledges. Leaving the rest alone keeps a long backlog cheap.
-fn Simulation.record_new_waits(
-  edit self,
-  from: OfficeId,
-  to: OfficeId,
-  first_unacknowledged: Position,
-) {
-  @record_waits_behind(to)
-  start = @firm.offices[to].pending.partition_point(position => position < first_unacknowledged)
+// Records which offices are still missing for the requests from `first` on that a peer has
+// acknowledged. Leaving the rest alone keeps a long backlog cheap.
+fn Simulation.record_acknowledged(edit self, from: OfficeId, to: OfficeId, first: Position) {
+  start = @firm.offices[to].pending.partition_point(position => position < first)
   for index in start..@firm.offices[to].count_acknowledged(from) {
     @record_wait(@pending_id(to, index))
   }
