@@ -351,8 +351,11 @@ type Jam =
   | heal(Place)
   | restart(Place)
 
+// It takes a long run for a request to be behind two undecided rivals at once.
+type Jams = List<Jam> where 60 <= it.size <= 100
+
 test "in a backlog, each wait and verdict comes as soon as a check from scratch would give it" (
-  steps: List<Jam>,
+  steps: Jams,
   first_cut: Place,
   cooling: Short,
   seed: u64,
@@ -396,4 +399,46 @@ test "in a backlog, each wait and verdict comes as soon as a check from scratch 
   }
 
   expect simulate_text(text, seed).firm.offices.all(office => office.pending.is_empty())
+}
+
+test "a request that's behind one rival is refused as soon as another is accepted that counts" {
+  // The request is for X against Y, and is behind stuck for good. The reopen is decided at 9s.
+  (sides, close, is_refused) = each(
+    ("Y against Z", "", true),
+    ("Z against X", "", true),
+    ("Z against X", "at 7s close other", true),      // It was still open at the request's turn.
+    ("Y against Z", "at 5500ms close other", true),  // It's still cooling.
+    ("Y against Z", "at 5000ms close other", false),
+    ("Z against X", "at 5500ms close other", false),
+  )
+  simulation = simulate_text("""
+    offices a b c d
+    cooling 1s
+    request other in b for {sides}
+    at 1s close other
+    at 3s cut a d
+    at 3s cut b d
+    at 4s reopen other
+    at 4500ms request stuck in a for Y against W
+    at 6s request ours in c for X against Y
+    {close}
+    at 9s heal b d
+    """)
+  later = simulation.decisions()[2..]
+  expect if is_refused { later is [(_, "ours", false)] } else { later.is_empty() }
+}
+
+test "requests that one message frees are decided oldest first" {
+  simulation = simulate_text("""
+    offices a b c
+    cut b c
+    request left in b for P against X
+    request right in b for Q against X
+    at 1s request one in a for Y against Q
+    at 2s request two in a for Y against P
+    at 3s request three in a for Y against Q
+    at 4s heal b c
+    """)
+  expect simulation.decisions().map(decision => copy decision.1)
+    == ["left", "right", "one", "two", "three"]
 }
