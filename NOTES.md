@@ -1,7 +1,9 @@
 # Notes
 
 ## Open questions about the spec
-None.
+- **Should rarer marks that look like quotes or stretches be left out of a match too?** The modifier
+  letters ʹ ʺ ˮ, the ornaments ❛ ❜ ❝ ❞ and the N'Ko and Mongolian stretches (U+07FA, U+180A) still
+  count, as no ticket names them. With no `parties` list, one of them could hide a conflict.
 
 ## Rules that must always hold
 1. Two conflicting engagements are never open at the same time: the second is only accepted once the

@@ -36,6 +36,9 @@ company above a party as that party too.
 A reopen goes through the same steps as a new request, since a rival may have been accepted while the
 engagement was closed.
 
+A request that waits behind a rival is only checked again when that rival has an outcome, or another
+is accepted that refuses it (src/backlog.stet).
+
 An office keeps only its own log through a restart. The price of never guessing is that one silent
 office holds up every new request in the firm.
 
@@ -155,6 +158,8 @@ And these are proved of the program's parts:
   Each side names just the parties that its line gives (src/meaning.stet, src/scenario.stet).
 - The simulator runs all of the scenario's offices, and files only its requests, unchanged
   (src/simulator.stet).
+- The function that words a closed row is only given a request or reopen that was accepted
+  (src/story.stet). That it's the latest one, and what the row then says, is only tested.
 - A side of an engagement counts the parties that it names, every listed company above them, and no
   others (src/parties.stet).
 - An office reads all of a message, unless it has missed an earlier part of that log. It acknowledges
@@ -167,6 +172,8 @@ And these are proved of the program's parts:
 - That every request is filed and gets an answer or is withdrawn once the faults are mended, and that
   the printed answers are those of one clerk who takes the requests, closes and reopens in turn
   (src/clerk.tests).
+- That an office checks a waiting request again as soon as its answer or its wait changes
+  (src/simulator.tests), and that a backlog doesn't slow other requests (test/waiting.sh).
 - That an office takes up its waiting requests and reopens again after a restart.
 - That every `close` and `reopen` line is carried out, at its time or in order after a restart, and
   that nothing else reopens an engagement.
@@ -187,9 +194,22 @@ That each entry may come next in its log is checked as it's added. It isn't prov
 never panics, and the proofs are about runs that finish.
 
 ## Size
-With 5 offices and 100 faults, 5,000 generated requests take under a second. With 1,000 faults,
-50,000 take about 25 s and 320 MB, since an office reads every log again after a restart. 150,000 on
-the two sides of one dispute take a few seconds, and so do 50,000 that are each closed before the
-next. Time grows with the square of the number of requests that wait behind rivals at once: 5,000
-take about 5 s. 50,000 reopens take under 2 s, or about 10 s if two rivals take turns to be reopened
-and closed while an outage keeps them all undecided. That also grows with the square of their number.
+With 5 offices, 20,000 generated requests take about a second, and 50,000 about 3 s and 300 MB. A cut
+or slow link adds little, and nor does a waiting request with 10,000 clients. 150,000 requests on the
+two sides of one dispute take a few seconds, and so do 50,000 that are each closed before the next,
+or 50,000 reopens.
+
+These are still slow:
+
+- **Many restarts.** An office reads every log again after each one. With 1,000 faults, 50,000
+  requests take about 30 s.
+- **Many offices.** Each acknowledges every request, and reads all the others' acknowledgments. 5,000
+  requests take 7 s in 30 offices, and 500 take 25 s in 100.
+- **Rivals' reopens that are closed while they're undecided,** as when two take turns during an
+  outage. Time grows with the square of their number: 4,000 take 0.1 s, and 50,000 take 8 s, or 15 s
+  with a cooling.
+- **Many requests whose waits keep changing.** Each new wait is recorded, even with `--summary`. So
+  5,000 requests behind 5,000 rivals that are withdrawn one by one take 5 s and 2 GB, and twice as many
+  of each take four times that.
+- **A very long backlog.** Clearing it takes time that grows with its square, which only shows past
+  50,000 requests. Those take about a second, and 200,000 take 12 s.
