@@ -1,32 +1,26 @@
 # Notes
 
-## Open questions about the spec
-- **Should rarer marks that look like quotes or stretches be left out of a match too?** The modifier
-  letters ʹ ʺ ˮ, the ornaments ❛ ❜ ❝ ❞ and the N'Ko and Mongolian stretches (U+07FA, U+180A) still
-  count, as no ticket names them. With no `parties` list, one of them could hide a conflict.
-
 ## Rules that must always hold
-1. Two conflicting engagements are never open at the same time: the second is only accepted once the
-   first has closed. That holds whatever is delayed, lost or restarted, and whichever of a party's
-   matching spellings each line uses.
-2. A conflict through listed parent companies counts as much as a direct one.
+In rules 1 to 6, a reopen counts as a request.
+
+1. Two engagements that conflict, directly or through listed parent companies, are never open at the
+   same time: the second is only accepted once the first has closed. That holds whatever is delayed,
+   lost or restarted, and whichever of a party's matching spellings each line uses.
+2. No request against a former client is accepted if it was filed during the cooling.
 3. Silence is never consent: nothing is accepted or refused until every other office has
    acknowledged it.
-4. Every refusal names the party that caused it, and a rival request that was really accepted and
-   that, at the request's turn, hadn't closed or was still cooling.
-5. A decision is final, and a restart loses no request, decision, close, withdrawal or reopen.
+4. Every acceptance, refusal, wait, close and reopen is explained. A refusal names the party that
+   caused it, and a rival request that was really accepted and that, at the request's turn, hadn't
+   closed or was still cooling.
+5. A decision is final, and so is its reason, whatever is closed or reopened later. No row gives a
+   close that a later verdict could take back, and a restart loses no request, decision, close,
+   withdrawal or reopen.
 6. Once every office is up and can reach the others, every request that isn't withdrawn gets its
    answer.
-7. Every acceptance, refusal, wait, close and reopen is explained.
-8. A scenario with a list of parties never runs if it names a party that isn't on it.
-9. Adding a list of all of a scenario's parties changes no verdict.
-10. No request against a former client is accepted if it was filed during the cooling.
-11. A withdrawn request is never accepted or refused, and counts against no request.
-12. A reopened engagement has exactly the parties that it had before.
-13. Reopening or closing again never changes the reason given for an earlier refusal.
-14. No row gives a close that a later verdict could take back.
-
-In rules 1 to 4, 6 and 10, a reopen counts as a request.
+7. A withdrawn request is never accepted or refused, and counts against no request.
+8. A reopened engagement has exactly the parties that it had before.
+9. A scenario with a list of parties never runs if it names a party that isn't on it. If the list
+   has them all, it changes no verdict.
 
 ## Other rules
 - Conflicts go by parties, whatever the matter: two requests conflict whenever one acts for a party

@@ -114,6 +114,10 @@ dashes and spaces are left out, except between two digits. So `J. P. Crux`, `JP 
 are one party, but `Fund 1.5` and `Fund 15` are two. Accents and all other marks count. A name with
 nothing left, such as `"..."`, is a mistake.
 
+Some rarer marks look like quotes or dashes but still count in a name, such as ʹ, ˮ and ❜. So
+`"Macy❜s"` isn't `"Macy's"`, and a conflict between them goes unseen. A `parties` list catches them,
+because the odd spelling isn't on it.
+
 ## What's proved
 These rules are proved of what the offices write in their logs (src/firm.stet). They hold for any
 number of offices, with any messages delayed, lost, repeated or reordered, any restarts and any clock
