@@ -9,9 +9,9 @@ import ./party_index { PartyIndex }
 
 // Its positions are in the office's own log.
 pub type Backlog {
-  start_of_new: Position = 0,     // No request from here on has been behind a rival yet.
-  woken: List<Position> = [],     // newest first
-  behind: Set<Position> = Set(),  // those that have been behind a rival, and may be still
+  pub readonly start_of_new: Position = 0,  // No request from here on has been behind a rival yet.
+  woken: List<Position> = [],               // newest first
+  behind: Set<Position> = Set(),            // those that have been behind a rival, and may be still
   behind_by_party: PartyIndex = PartyIndex.new(),
   waiting_for: Map<RequestId, List<Position>> = Map(),  // by rival, with some that have since left
 }

@@ -2,7 +2,7 @@
 // with any clock readings, so what's proved here holds for every delay, loss and restart.
 import ./decision { Cooling }
 import ./log { Close, Log, OfficeId, Request, RequestId, Time, Verdict }
-import ./office { Message, NewWaits, Office }
+import ./office { Filing, Message, NewWaits, Office }
 import ./parties { Engagement }
 
 // Names a message that's on its way.
@@ -79,16 +79,16 @@ pub fn Firm.new(office_count: Size, cooling: Cooling) -> Firm {
   Firm { offices, cooling }
 }
 
-pub fn Firm.file(edit self, at: OfficeId, engagement: Frozen<Engagement>, now: Time) -> RequestId {
-  claim @request(result) is some(request)
+pub fn Firm.file(edit self, at: OfficeId, engagement: Frozen<Engagement>, now: Time) -> Filing {
+  claim @request(result.id) is some(request)
     and identical(request.engagement, engagement)
     and request.time == now
-  claim result.office == at and @adds_only(old self, result) and @ends_only(old self, none)
+  claim result.id.office == at and @adds_only(old self, result.id) and @ends_only(old self, none)
 
   spec before = @offices
-  id = @offices[at].file(engagement, now)
+  filing = @offices[at].file(engagement, now)
   proof step_keeps_verdicts_justified(before, @offices, at, @cooling)
-  id
+  filing
 }
 
 pub fn Firm.close(edit self, id: RequestId, now: Time) -> ignorable NewWaits {
@@ -110,16 +110,16 @@ pub fn Firm.close(edit self, id: RequestId, now: Time) -> ignorable NewWaits {
   new_waits
 }
 
-// Returns the id under which the reopen is decided, and later closed.
-pub fn Firm.reopen(edit self, id: RequestId, now: Time) -> RequestId? {
-  claim @adds_only(old self, result) and @ends_only(old self, none)
+// The reopen gets an id of its own, under which it's decided and later closed.
+pub fn Firm.reopen(edit self, id: RequestId, now: Time) -> Filing? {
+  claim @adds_only(old self, result?.id) and @ends_only(old self, none)
 
   // Only a closed request is filed again, and with just the engagement that it had.
   claim (result is none) == ((old self).close_of(id) is none)
   claim if result is some(again) {
-    again.office == id.office
+    again.id.office == id.office
       and (old self).request(id) is some(closed)
-      and @request(again) is some(request)
+      and @request(again.id) is some(request)
       and identical(request.engagement, closed.engagement)
       and request.time == now
       and request.reopens == id.position
@@ -153,12 +153,13 @@ pub fn Firm.deliver(edit self, ticket: Ticket) -> ignorable NewWaits {
 
 pub fn Firm.discard(edit self, ticket: Ticket) { @in_flight.swap_remove(ticket) }
 
-// The office forgets everything but its own log.
-pub fn Firm.restart(edit self, id: OfficeId) {
+// The office forgets everything but its own log, so each pending request waits for every peer.
+pub fn Firm.restart(edit self, id: OfficeId) -> ignorable NewWaits {
   claim every peer, log in @offices[id].logs { peer == id or log.entries.size == 0 }
   claim @adds_only(old self, none) and @ends_only(old self, none)
 
   @offices[id] = Office.start(@offices[id].own_log(), @offices.size, @cooling)
+  @offices[id].waits(@offices[id].pending)
 }
 
 pub fn Firm.request(self, id: RequestId) -> read Request? {

@@ -46,7 +46,7 @@ fn Firm.any_ticket(self, choice: u8) -> Ticket? {
 fn Firm.take_step(edit self, step: Step, edit filed: List<Filed>) {
   match step {
     :file(at, client, opponent, now) => {
-      id = @file(at, Frozen.of(suit(client.name, opponent.name)), now)
+      id = @file(at, Frozen.of(suit(client.name, opponent.name)), now).id
       filed.push(Filed { id, client, opponent, time: now })
     }
     :close(choice, now) => if not filed.is_empty() {
@@ -58,7 +58,7 @@ fn Firm.take_step(edit self, step: Step, edit filed: List<Filed>) {
     }
     :reopen(choice, now) => if not filed.is_empty() {
       one = copy filed[Int(choice) % filed.size]
-      again = @reopen(one.id, now)
+      again = @reopen(one.id, now)?.id
       expect (again is none) == (@close_of(one.id) is none)
       if again is some(id) { filed.push(Filed { ..one, id, time: now, is_reopen: true }) }
     }
@@ -138,9 +138,9 @@ test "nothing is decided while one office says nothing" (steps: List<Step>) {
 
 test "three offices that each oppose the next one's client accept only the first" {
   var firm = Firm.new(3, 0)
-  first = firm.file(0, Frozen.of(suit("Acme", "Bolt")), 0)
-  second = firm.file(1, Frozen.of(suit("Bolt", "Crux")), 0)
-  third = firm.file(2, Frozen.of(suit("Crux", "Acme")), 0)
+  first = firm.file(0, Frozen.of(suit("Acme", "Bolt")), 0).id
+  second = firm.file(1, Frozen.of(suit("Bolt", "Crux")), 0).id
+  third = firm.file(2, Frozen.of(suit("Crux", "Acme")), 0).id
   for _ in 0..3 { firm.exchange_all() }
   expect firm.verdict(first) is some(:accepted)
   expect firm.verdict(second) is some(:refused(rival)) and rival.party == "Bolt"

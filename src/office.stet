@@ -4,7 +4,7 @@
 // office sends anything more. Everything else is lost in a restart, and learned again from peers.
 import ./backlog { Backlog }
 import ./decision { Cooling, Wait }
-import ./log { Close, Entry, Log, OfficeId, Position, Request, RequestId, Rival, Stamp, Time }
+import ./log { Close, Entry, Log, OfficeId, Position, Request, RequestId, Stamp, Time }
 import ./parties { Engagement }
 
 // A stretch of the sender's log. It may be lost, repeated or overtaken.
@@ -22,8 +22,11 @@ pub spec fn Message.quotes(self, log: Log) -> Bool {
     and every i in 0..@entries.size { identical(@entries[i], log.entries[@start + i]) }
 }
 
-// The requests that a step has put behind a rival, or behind a different one, oldest first.
-pub type NewWaits = List<(Position, Rival)>
+// Why each pending request now waits, for those whose reason a step has changed, oldest first.
+pub type NewWaits = List<(Position, Wait)>
+
+// What filing a request or a reopen gives back.
+pub data Filing { id: RequestId, new_waits: NewWaits }
 
 pub type Office {
   pub readonly id: OfficeId,
@@ -98,11 +101,11 @@ pub fn Office.file(
   take engagement: Frozen<Engagement>,
   now: Time,
   reopens: Position? = none,
-) -> RequestId {
+) -> Filing {
   claim @follows(old self) and @has_copies_of(old self)
-  claim result.office == @id and result.position == (old self).own_log().entries.size
-  claim @only_decides_from(result.position + 1)
-  claim @own_log().request(result.position) is some(request)
+  claim result.id.office == @id and result.id.position == (old self).own_log().entries.size
+  claim @only_decides_from(result.id.position + 1)
+  claim @own_log().request(result.id.position) is some(request)
     and identical(request.engagement, old engagement)
     and request.time == now
     and request.reopens == reopens
@@ -112,11 +115,12 @@ pub fn Office.file(
   @logs[@id].append(:request(Request { id, stamp, time: now, engagement, reopens }))
   @pending.push(id.position)
   _ = @decide_pending()  // An office with no peers has nobody to wait for.
-  id
+  is_pending = @own_log().verdict(id.position) is none
+  Filing { id, new_waits: if is_pending { @waits([id.position]) } else { [] } }
 }
 
 // Files the engagement of a closed request again. Any other stays as it is.
-pub fn Office.reopen(edit self, position: Position, now: Time) -> RequestId? {
+pub fn Office.reopen(edit self, position: Position, now: Time) -> Filing? {
   if @own_log().close_of(position) is none { return none }
   closed = @own_log().request(position) else panic("a close follows its request")
   @file(closed.engagement, now, reopens: position)
@@ -202,6 +206,8 @@ pub fn Office.receive(edit self, message: Message) -> ignorable NewWaits {
   @wanted[message.from] = message.wants
 
   size_before = @logs[message.from].entries.size
+  first_unacknowledged =
+    @pending.get(@count_acknowledged(message.from)) else @own_log().entries.size
   newest = read_into(edit @logs[message.from], message)
   if @logs[message.from].entries.size == size_before { return [] }
 
@@ -210,7 +216,16 @@ pub fn Office.receive(edit self, message: Message) -> ignorable NewWaits {
   }
 
   @backlog.read_outcomes(@logs[@id], @logs[message.from], size_before, @cooling)
-  @decide_pending()
+  var new_waits = @decide_pending()
+  new_waits.append(@waits_for_other_peers(message.from, first_unacknowledged))
+  new_waits
+}
+
+// The waits of the pending requests from `first` on that this peer has acknowledged and some other
+// hasn't. Leaving the rest alone keeps a long backlog cheap.
+fn Office.waits_for_other_peers(self, peer: OfficeId, first: Position) -> NewWaits {
+  start = @count_pending_before(max(first, @backlog.start_of_new))  // Skip those behind a rival.
+  @waits(@pending[start..@count_acknowledged(peer)])
 }
 
 // Whether `after` is the copy `before`, with nothing added but the message's entries, in place.
@@ -263,19 +278,28 @@ pub fn Office.wait(self, position: Position) -> Wait {
   wait
 }
 
+pub fn Office.waits(self, positions: [Position]) -> NewWaits {
+  positions.map(position => (position, @wait(position)))
+}
+
+fn Office.count_pending_before(self, position: Position) -> Int {
+  @pending.partition_point(earlier => earlier < position)
+}
+
 // How many of the pending requests a peer has acknowledged. They're always the oldest ones.
-pub fn Office.count_acknowledged(self, peer: OfficeId) -> Int {
+fn Office.count_acknowledged(self, peer: OfficeId) -> Int {
   @pending.partition_point(position => @logs[peer].has_seen(@pending_request(position)))
 }
 
 // Follows up the outcome that the office has just logged for one of its pending requests.
 fn Office.retire(edit self, position: Position) {
-  _ = @pending.remove(@pending.partition_point(earlier => earlier < position))
+  _ = @pending.remove(@count_pending_before(position))
   @backlog.remove(@pending_request(position))
   @backlog.read_outcomes(@logs[@id], @logs[@id], @logs[@id].entries.size - 1, @cooling)
 }
 
-// A request only depends on earlier ones, so one pass decides all that can be decided.
+// A request only depends on earlier ones, so one pass decides all that can be decided. It returns
+// the waits of those that it puts behind a rival.
 fn Office.decide_pending(edit self) -> NewWaits {
   claim @follows(old self) and @has_copies_of(old self)
   claim @only_decides_from((old self).own_log().entries.size)
@@ -291,7 +315,7 @@ fn Office.decide_pending(edit self) -> NewWaits {
       }
       :waiting(:behind(rival)) => {
         @backlog.put_to_sleep(@pending_request(position), rival.id)
-        new_waits.push((position, rival))
+        new_waits.push((position, :behind(rival)))
       }
       :waiting(:unacknowledged(_)) => break  // The later ones are unacknowledged too.
     }

@@ -6,7 +6,7 @@ fn two_offices() -> (Office, Office) {
 }
 
 fn Office.ask(edit self, client: Str, opponent: Str, now: Time) -> ignorable RequestId {
-  @file(Frozen.of(suit(client, opponent)), now)
+  @file(Frozen.of(suit(client, opponent)), now).id
 }
 
 fn Office.hear(edit self, peer: Office) { @receive(peer.message_for(@id)) }
@@ -44,6 +44,23 @@ test "of two rivals filed at the same instant, the first office's is accepted" {
   paris.hear(london)
   expect london.verdict(ours) == :accepted
   expect paris.verdict(theirs) == :refused(Rival { id: ours, party: "Acme" })
+}
+
+test "each step hands back the waits that it has changed, and no others" {
+  var offices = List.filled_by(3, id => Office.start(Log.new(id), 3, 0))
+  rival = offices[1].ask("Bolt", "Crux", 0)
+  first = offices[0].file(Frozen.of(suit("Acme", "Bolt")), 1)
+  expect first.new_waits == [(0, :unacknowledged([1, 2]))]
+
+  offices[2].receive(offices[0].message_for(2))
+  expect offices[0].receive(offices[2].message_for(0)) == [(0, :unacknowledged([1]))]
+  expect offices[0].receive(offices[2].message_for(0)).is_empty()
+
+  // One message is the last acknowledgment of the first request, and the first of another.
+  offices[0].ask("Dyna", "Echo", 2)
+  offices[1].receive(offices[0].message_for(1))
+  expect offices[0].receive(offices[1].message_for(0))
+    == [(0, :behind(Rival { id: rival, party: "Bolt" })), (1, :unacknowledged([2]))]
 }
 
 test "an acknowledgment binds an office that restarts with its clock set back" {
@@ -183,7 +200,7 @@ test "a cooling rival refuses a request without waiting for an undecided one" {
 }
 
 fn Office.ask_again(edit self, id: RequestId, now: Time) -> ignorable RequestId {
-  @reopen(id.position, now) else panic("it was closed")
+  @reopen(id.position, now)?.id else panic("it was closed")
 }
 
 // Two offices, the first of which has accepted Acme against Bolt, and closed it at 1.

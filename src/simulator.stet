@@ -5,7 +5,7 @@ import random
 import ./decision { Wait }
 import ./firm { Firm, Ticket }
 import ./log { Close, OfficeId, Position, RequestId, Verdict }
-import ./office { NewWaits }
+import ./office { Filing, NewWaits }
 import ./parties { Engagement }
 import ./scenario { Action, Cue, Delay, Loss, Pair, Scenario }
 
@@ -214,22 +214,18 @@ fn micros(millis: Int) -> Int { millis * 1000 }
 fn Simulation.file(edit self, at: OfficeId, engagement: Frozen<Engagement>) {
   proved require is_requested(@cues, at, engagement.value)
 
-  id = @firm.file(at, engagement, micros(@now))
+  Filing { id, new_waits } = @firm.file(at, engagement, micros(@now))
   @ids[engagement.name] = id
-  @announce(id)
+  @record_step(at, id.position, new_waits)
+  @wake_office(at)
 }
 
 fn Simulation.reopen(edit self, name: Text) {
   previous = @ids[name]
-  id = @firm.reopen(previous, micros(@now)) else return @record(:not_reopened(previous))
+  Filing { id, new_waits } =
+    @firm.reopen(previous, micros(@now)) else return @record(:not_reopened(previous))
   @ids[name] = id
-  @announce(id)
-}
-
-// Records a request that has just been filed, and has it sent.
-fn Simulation.announce(edit self, id: RequestId) {
-  @record_entries(id.office, id.position)
-  if @firm.verdict(id) is none { @record_wait(id) }
+  @record_step(id.office, id.position, new_waits)
   @wake_office(id.office)
 }
 
@@ -244,28 +240,25 @@ fn Simulation.close(edit self, name: Text) {
     @record(:not_closed(id))
   } else {
     @close_times[id] = @now
-    @record_entries(id.office, own_size)
-    @record_waits_behind(id.office, new_waits)
+    @record_step(id.office, own_size, new_waits)
   }
 
   @wake_office(id.office)
 }
 
 fn Simulation.restart(edit self, at: OfficeId) {
-  @firm.restart(at)
+  own_size = @log_size(at)
+  new_waits = @firm.restart(at)
   @is_up[at] = true
-  for position in copy @firm.offices[at].pending {
-    @record_wait(RequestId { office: at, position })
-  }
-
+  @record_step(at, own_size, new_waits)
   @wake_office(at)
   for errand in replace(edit @held[at], []) { @ask(at, errand) }
 }
 
 fn Simulation.log_size(self, at: OfficeId) -> Size { @firm.offices[at].own_log().entries.size }
 
-// Records what an office has logged from `start` on.
-fn Simulation.record_entries(edit self, at: OfficeId, start: Position) {
+// Records what one of an office's steps has logged from `start` on, and the waits that it gave.
+fn Simulation.record_step(edit self, at: OfficeId, start: Position, take new_waits: NewWaits) {
   for position in start..@log_size(at) {
     match @firm.offices[at].own_log().entries[position] {
       :request(request) => @record(:filed(request.id))
@@ -279,25 +272,12 @@ fn Simulation.record_entries(edit self, at: OfficeId, start: Position) {
       :acknowledgment(_, _) => {}
     }
   }
-}
 
-// Records why a pending request waits, if the reason is new.
-fn Simulation.record_wait(edit self, id: RequestId) {
-  @record_if_new(id, @firm.offices[id.office].wait(id.position))
-}
-
-fn Simulation.record_waits_behind(edit self, at: OfficeId, new_waits: NewWaits) {
-  for (position, rival) in new_waits {
-    @record_if_new(RequestId { office: at, position }, :behind(rival))
+  // A restart can give a request the same wait that it had.
+  for (position, wait) in take new_waits {
+    id = RequestId { office: at, position }
+    if @last_waits.put(id, wait) != wait { @record(:waits(id, wait)) }
   }
-}
-
-fn Simulation.record_if_new(edit self, id: RequestId, wait: Wait) {
-  if @last_waits.put(id, wait) != wait { @record(:waits(id, wait)) }
-}
-
-fn Simulation.pending_id(self, at: OfficeId, index: Int) -> RequestId {
-  RequestId { office: at, position: @firm.offices[at].pending[index] }
 }
 
 fn Simulation.wake_office(edit self, at: OfficeId) {
@@ -351,29 +331,13 @@ fn Simulation.arrive(edit self, from: OfficeId, to: OfficeId, ticket: Ticket) {
 }
 
 fn Simulation.deliver(edit self, from: OfficeId, to: OfficeId, ticket: Ticket) {
-  office = @firm.offices[to]
   own_size = @log_size(to)
-  first_unacknowledged = office.pending.get(office.count_acknowledged(from)) else own_size
-
   new_waits = @firm.deliver(ticket)
-  @record_entries(to, own_size)
-  @record_waits_behind(to, new_waits)
-  past_those = if new_waits.last() is some((last, _)) { last + 1 } else { 0 }
-  @record_acknowledged(from, to, max(first_unacknowledged, past_those))
-
+  @record_step(to, own_size, new_waits)
   if @log_size(to) > own_size {
     @wake_office(to)
   } else {
     @wake(to, from)
     @wake(from, to)
-  }
-}
-
-// Records which offices are still missing for the requests from `first` on that a peer has
-// acknowledged. Leaving the rest alone keeps a long backlog cheap.
-fn Simulation.record_acknowledged(edit self, from: OfficeId, to: OfficeId, first: Position) {
-  start = @firm.offices[to].pending.partition_point(position => position < first)
-  for index in start..@firm.offices[to].count_acknowledged(from) {
-    @record_wait(@pending_id(to, index))
   }
 }
