@@ -19,16 +19,22 @@ pub type Loss = Int where 0 <= it <= 99
 pub data Delay { shortest: Millis, longest: Millis } where shortest <= longest
 pub data Pair { a: OfficeId, b: OfficeId } where a != b
 
-pub type Action =
+// What an office is asked to do. It has to be up to do it.
+pub type Errand =
   | request(OfficeId, Frozen<Engagement>)
   | close(Text)  // the request with this name
   | reopen(Text)
+
+// Something that goes wrong with an office or the network, or is put right.
+pub type Fault =
   | crash(OfficeId)
   | restart(OfficeId)
   | cut(Pair)
   | heal(Pair)
   | delay(Delay, Pair?)  // on every link, if there's no pair
   | loss(Loss, Pair?)
+
+pub type Action = errand(Errand) | fault(Fault)
 
 pub data Cue { time: Millis, action: Action }
 
@@ -42,14 +48,14 @@ pub data Scenario {
 
 // Whether the cue is the request that the line makes.
 pub spec fn Cue.is_from(self, line: [Word], spellings: Spellings, parents: Parents) -> Bool {
-  @action is :request(_, engagement)
+  @action is :errand(:request(_, engagement))
     and asks_for(action_in(line), engagement.value, spellings, parents)
 }
 
 // Whether some line asks for each of the closes.
 pub spec fn has_only_written_closes(cues: [Cue], lines: [List<Word>]) -> Bool {
   every cue in cues {
-    if cue.action is :close(name) {
+    if cue.action is :errand(:close(name)) {
       any line in lines { asks_to_close(action_in(line), name) }
     }
   }
@@ -69,7 +75,7 @@ pub spec fn Scenario.agrees_with(self, lines: [List<Word>]) -> Bool {
       }
     })
     and (every cue in @cues {
-      if cue.action is :request(_, _) {
+      if cue.action is :errand(:request(_, _)) {
         any line in lines { cue.is_from(line, @spellings, @parents) }
       }
     })
@@ -203,7 +209,7 @@ fn Reader.read_cues(edit self, lines: [List<Word>]) -> List<Cue> {
 
   claim if succeeds {
     every cue in result {
-      if cue.action is :request(_, _) {
+      if cue.action is :errand(:request(_, _)) {
         any line in lines { cue.is_from(line, @spellings, @parents) }
       }
     }
@@ -229,14 +235,14 @@ fn Reader.read_cues(edit self, lines: [List<Word>]) -> List<Cue> {
     }
 
     invariant every cue in cues {
-      if cue.action is :request(_, _) {
+      if cue.action is :errand(:request(_, _)) {
         any at in 0..index { cue.is_from(lines[at], @spellings, @parents) }
       }
     }
 
     if not is_cue(line) { continue }
     cue = @read_cue(line) catch problem { fail mistake_at(index, problem) }
-    if cue.action is :request(_, engagement) and not request_names.add(engagement.name) {
+    if cue.action is :errand(:request(_, engagement)) and not request_names.add(engagement.name) {
       fail mistake_at(index, Problem { message: "{engagement.name} is requested twice" })
     }
 
@@ -264,16 +270,16 @@ fn out_of_sequence(cues: [Cue]) -> Map<Int, Text> {
   var orders = List<Int>(), closed_by = Map<Text, Int>(), reopened = Set<Text>()
   var found = Map<Int, Text>()
   for order, cue in cues {
-    if cue.action is :close(_) | :reopen(_) { orders.push(order) }
+    if cue.action is :errand(:close(_) | :reopen(_)) { orders.push(order) }
   }
 
   orders.sort_by_int(order => cues[order].time)
   for order in orders {
-    if cues[order].action is :close(name) {
+    if cues[order].action is :errand(:close(name)) {
       edit first = closed_by.get_or_insert(name, order)
       if first != order { found[max(first, order)] = "{name} is closed twice" }
       first = min(first, order)
-    } else if cues[order].action is :reopen(name) {
+    } else if cues[order].action is :errand(:reopen(name)) {
       is_first = reopened.add(name)
       if closed_by.swap_remove(name) is not none { continue }
       found[order] = if is_first {
@@ -291,14 +297,16 @@ fn out_of_sequence(cues: [Cue]) -> Map<Int, Text> {
 fn check_closes_and_reopens(lines: [List<Word>], cues: [Cue]) {
   var requested_at = Map<Text, (Millis, Int)>()
   for order, cue in cues {
-    if cue.action is :request(_, engagement) { requested_at[engagement.name] = (cue.time, order) }
+    if cue.action is :errand(:request(_, engagement)) {
+      requested_at[engagement.name] = (cue.time, order)
+    }
   }
 
   misplaced = out_of_sequence(cues)
   cue_lines = List.filled_by(lines.size, index => index).filter(index => is_cue(lines[index]))
   for order, cue in cues {
-    :close(name) | :reopen(name) = cue.action else continue
-    is_close = cue.action is :close(_)
+    :errand(:close(name) | :reopen(name)) = cue.action else continue
+    is_close = cue.action is :errand(:close(_))
     message = match requested_at.get(name) {
       none => "{name} isn't one of the requests"
       some(_) if misplaced.has(order) => misplaced[order]
@@ -398,9 +406,12 @@ fn Reader.read_ownership(edit self, words: [Word]) {
 
 fn Reader.read_cue(edit self, words: [Word]) -> Cue {
   claim (old @spellings).grows_into(@spellings)
-  claim if succeeds and result.action is :close(name) { asks_to_close(action_in(words), name) }
+  claim if succeeds and result.action is :errand(:close(name)) {
+    asks_to_close(action_in(words), name)
+  }
+
   claim if succeeds
-      and (begins_with(action_in(words), "request") or result.action is :request(_, _)) {
+      and (begins_with(action_in(words), "request") or result.action is :errand(:request(_, _))) {
     result.is_from(words, @spellings, @parents)
   }
 
@@ -413,16 +424,26 @@ fn Reader.read_cue(edit self, words: [Word]) -> Cue {
 
 fn Reader.read_action(edit self, words: [Word]) -> Action {
   claim (old @spellings).grows_into(@spellings)
-  claim if succeeds and result is :close(name) { asks_to_close(words, name) }
-  claim if succeeds and (begins_with(words, "request") or result is :request(_, _)) {
-    result is :request(_, engagement) and asks_for(words, engagement.value, @spellings, @parents)
+  claim if succeeds and result is :errand(:close(name)) { asks_to_close(words, name) }
+  claim if succeeds and (begins_with(words, "request") or result is :errand(:request(_, _))) {
+    result is :errand(:request(_, engagement))
+      and asks_for(words, engagement.value, @spellings, @parents)
   }
 
   match texts(words) {
-    ["request", ..] => @read_request(words)
-    ["close", name] => :close(name)
-    ["reopen", name] => :reopen(name)
+    ["request", ..] => :errand(@read_request(words))
+    ["close", name] => :errand(:close(name))
+    ["reopen", name] => :errand(:reopen(name))
     ["close" | "reopen", ..] => fail expected("{words[0].text} REQUEST")
+    ["offices" | "parent" | "parties" | "cooling", ..] => fail Problem {
+      message: "{words[0].text} can't be given a time",
+    }
+    else => :fault(@read_fault(words))
+  }
+}
+
+fn Reader.read_fault(self, words: [Word]) -> Fault {
+  match texts(words) {
     ["crash", office] => :crash(@office(office))
     ["restart", office] => :restart(@office(office))
     ["crash" | "restart", ..] => fail expected("{words[0].text} OFFICE")
@@ -434,9 +455,6 @@ fn Reader.read_action(edit self, words: [Word]) -> Action {
     ["loss", share, ..] => :loss(read_loss(share), @scope(words[2..]))
     ["delay"] => fail expected("delay TIME [to TIME]")
     ["loss"] => fail expected("loss PERCENT")
-    ["offices" | "parent" | "parties" | "cooling", ..] => fail Problem {
-      message: "{words[0].text} can't be given a time",
-    }
     else => fail expected(
       "offices, parent, parties, cooling, request, close, reopen, crash, restart, cut, heal, "
         + "delay or loss"
@@ -444,7 +462,7 @@ fn Reader.read_action(edit self, words: [Word]) -> Action {
   }
 }
 
-fn Reader.read_request(edit self, words: [Word]) -> Action {
+fn Reader.read_request(edit self, words: [Word]) -> Errand {
   proved require begins_with(words, "request")
 
   claim if succeeds {

@@ -1,7 +1,7 @@
 fn parse_text(text: Str) -> Scenario { parse(text.lines().map(line => copy line)) }
 
 fn Scenario.engagement(self, cue: Int) -> Engagement {
-  :request(_, engagement) = @cues[cue].action else panic("it isn't a request")
+  :errand(:request(_, engagement)) = @cues[cue].action else panic("it isn't a request")
   engagement.value
 }
 
@@ -29,13 +29,13 @@ test "cues are put in order of time, and ties stay in the order of their lines" 
     """)
   expect scenario.offices == ["london", "paris"]
   expect scenario.cues == [
-    Cue { time: 0, action: :delay(Delay { shortest: 5, longest: 2000 }, none) },
-    Cue { time: 0, action: :delay(Delay { shortest: 7, longest: 7 }, Pair { a: 0, b: 1 }) },
-    Cue { time: 0, action: :loss(20, none) },
-    Cue { time: 1000, action: :cut(Pair { a: 1, b: 0 }) },
-    Cue { time: 1000, action: :crash(1) },
-    Cue { time: 1500, action: :restart(1) },
-    Cue { time: 60_000, action: :heal(Pair { a: 0, b: 1 }) },
+    Cue { time: 0, action: :fault(:delay(Delay { shortest: 5, longest: 2000 }, none)) },
+    Cue { time: 0, action: :fault(:delay(Delay { shortest: 7, longest: 7 }, Pair { a: 0, b: 1 })) },
+    Cue { time: 0, action: :fault(:loss(20, none)) },
+    Cue { time: 1000, action: :fault(:cut(Pair { a: 1, b: 0 })) },
+    Cue { time: 1000, action: :fault(:crash(1)) },
+    Cue { time: 1500, action: :fault(:restart(1)) },
+    Cue { time: 60_000, action: :fault(:heal(Pair { a: 0, b: 1 })) },
   ]
 }
 

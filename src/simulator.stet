@@ -7,13 +7,10 @@ import ./firm { Firm, Ticket }
 import ./log { Close, OfficeId, Position, RequestId, Verdict }
 import ./office { Filing, NewWaits }
 import ./parties { Engagement }
-import ./scenario { Action, Cue, Delay, Loss, Pair, Scenario }
-
-// What an office is asked to do. It has to be up to do it.
-pub type Errand = file(Frozen<Engagement>) | close(Text) | reopen(Text)
+import ./scenario { Action, Cue, Delay, Errand, Fault, Loss, Pair, Scenario }
 
 pub type Happening =
-  | cue(Action)             // anything in the scenario other than an errand
+  | fault(Fault)
   | held(OfficeId, Errand)  // as the office is down
   | filed(RequestId)
   | waits(RequestId, Wait)  // for a new reason
@@ -50,7 +47,7 @@ pub type Simulation {
   pub readonly close_times: Map<RequestId, Int> = Map(),  // when each close was carried out
   pub readonly ids: Map<Text, RequestId> = Map(),  // by name: the request, or its latest reopen
   links: List<List<Link>>,  // by sender, and then by receiver
-  offices_asked: Map<Text, OfficeId> = Map(),  // by the request's name
+  request_offices: Map<Text, OfficeId>,  // by the request's name
   last_waits: Map<RequestId, Wait> = Map(),
   agenda: Heap<Appointment> = Heap(),
   appointments_made: Int = 0,
@@ -77,7 +74,9 @@ pub type Simulation {
   }
 
   claim every at, errands in @held {
-    every errand in errands { errand.is_from(@cues, at) }
+    every errand in errands {
+      is_asked_for(@cues, errand) and if errand is :request(office, _) { office == at }
+    }
   }
 
   claim every appointment in @agenda.items() { appointment.job.is_from(@cues) }
@@ -88,28 +87,26 @@ pub type Simulation {
 
 pub spec fn is_requested(cues: [Cue], at: Int, engagement: Engagement) -> Bool {
   any cue in cues {
-    cue.action is :request(office, asked) and office == at and identical(asked.value, engagement)
+    cue.action is :errand(:request(office, asked))
+      and office == at
+      and identical(asked.value, engagement)
   }
 }
 
 pub spec fn is_to_close(cues: [Cue], name: Text) -> Bool {
-  any cue in cues { cue.action is :close(closed) and closed == name }
+  any cue in cues { cue.action is :errand(:close(closed)) and closed == name }
 }
 
-spec fn Errand.is_from(self, cues: [Cue], at: Int) -> Bool {
-  match self {
-    :file(engagement) => is_requested(cues, at, engagement.value)
+spec fn is_asked_for(cues: [Cue], errand: Errand) -> Bool {
+  match errand {
+    :request(at, engagement) => is_requested(cues, at, engagement.value)
     :close(name) => is_to_close(cues, name)
     :reopen(_) => true
   }
 }
 
 spec fn Job.is_from(self, cues: [Cue]) -> Bool {
-  match self {
-    :play(:request(at, engagement)) => is_requested(cues, at, engagement.value)
-    :play(:close(name)) => is_to_close(cues, name)
-    else => true
-  }
+  if self is :play(:errand(errand)) { is_asked_for(cues, errand) }
 }
 
 // Runs until the scenario is over and no message could change anything more.
@@ -130,6 +127,7 @@ fn Simulation.new(scenario: Scenario, seed: u64) -> Simulation {
     is_up: List.filled(count, true),
     held: List.filled(count, []),
     links: List.filled(count, List.filled(count, Link {})),
+    request_offices: request_offices(scenario.cues),
     rng: random.new(seed),
     cues: proof_only(scenario.cues),
   }
@@ -138,12 +136,22 @@ fn Simulation.new(scenario: Scenario, seed: u64) -> Simulation {
   simulation
 }
 
+fn request_offices(cues: [Cue]) -> Map<Text, OfficeId> {
+  var offices = Map<Text, OfficeId>()
+  for cue in cues {
+    if cue.action is :errand(:request(at, engagement)) { offices[engagement.name] = at }
+  }
+
+  offices
+}
+
 // Returns false if there was nothing left to do.
 fn Simulation.do_next_job(edit self) -> Bool {
   appointment = @agenda.pop(is_sooner) else return false
   @now = appointment.time
   match appointment.job {
-    :play(action) => @play(action)
+    :play(:errand(errand)) => @ask(errand)
+    :play(:fault(fault)) => @apply(fault)
     :send(from, to) => @send(from, to)
     :arrive(from, to, ticket) => @arrive(from, to, ticket)
   }
@@ -162,17 +170,9 @@ fn Simulation.record(edit self, take happening: Happening) {
   @events.push(Event { time: @now, happening })
 }
 
-fn Simulation.play(edit self, action: Action) {
-  proved require Job.play(action).is_from(@cues)
-
-  if action is not :request(_, _) | :close(_) | :reopen(_) { @record(:cue(action)) }
-  match action {
-    :request(at, engagement) => {
-      @offices_asked[engagement.name] = at
-      @ask(at, :file(engagement))
-    }
-    :close(name) => @ask(@offices_asked[name], :close(name))
-    :reopen(name) => @ask(@offices_asked[name], :reopen(name))
+fn Simulation.apply(edit self, fault: Fault) {
+  @record(:fault(fault))
+  match fault {
     :crash(at) => @is_up[at] = false
     :restart(at) => @restart(at)
     :cut(pair) => @change_links(pair, (edit link) => link.is_cut = true)
@@ -192,9 +192,18 @@ fn Simulation.change_links(edit self, scope: Pair?, change: fn(edit Link)) {
   }
 }
 
-fn Simulation.ask(edit self, at: OfficeId, errand: Errand) {
-  proved require errand.is_from(@cues, at)
+// A close or a reopen goes to the office that has its request.
+fn Simulation.office_for(self, errand: Errand) -> OfficeId {
+  match errand {
+    :request(at, _) => at
+    :close(name) | :reopen(name) => @request_offices[name]
+  }
+}
 
+fn Simulation.ask(edit self, errand: Errand) {
+  proved require is_asked_for(@cues, errand)
+
+  at = @office_for(errand)
   if not @is_up[at] {
     @held[at].push(errand)
     @record(:held(at, errand))
@@ -202,7 +211,7 @@ fn Simulation.ask(edit self, at: OfficeId, errand: Errand) {
   }
 
   match errand {
-    :file(engagement) => @file(at, engagement)
+    :request(_, engagement) => @file(at, engagement)
     :close(name) => @close(name)
     :reopen(name) => @reopen(name)
   }
@@ -252,7 +261,7 @@ fn Simulation.restart(edit self, at: OfficeId) {
   @is_up[at] = true
   @record_step(at, own_size, new_waits)
   @wake_office(at)
-  for errand in replace(edit @held[at], []) { @ask(at, errand) }
+  for errand in replace(edit @held[at], []) { @ask(errand) }
 }
 
 fn Simulation.log_size(self, at: OfficeId) -> Size { @firm.offices[at].own_log().entries.size }

@@ -3,7 +3,7 @@ import unicode
 import ./decision { Wait }
 import ./log { OfficeId, Request, RequestId, Rival, Verdict }
 import ./parties { Engagement, Party, Side }
-import ./scenario { Action, Pair, Scenario }
+import ./scenario { Fault, Pair, Scenario }
 import ./simulator { Event, Simulation }
 
 pub data Story { scenario: read Scenario, simulation: read Simulation }
@@ -23,8 +23,8 @@ pub fn Story.tell<E>(self, add_line: fn(Str) fails E) {
 // The office where the event happened, unless it happened to the network, and what to say of it.
 fn Story.describe(self, event: Event) -> (OfficeId?, Text) {
   match event.happening {
-    :cue(action) => @describe_cue(action)
-    :held(at, :file(engagement)) =>
+    :fault(fault) => @describe_fault(fault)
+    :held(at, :request(_, engagement)) =>
       (at, "{engagement.name} waits to be filed until {@office(at)} restarts")
     :held(at, :close(name)) => (at, "the close of {name} is held until {@office(at)} restarts")
     :held(at, :reopen(name)) => (at, "the reopen of {name} is held until {@office(at)} restarts")
@@ -55,10 +55,8 @@ fn Story.describe(self, event: Event) -> (OfficeId?, Text) {
   }
 }
 
-fn Story.describe_cue(self, action: Action) -> (OfficeId?, Text) {
-  match action {
-    :request(_, _) | :close(_) | :reopen(_) =>
-      panic("an errand is recorded as held, or by what it does")
+fn Story.describe_fault(self, fault: Fault) -> (OfficeId?, Text) {
+  match fault {
     :crash(at) => (at, "goes down, and decides nothing until it restarts")
     :restart(at) => (at, "restarts with only its own log, and has to read the others again")
     :cut(pair) => (none, "{@links(pair)} is cut")
@@ -161,7 +159,7 @@ pub fn Story.summary(self) -> Text {
   for at, errands in @simulation.held {
     for errand in errands {
       match errand {
-        :file(engagement) => held_rows.push([
+        :request(_, engagement) => held_rows.push([
           engagement.name,
           @office(at),
           "waiting",
@@ -183,7 +181,10 @@ pub fn Story.summary(self) -> Text {
 
   rows.append(held_rows)
   var states: List<Text> = ["accepted", "refused", "waiting"]
-  if @scenario.cues.any(cue => cue.action is :close(_)) { states += ["closed", "withdrawn"] }
+  if @scenario.cues.any(cue => cue.action is :errand(:close(_))) {
+    states += ["closed", "withdrawn"]
+  }
+
   totals = states.map(state => "{rows.count(row => row[2] == state)} {state}")
   "{unicode.format_table(rows, [])}{totals.join(", ")}\n"
 }
