@@ -187,7 +187,7 @@ fn Simulation.change_links(edit self, scope: Pair?, change: fn(edit Link)) {
     for to in 0..@links.size {
       if scope is some(Pair { a, b }) and (from, to) != (a, b) and (from, to) != (b, a) { continue }
       change(edit @links[from][to])
-      @wake(from, to)
+      @plan_send(from, to)
     }
   }
 }
@@ -226,7 +226,7 @@ fn Simulation.file(edit self, at: OfficeId, engagement: Frozen<Engagement>) {
   Filing { id, new_waits } = @firm.file(at, engagement, micros(@now))
   @ids[engagement.name] = id
   @record_step(at, id.position, new_waits)
-  @wake_office(at)
+  @plan_office_sends(at)
 }
 
 fn Simulation.reopen(edit self, name: Text) {
@@ -235,7 +235,7 @@ fn Simulation.reopen(edit self, name: Text) {
     @firm.reopen(previous, micros(@now)) else return @record(:not_reopened(previous))
   @ids[name] = id
   @record_step(id.office, id.position, new_waits)
-  @wake_office(id.office)
+  @plan_office_sends(id.office)
 }
 
 fn Simulation.close(edit self, name: Text) {
@@ -252,7 +252,7 @@ fn Simulation.close(edit self, name: Text) {
     @record_step(id.office, own_size, new_waits)
   }
 
-  @wake_office(id.office)
+  @plan_office_sends(id.office)
 }
 
 fn Simulation.restart(edit self, at: OfficeId) {
@@ -260,7 +260,7 @@ fn Simulation.restart(edit self, at: OfficeId) {
   new_waits = @firm.restart(at)
   @is_up[at] = true
   @record_step(at, own_size, new_waits)
-  @wake_office(at)
+  @plan_office_sends(at)
   for errand in replace(edit @held[at], []) { @ask(errand) }
 }
 
@@ -289,10 +289,11 @@ fn Simulation.record_step(edit self, at: OfficeId, start: Position, take new_wai
   }
 }
 
-fn Simulation.wake_office(edit self, at: OfficeId) {
+// Schedules the messages that are worth sending to or from an office.
+fn Simulation.plan_office_sends(edit self, at: OfficeId) {
   for peer in 0..@links.size {
-    @wake(at, peer)
-    @wake(peer, at)
+    @plan_send(at, peer)
+    @plan_send(peer, at)
   }
 }
 
@@ -309,7 +310,7 @@ fn Simulation.is_worth_sending(self, from: OfficeId, to: OfficeId) -> Bool {
 }
 
 // Schedules the link's next message, if one is worth sending.
-fn Simulation.wake(edit self, from: OfficeId, to: OfficeId) {
+fn Simulation.plan_send(edit self, from: OfficeId, to: OfficeId) {
   if not @is_worth_sending(from, to) { return }
   edit link = @links[from][to]
   time = if link.last_sent is some(last) { max(@now, last + link.send_interval()) } else { @now }
@@ -331,7 +332,7 @@ fn Simulation.send(edit self, from: OfficeId, to: OfficeId) {
     @schedule(arrival, :arrive(from, to, ticket))
   }
 
-  @wake(from, to)
+  @plan_send(from, to)
 }
 
 fn Simulation.arrive(edit self, from: OfficeId, to: OfficeId, ticket: Ticket) {
@@ -344,9 +345,9 @@ fn Simulation.deliver(edit self, from: OfficeId, to: OfficeId, ticket: Ticket) {
   new_waits = @firm.deliver(ticket)
   @record_step(to, own_size, new_waits)
   if @log_size(to) > own_size {
-    @wake_office(to)
+    @plan_office_sends(to)
   } else {
-    @wake(to, from)
-    @wake(from, to)
+    @plan_send(to, from)
+    @plan_send(from, to)
   }
 }

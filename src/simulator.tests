@@ -230,8 +230,8 @@ fn write_steps(steps: [Step]) -> (Text, Int, Int) {
   (text, time, request_count)
 }
 
-// Mending a fault wakes its links, which would hide one that had wrongly gone quiet. So this test
-// mends nothing.
+// Mending a fault gets its links sending, which would hide one that had wrongly gone quiet. So this
+// test mends nothing.
 test "a run only ends once every office has read all of each log that can reach it" (
   steps: List<Step>,
   seed: u64,
