@@ -45,6 +45,27 @@ test "a request that's filed just as the cooling ends is free" with scenarios {
   })
 }
 
+test "a cooling of 6m is six minutes, and a time may have several units or a fraction"
+    with scenarios {
+  input = """
+    offices london paris
+    cooling 6m
+    request claim in london for Acme against Bolt
+    at 1h30m close claim
+    at 5759999ms request soon in paris for Crux against Acme
+    at 1.6h request free in paris for Dyna against Acme
+    at 1w close free
+    """
+  with_tool(() => {
+    expect run_command("run --summary", input: input) == printed([
+      "claim  london  closed   at 5400.000s",
+      "soon   paris   refused  conflicts with claim in london over Acme, a former client",
+      "free   paris   closed   at 604800.000s",
+      "0 accepted, 1 refused, 0 waiting, 2 closed, 0 withdrawn",
+    ])
+  })
+}
+
 test "a close and a refusal each say when the cooling ends" with scenarios {
   input = """
     offices a

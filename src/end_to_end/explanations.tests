@@ -31,6 +31,36 @@ test "each wait, acceptance and refusal is explained" with scenarios {
   })
 }
 
+test "sister companies in two offices are told from filing to refusal" with scenarios {
+  input = """
+    offices london paris
+    parent Acme owns Acme Rail and Acme Air
+    delay 100ms
+    request claim in london for Acme Rail against Bolt
+    at 5ms request reply in paris for Crux against Acme Air
+    """
+  with_tool(() => {
+    expect run_command("run", input: input) == printed([
+      "0.000s  -       every link takes 0.100s",
+      "0.000s  london  files claim, for Acme Rail against Bolt",
+      "0.000s  london  claim waits for acknowledgment from paris",
+      "0.005s  paris   files reply, for Crux against Acme Air",
+      "0.005s  paris   reply waits for acknowledgment from london",
+      "0.205s  london  ACCEPTS claim: every office has acknowledged it, "
+        + "and no rival ahead of it was accepted",
+      "0.205s  paris   reply waits for the outcome of claim in london, which is ahead of it. "
+        + "They conflict over Acme: claim is for Acme Rail (owned by Acme), "
+        + "and reply is against Acme Air (owned by Acme)",
+      "0.305s  paris   REFUSES reply: claim in london was accepted. They conflict over Acme: "
+        + "claim is for Acme Rail (owned by Acme), and reply is against Acme Air (owned by Acme)",
+      "",
+      "claim  london  accepted",
+      "reply  paris   refused   conflicts with claim in london over Acme",
+      "1 accepted, 1 refused, 0 waiting",
+    ])
+  })
+}
+
 test "each fault is told, and so is each wait that it causes" with scenarios {
   input = """
     offices a b c d
@@ -107,5 +137,28 @@ test "the summary says what each undecided request is still waiting for" with sc
 
     mended = run_command("run --summary", input: "{input}\nat 4s restart c")
     expect mended.stdout.starts_with("first   a  waiting   for acknowledgment from c (cut off)\n")
+  })
+}
+
+test "every kind of wait has its own row, and a held request's comes last" with scenarios {
+  input = """
+    offices london paris tokyo
+    cut london tokyo
+    request claim in london for Acme against Bolt
+    at 1s request reply in paris for Crux against Acme
+    at 2s request lease in tokyo for Dyna against Echo
+    at 3s crash tokyo
+    at 4s request audit in tokyo for Flint against Gale
+    at 5s request loan in paris for Helix against Gale
+    """
+  with_tool(() => {
+    expect run_command("run --summary", input: input) == printed([
+      "claim  london  waiting  for acknowledgment from tokyo (down)",
+      "reply  paris   waiting  for the outcome of claim in london, its rival over Acme",
+      "lease  tokyo   waiting  for its own office, which is down",
+      "loan   paris   waiting  for acknowledgment from tokyo (down)",
+      "audit  tokyo   waiting  to be filed, as its office is down",
+      "0 accepted, 0 refused, 5 waiting",
+    ])
   })
 }

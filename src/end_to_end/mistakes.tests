@@ -18,6 +18,18 @@ test "a comma between two offices doesn't become part of a name" with scenarios 
   })
 }
 
+test "a request conflicts with itself even through a parent line that's below it" with scenarios {
+  input = """
+    offices london paris
+    request claim in london for Acme Rail against Acme Air
+    parent Acme owns Acme Rail and Acme Air
+    """
+  with_tool(() => {
+    expect run_command("run --summary", input: input)
+      == mistake("line 2: claim conflicts with itself, as Acme is on both of its sides")
+  })
+}
+
 test "a wrong close is given with its own line" with scenarios {
   early = """
     offices london paris

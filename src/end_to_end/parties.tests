@@ -21,6 +21,27 @@ test "every client, opponent, owner and subsidiary counts, wherever it is in its
   })
 }
 
+test "a joint venture conflicts with each of its owners, who don't conflict with each other"
+    with scenarios {
+  input = """
+    offices london paris
+    parent Acme and Bolt owns Venture
+    request claim in london for Acme against Crux
+    at 1s request other in paris for Dyna against Bolt
+    at 2s request joint in paris for Echo against Venture
+    at 3s request defence in london for Venture against Flint
+    """
+  with_tool(() => {
+    expect run_command("run --summary", input: input) == printed([
+      "claim    london  accepted",
+      "other    paris   accepted",
+      "joint    paris   refused   conflicts with claim in london over Acme",
+      "defence  london  refused   conflicts with other in paris over Bolt",
+      "2 accepted, 2 refused, 0 waiting",
+    ])
+  })
+}
+
 test "a full stop, a comma, a dash or a space hides no conflict" with scenarios {
   in_requests = """
     offices london paris
@@ -129,6 +150,19 @@ test "a list that comes last still catches a missing accent in a parent line" wi
   with_tool(() => {
     expect run_command("run --summary", input: input)
       == mistake("line 2: Nestor isn't on the list of parties")
+  })
+}
+
+test "a list catches a rare mark that looks like an apostrophe" with scenarios {
+  input = """
+    offices london paris
+    parties "Macy's" and Bolt and Crux
+    request claim in london for "Macy's" against Bolt
+    at 1s request reply in paris for Crux against "Macy❜s"
+    """
+  with_tool(() => {
+    expect run_command("run --summary", input: input)
+      == mistake("line 4: Macy❜s isn't on the list of parties")
   })
 }
 

@@ -76,6 +76,40 @@ test "each reopen is explained, whatever it does" with scenarios {
   })
 }
 
+test "the close of a waiting reopen says when its cooling would end" with scenarios {
+  input = """
+    offices london paris
+    delay 100ms
+    cooling 1m
+    request claim in london for Acme against Bolt
+    at 1s close claim
+    at 2s reopen claim
+    at 2100ms close claim
+    """
+  with_tool(() => {
+    expect run_command("run", input: input) == printed([
+      "0.000s  -       every link takes 0.100s",
+      "0.000s  london  files claim, for Acme against Bolt",
+      "0.000s  london  claim waits for acknowledgment from paris",
+      "0.200s  london  ACCEPTS claim: every office has acknowledged it, "
+        + "and no rival ahead of it was accepted",
+      "1.000s  london  CLOSES claim: "
+        + "it only counts against rivals that are ahead of this close, "
+        + "and against requests that oppose its clients and are filed before 61.000s",
+      "2.000s  london  files the reopen of claim, for Acme against Bolt",
+      "2.000s  london  the reopen of claim waits for acknowledgment from paris",
+      "2.100s  london  CLOSES claim: if its waiting reopen is accepted, "
+        + "it only counts against rivals that are ahead of this close, "
+        + "and against requests that oppose its clients and are filed before 62.100s",
+      "2.200s  london  ACCEPTS the reopen of claim: every office has acknowledged it, "
+        + "and no rival ahead of it was accepted. It has already closed, at 2.100s",
+      "",
+      "claim  london  closed  at 2.100s",
+      "0 accepted, 0 refused, 0 waiting, 1 closed, 0 withdrawn",
+    ])
+  })
+}
+
 test "a reopened engagement keeps its row and its parties, and blocks rivals" with scenarios {
   input = """
     offices london paris
@@ -192,6 +226,22 @@ test "an office that's down holds its reopens in order, and a restart loses none
       "audit  london  accepted  to be closed, as its office is down",
       "reply  paris   refused   conflicts with claim in london over Acme",
       "2 accepted, 1 refused, 0 waiting, 1 closed, 0 withdrawn",
+    ])
+  })
+}
+
+test "a held reopen leaves the row of a held close as it is" with scenarios {
+  input = """
+    offices london paris
+    request claim in london for Acme against Bolt
+    at 1s crash london
+    at 2s close claim
+    at 3s reopen claim
+    """
+  with_tool(() => {
+    expect run_command("run --summary", input: input) == printed([
+      "claim  london  accepted  to be closed, as its office is down",
+      "1 accepted, 0 refused, 0 waiting, 0 closed, 0 withdrawn",
     ])
   })
 }
