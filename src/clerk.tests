@@ -1,6 +1,7 @@
 // Checks a scenario's printed answers against one clerk, who takes its requests in turn. The clerk
 // shares no code with the reader, the offices or the simulator.
 import unicode
+import ./samples { parse_text }
 import ./scenario
 import ./simulator
 import ./story { Story }
@@ -208,14 +209,12 @@ fn Cause.is_told(self, case: Case, names: Names, clerk: Clerk, line: Str) -> Boo
   first.contains(start) and [first, second].all(tie => tie.trim_suffix(")").ends_with(party))
 }
 
-fn parse(text: Str) -> scenario.Scenario { scenario.parse(text.lines().map(line => copy line)) }
-
 fn plain(line: Str) -> Text { unicode.lower(line).words().list().join(" ") }
 fn plain_lines(text: Str) -> List<Text> { text.lines().map(line => plain(line)) }
 
 // The lines of the events and of the summary, with single spaces and in lower case.
 fn output(text: Str, seed: u64) -> (List<Text>, List<Text>) {
-  script = parse(text)
+  script = parse_text(text)
   simulation = simulator.run(script, seed)
   story = Story { scenario: script, simulation }
   var told = ""
@@ -256,7 +255,7 @@ test "from a scenario's text to its output, every answer is the clerk's" (
         line = "request r{index} in {place.name} for {write(ours)} against {write(theirs)}"
         (clients, opponents) = (family(ours, ownerships), family(theirs, ownerships))
         if not clients.intersection(opponents).is_empty() {
-          expect parse(declarations + line) fails scenario.Mistake { .. }
+          expect parse_text(declarations + line) fails scenario.Mistake { .. }
           continue
         }
 

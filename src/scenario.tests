@@ -1,4 +1,4 @@
-fn parse_text(text: Str) -> Scenario { parse(text.lines().map(line => copy line)) }
+import ./samples { parse_text }
 
 fn Scenario.engagement(self, cue: Int) -> Engagement {
   :errand(:request(_, engagement)) = @cues[cue].action else panic("it isn't a request")

@@ -1,4 +1,4 @@
-fn parse_text(text: Str) -> Scenario { scenario.parse(text.lines().map(line => copy line)) }
+import ./samples { parse_text }
 
 // Runs a scenario, and checks after each job that every pending request's wait has been recorded,
 // and that every link with something to say has a message due.

@@ -1,4 +1,5 @@
 // Checks what's printed of closes and reopens in runs whose faults may never be mended.
+import ./samples { parse_text }
 
 // Each is the rival of the next, and has an office of its own.
 table Matter | request: Str {
@@ -46,7 +47,7 @@ test "a close is only given as final once its request or reopen has been accepte
     }
   }
 
-  script = scenario.parse(text.lines().map(line => copy line))
+  script = parse_text(text)
   simulation = simulator.run(script, seed)
   story = Story { scenario: script, simulation }
   var told = List<Text>(), attempts = Map<Text, List<RequestId>>()
