@@ -1,3 +1,4 @@
+import ./drafts { Draft }
 import ./samples { parse_text }
 
 // Runs a scenario, and checks after each job that every pending request's wait has been recorded,
@@ -188,46 +189,30 @@ type Step =
   | delay(Place, Short, Short)
   | loss(Place, Loss)
 
-// The scenario's text, the time at which it ends, and how many requests it has.
-fn write_steps(steps: [Step]) -> (Text, Int, Int) {
-  var text = "offices a b c\n", time = 0, request_count = 0, unclosed = List<Int>()
-  var closed = List<Int>()
-  for step in steps {
-    line = match step {
-      :request(at, client, opponent) => {
-        if client == opponent { continue }  // The reader refuses this.
-        request_count += 1
-        unclosed.push(request_count)
-        "request r{request_count} in {at.name} for {client.name} against {opponent.name}"
+fn write_steps(steps: [Step]) -> Draft {
+  var draft = Draft.new("offices a b c")
+  for index, step in steps {
+    match step {
+      // The reader refuses a party on both sides.
+      :request(at, client, opponent) => if client != opponent {
+        draft.request("r{index}", "in {at.name} for {client.name} against {opponent.name}")
       }
-      :close(choice) => {
-        if unclosed.is_empty() { continue }
-        number = unclosed.remove(Int(choice) % unclosed.size)
-        closed.push(number)
-        "close r{number}"
+      :close(choice) | :reopen(choice) => {
+        names = draft.names.filter(name => draft.is_closed(name) == (step is :reopen(_)))
+        if not names.is_empty() { draft.close_or_reopen(names[Int(choice) % names.size]) }
       }
-      :reopen(choice) => {
-        if closed.is_empty() { continue }
-        number = closed.remove(Int(choice) % closed.size)
-        unclosed.push(number)
-        "reopen r{number}"
-      }
-      :pause(length) => {
-        time += length
-        continue
-      }
-      :crash(at) => "crash {at.name}"
-      :restart(at) => "restart {at.name}"
-      :cut(at) => "cut {at.name} {at.other}"
-      :heal(at) => "heal {at.name} {at.other}"
-      :delay(at, low, more) => "delay {low}ms to {low + more}ms between {at.name} {at.other}"
-      :loss(at, percent) => "loss {percent}% between {at.name} {at.other}"
+      :pause(length) => draft.pause(length)
+      :crash(at) => draft.add("crash {at.name}")
+      :restart(at) => draft.add("restart {at.name}")
+      :cut(at) => draft.add("cut {at.name} {at.other}")
+      :heal(at) => draft.add("heal {at.name} {at.other}")
+      :delay(at, low, more) =>
+        draft.add("delay {low}ms to {low + more}ms between {at.name} {at.other}")
+      :loss(at, percent) => draft.add("loss {percent}% between {at.name} {at.other}")
     }
-
-    text.add("at {time}ms {line}\n")
   }
 
-  (text, time, request_count)
+  draft
 }
 
 // Mending a fault gets its links sending, which would hide one that had wrongly gone quiet. So this
@@ -236,7 +221,7 @@ test "a run only ends once every office has read all of each log that can reach 
   steps: List<Step>,
   seed: u64,
 ) {
-  simulation = simulate_text(write_steps(steps).0, seed)
+  simulation = simulate_text(write_steps(steps).text, seed)
   var down = Set<Place>(), cuts = Set<Place>()
   for step in steps {
     match step {
@@ -261,7 +246,7 @@ test "while an office is down, it doesn't change and it sends nothing" (
   steps: List<Step>,
   seed: u64,
 ) {
-  var simulation = Simulation.new(parse_text(write_steps(steps).0), seed)
+  var simulation = Simulation.new(parse_text(write_steps(steps).text), seed)
   loop {
     down = simulation.firm.offices.filter(office => not simulation.is_up[office.id])
     made_before = simulation.appointments_made
@@ -280,12 +265,14 @@ test "once the faults are mended, each request gets one outcome, and each wait w
   steps: List<Step>,
   seed: u64,
 ) {
-  var (text, time, request_count) = write_steps(steps)
+  var draft = write_steps(steps)
   for at in Place.all {
-    text.add("at {time}ms restart {at.name}\nat {time}ms heal {at.name} {at.other}\n")
+    draft.add("restart {at.name}")
+    draft.add("heal {at.name} {at.other}")
   }
 
-  simulation = simulate_text(text, seed)
+  request_count = draft.names.size
+  simulation = simulate_text(draft.text, seed)
   decided = simulation.events.filter_map(event => if event.happening is :decided(id, _) {
     some(id)
   } else {
@@ -299,7 +286,7 @@ test "once the faults are mended, each request gets one outcome, and each wait w
   // So does each reopen, unless it changes nothing.
   unchanged = simulation.events.count(event => event.happening is :not_reopened(_))
   expect Set.of(decided).size == decided.size
-  expect decided.size - request_count + unchanged == text.count(" reopen ")
+  expect decided.size - request_count + unchanged == draft.text.count(" reopen ")
 
   // A request's last wait is for the last thing that it lacked: one office, or one rival.
   var last_wait = Map<RequestId, Wait>()
@@ -361,44 +348,34 @@ test "in a backlog, each wait and verdict comes as soon as a check from scratch 
   seed: u64,
 ) {
   // Three engagements have closed, so that there's something to reopen from the start.
-  var text = "offices a b c d\ndelay 1ms to 9ms\ncooling {cooling * 4}ms\n", time = 1000
-  var is_closed = List<Bool>()
-  for at in Place.all {
-    (number, start) = (Int(at), Int(at) * 300)
+  var draft = Draft.new("offices a b c d\ndelay 1ms to 9ms\ncooling {cooling * 4}ms")
+  for number, at in Place.all {
     sides = "for {Company.all[number].name} against {Company.all[(number + 1) % 3].name}"
-    text.add("at {start}ms request r{number} in {at.name} {sides}\n")
-    text.add("at {start + 100}ms close r{number}\n")
-    is_closed.push(true)
+    draft.request("r{number}", "in {at.name} {sides}")
+    draft.pause(100)
+    draft.close_or_reopen("r{number}")
+    draft.pause(200)
   }
 
+  draft.pause(100)
   for step in [Jam.cut(first_cut)] + steps + Place.all.map(at => Jam.heal(at)) {
-    line = match step {
+    draft.pause(if step is :pause(length) { length } else { 5 })
+    match step {
       :request(at, clients, opponents) => {
         others = opponents.filter(company => not clients.has(company))
         if others.is_empty() { continue }  // The reader refuses a party on both sides.
         sides = [clients, others].map(side => side.map(company => company.name).join(" and "))
-        is_closed.push(false)
-        "request r{is_closed.size - 1} in {at.name} for {sides[0]} against {sides[1]}"
+        draft.request("r{draft.names.size}", "in {at.name} for {sides[0]} against {sides[1]}")
       }
-      :close_or_reopen(choice) => {
-        number = Int(choice) % is_closed.size
-        is_closed[number] = not is_closed[number]
-        "{if is_closed[number] { "close" } else { "reopen" }} r{number}"
-      }
-      :pause(length) => {
-        time += length
-        continue
-      }
-      :cut(at) => "cut {at.name} d"
-      :heal(at) => "heal {at.name} d"
-      :restart(at) => "restart {at.name}"
+      :close_or_reopen(choice) => draft.close_or_reopen(draft.names[Int(choice) % draft.names.size])
+      :pause(_) => {}
+      :cut(at) => draft.add("cut {at.name} d")
+      :heal(at) => draft.add("heal {at.name} d")
+      :restart(at) => draft.add("restart {at.name}")
     }
-
-    time += 5
-    text.add("at {time}ms {line}\n")
   }
 
-  expect simulate_text(text, seed).firm.offices.all(office => office.pending.is_empty())
+  expect simulate_text(draft.text, seed).firm.offices.all(office => office.pending.is_empty())
 }
 
 test "a request that's behind one rival is refused as soon as another is accepted that counts" {
