@@ -1,11 +1,7 @@
 #!/bin/sh
 # Runs large scenarios with closes through the built program, $PROGRAM, and checks their totals.
 set -eu
-
-expect_totals() {
-  timeout 60 "$PROGRAM" run "$1" > out || { echo "$1: failed, or took over a minute"; exit 1; }
-  tail -n 1 out | grep -qE "$2" || { echo "$1: expected '$2', but got: $(tail -n 1 out)"; exit 1; }
-}
+. "$(dirname "$0")/helpers.sh"
 
 # A long history: 50,000 requests on alternate sides of one dispute, each closed before the next.
 history() {
@@ -16,7 +12,7 @@ history() {
       printf "at %d500ms close r%d\n", i, i
     }
   }' > "history, $1"
-  expect_totals "history, $1" "^0 accepted, $2\$"
+  expect_totals 60 "history, $1" "0 accepted, $2"
 }
 
 history 'cooling 500ms' '0 refused, 0 waiting, 50000 closed, 0 withdrawn'
@@ -28,10 +24,10 @@ awk 'BEGIN {
   print "offices a b\nat 2d request last in b for Y against X"
   for (i = 0; i < 50000; i++) printf "at %ds request r%d in a for X against Y\nat 1d close r%d\n", i, i, i
 }' > loyal
-expect_totals loyal '^1 accepted, 0 refused, 0 waiting, 50000 closed, 0 withdrawn$'
+expect_totals 60 loyal '1 accepted, 0 refused, 0 waiting, 50000 closed, 0 withdrawn'
 
 "$PROGRAM" generate --offices 5 --requests 5000 --faults 100 --closes 5000 > brief
-expect_totals brief '^0 accepted, [0-9]+ refused, 0 waiting, '
+expect_totals 60 brief '0 accepted, [0-9]+ refused, 0 waiting, [0-9]+ closed, [0-9]+ withdrawn'
 
 # Two rivals take turns to be reopened and closed, 50,000 times in all.
 reopens() {
@@ -45,7 +41,7 @@ reopens() {
     }
     print "at 300d reopen r0"
   }' > "reopens, $1, $2"
-  expect_totals "reopens, $1, $2" "^$3, 1 closed, 0 withdrawn\$"
+  expect_totals 60 "reopens, $1, $2" "$3, 1 closed, 0 withdrawn"
 }
 
 reopens 500 'cooling 500ms' '1 accepted, 0 refused, 0 waiting'
