@@ -9,6 +9,7 @@ import ./meaning {
 }
 import ./names { Spellings }
 import ./parties { Engagement, Parents }
+import ./sequence
 
 // The limit keeps the simulator's sums of times far from overflowing.
 pub type Millis = Int where 0 <= it <= 365 * 24 * 60 * 60 * 1000
@@ -25,6 +26,13 @@ pub type Errand =
   | close(Text)  // the request with this name
   | reopen(Text)
 
+pub fn Errand.request_name(self) -> Str {
+  match self {
+    :request(_, engagement) => engagement.name
+    :close(name) | :reopen(name) => name
+  }
+}
+
 // Something that goes wrong with an office or the network, or is put right.
 pub type Fault =
   | crash(OfficeId)
@@ -36,14 +44,14 @@ pub type Fault =
 
 pub type Action = errand(Errand) | fault(Fault)
 
-pub data Cue { time: Millis, action: Action }
+pub data Cue { time: Millis, line: Int, action: Action }  // Lines are numbered from 1.
 
 pub data Scenario {
   offices: List<Text>,
   spellings: Spellings,
   parents: Parents,
   cooling: Millis,
-  cues: List<Cue>,  // in order of time
+  cues: List<Cue>,  // in order of time, and then of line
 }
 
 // Whether the cue is the request that the line makes.
@@ -144,8 +152,8 @@ fn read_lines(lines: [List<Word>], take spellings: Spellings) -> Scenario {
 
   var cues = reader.read_cues(lines)
   check_splits_no_name(lines, reader.spellings)
-  check_closes_and_reopens(lines, cues)
   cues.sort_by(cue => cue.time)
+  sequence.check(cues)
   Scenario {
     offices: reader.offices,
     spellings: reader.spellings,
@@ -241,7 +249,7 @@ fn Reader.read_cues(edit self, lines: [List<Word>]) -> List<Cue> {
     }
 
     if not is_cue(line) { continue }
-    cue = @read_cue(line) catch problem { fail mistake_at(index, problem) }
+    cue = @read_cue(line, index + 1) catch problem { fail mistake_at(index, problem) }
     if cue.action is :errand(:request(_, engagement)) and not request_names.add(engagement.name) {
       fail mistake_at(index, Problem { message: "{engagement.name} is requested twice" })
     }
@@ -261,61 +269,6 @@ fn check_splits_no_name(lines: [List<Word>], spellings: Spellings) {
         fail mistake_at(index, problem)
       }
     }
-  }
-}
-
-// What's wrong with each close or reopen that doesn't alternate with the others, by its place. Cues
-// are taken by time and then by line, but of two closes it's the later line that's at fault.
-fn out_of_sequence(cues: [Cue]) -> Map<Int, Text> {
-  var orders = List<Int>(), closed_by = Map<Text, Int>(), reopened = Set<Text>()
-  var found = Map<Int, Text>()
-  for order, cue in cues {
-    if cue.action is :errand(:close(_) | :reopen(_)) { orders.push(order) }
-  }
-
-  orders.sort_by_int(order => cues[order].time)
-  for order in orders {
-    if cues[order].action is :errand(:close(name)) {
-      edit first = closed_by.get_or_insert(name, order)
-      if first != order { found[max(first, order)] = "{name} is closed twice" }
-      first = min(first, order)
-    } else if cues[order].action is :errand(:reopen(name)) {
-      is_first = reopened.add(name)
-      if closed_by.swap_remove(name) is not none { continue }
-      found[order] = if is_first {
-        "{name} is reopened when it isn't closed"
-      } else {
-        "{name} is reopened twice with no close between"
-      }
-    }
-  }
-
-  found
-}
-
-// The cues are in the order of their lines. A close or a reopen may be written above its request.
-fn check_closes_and_reopens(lines: [List<Word>], cues: [Cue]) {
-  var requested_at = Map<Text, (Millis, Int)>()
-  for order, cue in cues {
-    if cue.action is :errand(:request(_, engagement)) {
-      requested_at[engagement.name] = (cue.time, order)
-    }
-  }
-
-  misplaced = out_of_sequence(cues)
-  cue_lines = List.filled_by(lines.size, index => index).filter(index => is_cue(lines[index]))
-  for order, cue in cues {
-    :errand(:close(name) | :reopen(name)) = cue.action else continue
-    is_close = cue.action is :errand(:close(_))
-    message = match requested_at.get(name) {
-      none => "{name} isn't one of the requests"
-      some(_) if misplaced.has(order) => misplaced[order]
-      some(request) if is_close and (cue.time, order) < request =>
-        "{name} is closed before it's requested"
-      some(_) => continue
-    }
-
-    fail mistake_at(cue_lines[order], Problem { message })
   }
 }
 
@@ -404,7 +357,7 @@ fn Reader.read_ownership(edit self, words: [Word]) {
   @parents.add_all(children, parents)
 }
 
-fn Reader.read_cue(edit self, words: [Word]) -> Cue {
+fn Reader.read_cue(edit self, words: [Word], line: Int) -> Cue {
   claim (old @spellings).grows_into(@spellings)
   claim if succeeds and result.action is :errand(:close(name)) {
     asks_to_close(action_in(words), name)
@@ -416,9 +369,9 @@ fn Reader.read_cue(edit self, words: [Word]) -> Cue {
   }
 
   match texts(words) {
-    ["at", when, _, ..] => Cue { time: read_time(when), action: @read_action(words[2..]) }
+    ["at", when, _, ..] => Cue { time: read_time(when), line, action: @read_action(words[2..]) }
     ["at", ..] => fail expected("at TIME ACTION")
-    else => Cue { time: 0, action: @read_action(words) }
+    else => Cue { time: 0, line, action: @read_action(words) }
   }
 }
 

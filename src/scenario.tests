@@ -29,13 +29,17 @@ test "cues are put in order of time, and ties stay in the order of their lines" 
     """)
   expect scenario.offices == ["london", "paris"]
   expect scenario.cues == [
-    Cue { time: 0, action: :fault(:delay(Delay { shortest: 5, longest: 2000 }, none)) },
-    Cue { time: 0, action: :fault(:delay(Delay { shortest: 7, longest: 7 }, Pair { a: 0, b: 1 })) },
-    Cue { time: 0, action: :fault(:loss(20, none)) },
-    Cue { time: 1000, action: :fault(:cut(Pair { a: 1, b: 0 })) },
-    Cue { time: 1000, action: :fault(:crash(1)) },
-    Cue { time: 1500, action: :fault(:restart(1)) },
-    Cue { time: 60_000, action: :fault(:heal(Pair { a: 0, b: 1 })) },
+    Cue { time: 0, line: 7, action: :fault(:delay(Delay { shortest: 5, longest: 2000 }, none)) },
+    Cue {
+      time: 0,
+      line: 8,
+      action: :fault(:delay(Delay { shortest: 7, longest: 7 }, Pair { a: 0, b: 1 })),
+    },
+    Cue { time: 0, line: 9, action: :fault(:loss(20, none)) },
+    Cue { time: 1000, line: 4, action: :fault(:cut(Pair { a: 1, b: 0 })) },
+    Cue { time: 1000, line: 5, action: :fault(:crash(1)) },
+    Cue { time: 1500, line: 3, action: :fault(:restart(1)) },
+    Cue { time: 60_000, line: 6, action: :fault(:heal(Pair { a: 0, b: 1 })) },
   ]
 }
 
@@ -272,6 +276,15 @@ test "a second close is a mistake on the later line" {
   second = "at {each("2s", "3s", "4s")} close r"
   expect parse_text("{one_request}\nat 3s close r\n\noffices paris\n{second}") fails Mistake {
     line: some(5),
+    message: "r is closed twice",
+  }
+}
+
+test "a close that's both early and a second one is said to be a second one" {
+  (first, second) = each(("0s", "1s"), ("1s", "0s"), ("3s", "1s"))
+  closes = "at 4s close r\nat {second} close r\nat {first} close r"
+  expect parse_text("offices paris\n{one_request}\n{closes}") fails Mistake {
+    line: some(4),
     message: "r is closed twice",
   }
 }
