@@ -305,6 +305,7 @@ fn ends_with_party(words: [Word]) -> Bool {
 
 fn expected(form: Str) -> Problem { Problem { message: "expected: {form}" } }
 
+// A declaration holds for the whole run, so it has no time.
 fn is_declaration(words: [Word]) -> Bool {
   texts(words) is ["offices" | "parent" | "parties" | "cooling", ..]
 }
@@ -317,23 +318,7 @@ fn Reader.read_declaration(edit self, words: [Word]) {
 
   match texts(words) {
     ["offices"] => fail expected("offices NAME...")
-    ["offices", ..] => for word in words[1..] {
-      folded = names.fold([word])
-      if folded == "and" {
-        fail Problem { message: "offices are separated by spaces alone, without \"and\"" }
-      }
-
-      if folded.chars.any(names.is_comma) {
-        fail Problem { message: "offices are separated by spaces alone, without commas" }
-      }
-
-      name = word.text
-      if @offices.has(name) {
-        fail Problem { message: "the office {name} is listed twice" }
-      }
-
-      @offices.push(name)
-    }
+    ["offices", ..] => for word in words[1..] { @add_office(word) }
     ["parent", ..] => @read_ownership(words)
     ["cooling", length] => {
       if @cooling is not none { fail Problem { message: "cooling is given twice" } }
@@ -341,6 +326,27 @@ fn Reader.read_declaration(edit self, words: [Word]) {
     }
     ["cooling", ..] => fail expected("cooling TIME")
     else => {}
+  }
+}
+
+fn Reader.add_office(edit self, name: Word) {
+  check_office_name(name)
+  if @offices.has(name.text) {
+    fail Problem { message: "the office {name.text} is listed twice" }
+  }
+
+  @offices.push(name.text)
+}
+
+// "london and paris" would otherwise be three offices, and "london, paris" would have no london.
+fn check_office_name(name: Word) {
+  folded = names.fold([name])
+  if folded == "and" {
+    fail Problem { message: "offices are separated by spaces alone, without \"and\"" }
+  }
+
+  if folded.chars.any(names.is_comma) {
+    fail Problem { message: "offices are separated by spaces alone, without commas" }
   }
 }
 
@@ -388,9 +394,7 @@ fn Reader.read_action(edit self, words: [Word]) -> Action {
     ["close", name] => :errand(:close(name))
     ["reopen", name] => :errand(:reopen(name))
     ["close" | "reopen", ..] => fail expected("{words[0].text} REQUEST")
-    ["offices" | "parent" | "parties" | "cooling", ..] => fail Problem {
-      message: "{words[0].text} can't be given a time",
-    }
+    _ if is_declaration(words) => fail Problem { message: "{words[0].text} can't be given a time" }
     else => :fault(@read_fault(words))
   }
 }
