@@ -5,6 +5,7 @@ import ./samples { parse_text }
 import ./scenario
 import ./simulator
 import ./story { Story }
+import ./summary
 
 table Company | written: Str         | respelled: Str       | repunctuated: Str {
   acme        | "Acme"               | "ACME"               | "A.C.M.E."
@@ -219,7 +220,7 @@ fn output(text: Str, seed: u64) -> (List<Text>, List<Text>) {
   story = Story { scenario: script, simulation }
   var told = ""
   story.tell(line => told.add("{line}\n"))
-  (plain_lines(told), plain_lines(story.summary()))
+  (plain_lines(told), plain_lines(summary.write(story)))
 }
 
 // The drawn lines, and then every company. The list may change how they're printed, but no answer.

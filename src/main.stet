@@ -6,6 +6,7 @@ import ./generator
 import ./scenario
 import ./simulator
 import ./story { Story }
+import ./summary
 
 // Simulates law offices that check each new engagement for conflicts by exchanging their logs.
 data Options { command: Command }
@@ -68,7 +69,7 @@ fn run(options: Run) -> u8 {
       add("\n")
     }
 
-    add(story.summary())
+    add(summary.write(story))
   }) catch e {
     return report(3, "the output is incomplete: {e}")
   }

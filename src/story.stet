@@ -1,4 +1,5 @@
-// Explains a finished simulation in words.
+// Tells the events of a finished simulation in words. The table that follows them is in
+// summary.stet.
 import unicode
 import ./decision { Wait }
 import ./log { OfficeId, Request, RequestId, Rival, Verdict }
@@ -153,115 +154,26 @@ fn Story.tie(self, side: Side, party: Party) -> Text {
   if chain.size == 1 { chain[0] } else { "{chain[0]} (owned by {chain[1..].join(", owned by ")})" }
 }
 
-// A table of how each request ended up, in the order in which they came, and then the totals.
-pub fn Story.summary(self) -> Text {
-  var rows = List<List<Text>>(), held_rows = List<List<Text>>(), to_close = Set<Text>()
-  for at, errands in @simulation.held {
-    for errand in errands {
-      match errand {
-        :request(_, engagement) => held_rows.push([
-          engagement.name,
-          @office(at),
-          "waiting",
-          "to be filed, as its office is down",
-        ])
-        :close(name) => to_close.add(name)
-        :reopen(_) => {}
-      }
-    }
-  }
+pub fn Story.office(self, id: OfficeId) -> Text { @scenario.offices[id] }
 
-  for event in @simulation.events {
-    if event.happening is :filed(id) and not @simulation.firm.is_reopen(id) {
-      name = @engagement(id).name
-      (state, reason) = @final_state(@simulation.ids[name], to_close)
-      rows.push([name, @office(id.office), state, reason])
-    }
-  }
-
-  rows.append(held_rows)
-  var states: List<Text> = ["accepted", "refused", "waiting"]
-  if @scenario.cues.any(cue => cue.action is :errand(:close(_))) {
-    states += ["closed", "withdrawn"]
-  }
-
-  totals = states.map(state => "{rows.count(row => row[2] == state)} {state}")
-  "{unicode.format_table(rows, [])}{totals.join(", ")}\n"
-}
-
-// `id` is a request, or its latest reopen. `to_close` names those whose closes are still held.
-fn Story.final_state(self, id: RequestId, to_close: Set<Text>) -> (Text, Text) {
-  claim (result.0 == "accepted") == @simulation.firm.is_open(id)
-
-  match @simulation.firm.verdict(id) {
-    some(:accepted) if @simulation.firm.close_of(id) is not none => @closed_state(id, "")
-    some(:accepted) if to_close.has(@engagement(id).name) =>
-      ("accepted", "to be closed, as its office is down")
-    some(:accepted) => ("accepted", if @simulation.firm.is_reopen(id) { "reopened" } else { "" })
-    some(:refused(rival)) => {
-      note = if @simulation.firm.is_closed_before(rival.id, id) { ", a former client" } else { "" }
-      reason = "conflicts with {@rival(rival)} over {rival.party}{note}"
-      if not @simulation.firm.is_reopen(id) { return ("refused", reason) }
-      @closed_state(@last_accepted(id), "; reopen refused: {reason}")
-    }
-    some(:withdrawn) => ("withdrawn", "at {@close_time(id)}")
-    none if @simulation.firm.close_of(id) is not none =>
-      @closed_state(@last_accepted(id), "; reopen undecided")
-    none => ("waiting", @final_wait(id))
-  }
-}
-
-// A close only counts if its request or reopen is accepted, so a row gives no other.
-fn Story.closed_state(self, id: RequestId, note: Str) -> (Text, Text) {
-  proved require @simulation.firm.verdict(id) is some(:accepted)
-
-  ("closed", "at {@close_time(id)}{note}")
-}
-
-// Goes back past an engagement's reopens that are refused or undecided.
-fn Story.last_accepted(self, latest: RequestId) -> RequestId {
-  var id = latest
-  while @simulation.firm.verdict(id) is not some(:accepted) {
-    id.position = @request(id).reopens else panic("only an accepted request is ever reopened")
-  }
-
-  id
-}
-
-fn Story.final_wait(self, id: RequestId) -> Text {
-  if not @simulation.is_up[id.office] { return "for its own office, which is down" }
-  match @simulation.firm.offices[id.office].wait(id.position) {
-    :unacknowledged(silent) => {
-      // The run would have gone on if the peer could be reached, so it's either down or cut off.
-      peers = silent.map(
-        peer => "{@office(peer)} ({if @simulation.is_up[peer] { "cut off" } else { "down" }})"
-      )
-      "for acknowledgment from {in_words(peers)}"
-    }
-    :behind(rival) => "for the outcome of {@rival(rival)}, its rival over {rival.party}"
-  }
-}
-
-fn Story.office(self, id: OfficeId) -> Text { @scenario.offices[id] }
-
-fn Story.request(self, id: RequestId) -> read Request {
+pub fn Story.request(self, id: RequestId) -> read Request {
   @simulation.firm.request(id) else panic("events and rivals name filed requests")
 }
 
-fn Story.engagement(self, id: RequestId) -> read Engagement { @request(id).engagement.value }
+pub fn Story.engagement(self, id: RequestId) -> read Engagement { @request(id).engagement.value }
 
 fn Story.title(self, id: RequestId) -> Text {
   name = @engagement(id).name
   if @simulation.firm.is_reopen(id) { "the reopen of {name}" } else { name }
 }
 
-fn Story.close_time(self, id: RequestId) -> Text { seconds(@simulation.close_times[id]) }
+pub fn Story.close_time(self, id: RequestId) -> Text { seconds(@simulation.close_times[id]) }
 
 fn Story.cooling_end(self, id: RequestId) -> Text {
   seconds(@simulation.close_times[id] + @scenario.cooling)
 }
 
-fn Story.rival(self, rival: Rival) -> Text {
+pub fn Story.rival(self, rival: Rival) -> Text {
   "{@engagement(rival.id).name} in {@office(rival.id.office)}"
 }
 
@@ -273,7 +185,7 @@ fn Story.links(self, scope: Pair?) -> Text {
 fn seconds(millis: Int) -> Text { "{millis / 1000}.{(millis % 1000).zero_pad(3)}s" }
 
 // Such as "a, b and c".
-fn in_words(names: [Text]) -> Text {
+pub fn in_words(names: [Text]) -> Text {
   last = names.size - 1
   if last == 0 { names[0] } else { "{names[..last].join(", ")} and {names[last]}" }
 }

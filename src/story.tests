@@ -1,6 +1,7 @@
 // Checks what's printed of closes and reopens in runs whose faults may never be mended.
 import ./drafts { Draft }
 import ./samples { parse_text }
+import ./summary
 
 // Each is the rival of the next, and has an office of its own.
 table Matter | request: Str {
@@ -61,7 +62,7 @@ test "a close is only given as final once its request or reopen has been accepte
   }
 
   for matter in Matter.all {
-    row = story.summary().lines()[Int(matter)].words().list()[2..].join(" ")
+    row = summary.write(story).lines()[Int(matter)].words().list()[2..].join(" ")
     verdicts = attempts[matter.name].map(id => copy simulation.firm.verdict(id))
     latest = verdicts[verdicts.size - 1]
     if not draft.is_closed(matter.name) and latest is not some(:refused(_)) {
