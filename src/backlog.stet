@@ -40,7 +40,7 @@ pub fn Backlog.remove(edit self, request: Request) {
 pub fn Backlog.read_outcomes(edit self, own: Log, log: Log, start: Position, cooling: Cooling) {
   for entry in log.entries[start..] {
     :outcome(position, verdict) = entry else continue
-    decided = request_at(log, position)
+    decided = log.request_at(position)
 
     // These lists are mostly oldest first, so going backward moves less of `woken`.
     waiting = @waiting_for.swap_remove(decided.id) else []
@@ -49,10 +49,10 @@ pub fn Backlog.read_outcomes(edit self, own: Log, log: Log, start: Position, coo
 
     later_rivals = @behind_by_party.all_opposing(
       decided.engagement.value,
-      at => request_at(own, at).precedes(decided),
+      at => own.request_at(at).precedes(decided),
     )
     for at in reverse later_rivals {
-      request = request_at(own, at)
+      request = own.request_at(at)
       if not lasts_until(log, position, request, cooling) { continue }
       @wake(at)
       @remove(request)  // Otherwise each further acceptance in the log would find it again.
@@ -63,8 +63,4 @@ pub fn Backlog.read_outcomes(edit self, own: Log, log: Log, start: Position, coo
 fn Backlog.wake(edit self, position: Position) {
   index = @woken.partition_point(other => other > position)
   if @behind.has(position) and @woken.get(index) != position { @woken.insert(index, position) }
-}
-
-fn request_at(log: Log, position: Position) -> read Request {
-  log.request(position) else panic("only requests wait or have outcomes")
 }

@@ -94,10 +94,6 @@ pub spec fn justifies(logs: [Log], request: Request, verdict: Verdict, cooling: 
   }
 }
 
-fn closed_request(log: Log, close: Close) -> read Request {
-  log.request(close.id.position) else panic("a close follows its request")
-}
-
 // Whether the request at this position, if it's accepted, is still open or cooling at the turn of
 // `request`. A reopen can be closed before it's decided, and then only holds up such requests.
 // It's inline because `find_rival` may call it for each of thousands of such reopens.
@@ -147,7 +143,7 @@ fn find_rival(log: Log, request: Request, state: Blocking, cooling: Cooling) -> 
   }
 
   for position in firsts {
-    other = log.request(position) else panic("only requests are indexed")
+    other = log.request_at(position)
     if not other.precedes(request) { continue }
     party = parties.contested_party(other.engagement.value, request.engagement.value)
       else panic("the index only finds rivals")
@@ -179,7 +175,7 @@ fn find_rival_closed_late(log: Log, request: Request) -> Rival? {
   if not log.has_closes() { return none }
   for close in log.last_rival_closes(request) {
     if close.precedes(request) { continue }
-    other = closed_request(log, close)
+    other = log.request_at(close.id.position)
     party = parties.contested_party(other.engagement.value, request.engagement.value)
       else panic("the index only finds rivals")
     return Rival { id: other.id, party }
@@ -205,7 +201,7 @@ fn find_rival_cooling(log: Log, request: Request, cooling: Cooling) -> Rival? {
   if not log.has_closes() { return none }
   for close in log.last_client_closes(request) {
     if not is_cooling(close, request, cooling) { continue }
-    other = closed_request(log, close)
+    other = log.request_at(close.id.position)
     party = other.engagement.clients.shared_party(request.engagement.opponents)
       else panic("the index only finds clients")
     return Rival { id: other.id, party }

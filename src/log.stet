@@ -187,6 +187,11 @@ pub fn Log.request(self, position: Position) -> read Request? {
   if @entries.get(position) is some(:request(request)) { request } else { none }
 }
 
+// For a position that has to be a request's, as one in an outcome, a close or an index does.
+pub fn Log.request_at(self, position: Position) -> read Request {
+  @request(position) else panic("there's no request at this position")
+}
+
 pub spec fn Log.has_request_stamped(self, stamp: Stamp) -> Bool {
   any entry in @entries { entry is :request(request) and request.stamp == stamp }
 }
@@ -384,22 +389,22 @@ pub fn Log.append(edit self, take entry: Entry) {
       @undecided.add(@entries.size, request.engagement.value)
     }
     :outcome(position, verdict) => {
-      :request(request) = @entries[position] else panic("an outcome follows its request")
+      engagement = copy @request_at(position).engagement
       @outcome_at[position] = @entries.size
-      @undecided.remove(position, request.engagement.value)
+      @undecided.remove(position, engagement.value)
       if verdict is :accepted {
         match @close_at.get(position) {
-          none => @open.add(position, request.engagement.value)
-          some(at) => @closes.add(at, request.engagement.value)
+          none => @open.add(position, engagement.value)
+          some(at) => @closes.add(at, engagement.value)
         }
       }
     }
     :close(close) => {
       position = close.id.position
-      :request(request) = @entries[position] else panic("a close follows its request")
+      engagement = copy @request_at(position).engagement
       if @is_open(position) {
-        @open.remove(position, request.engagement.value)
-        @closes.add(@entries.size, request.engagement.value)
+        @open.remove(position, engagement.value)
+        @closes.add(@entries.size, engagement.value)
       }
 
       @close_at[position] = @entries.size

@@ -122,8 +122,7 @@ pub fn Office.file(
 // Files the engagement of a closed request again. Any other stays as it is.
 pub fn Office.reopen(edit self, position: Position, now: Time) -> Filing? {
   if @own_log().close_of(position) is none { return none }
-  closed = @own_log().request(position) else panic("a close follows its request")
-  @file(closed.engagement, now, reopens: position)
+  @file(@own_log().request_at(position).engagement, now, reopens: position)
 }
 
 // Closes one of its requests if it's open or is a reopen, or else withdraws it if it's still
@@ -264,12 +263,8 @@ fn read_into(edit peer_log: Log, message: Message) -> Request? {
   newest
 }
 
-fn Office.pending_request(self, position: Position) -> read Request {
-  @own_log().request(position) else panic("only requests are pending")
-}
-
 fn Office.standing(self, position: Position) -> decision.Standing {
-  decision.standing(@logs, @pending_request(position), @cooling)
+  decision.standing(@logs, @own_log().request_at(position), @cooling)
 }
 
 // Why one of the pending requests hasn't been decided.
@@ -288,13 +283,13 @@ fn Office.count_pending_before(self, position: Position) -> Int {
 
 // How many of the pending requests a peer has acknowledged. They're always the oldest ones.
 fn Office.count_acknowledged(self, peer: OfficeId) -> Int {
-  @pending.partition_point(position => @logs[peer].has_seen(@pending_request(position)))
+  @pending.partition_point(position => @logs[peer].has_seen(@own_log().request_at(position)))
 }
 
 // Follows up the outcome that the office has just logged for one of its pending requests.
 fn Office.retire(edit self, position: Position) {
   _ = @pending.remove(@count_pending_before(position))
-  @backlog.remove(@pending_request(position))
+  @backlog.remove(@own_log().request_at(position))
   @backlog.read_outcomes(@logs[@id], @logs[@id], @logs[@id].entries.size - 1, @cooling)
 }
 
@@ -314,7 +309,7 @@ fn Office.decide_pending(edit self) -> NewWaits {
         @retire(position)
       }
       :waiting(:behind(rival)) => {
-        @backlog.put_to_sleep(@pending_request(position), rival.id)
+        @backlog.put_to_sleep(@own_log().request_at(position), rival.id)
         new_waits.push((position, :behind(rival)))
       }
       :waiting(:unacknowledged(_)) => break  // The later ones are unacknowledged too.

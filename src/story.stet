@@ -157,7 +157,7 @@ fn Story.tie(self, side: Side, party: Party) -> Text {
 pub fn Story.office(self, id: OfficeId) -> Text { @scenario.offices[id] }
 
 pub fn Story.request(self, id: RequestId) -> read Request {
-  @simulation.firm.request(id) else panic("events and rivals name filed requests")
+  @simulation.firm.offices[id.office].own_log().request_at(id.position)
 }
 
 pub fn Story.engagement(self, id: RequestId) -> read Engagement { @request(id).engagement.value }
