@@ -113,8 +113,26 @@ pub inline fn lasts_until(
       and other.engagement.clients.shared_party(request.engagement.opponents) is not none)
 }
 
-// One of the request's rivals in the log that's in this state. Stamps rise through a log, so if a
-// party's first request doesn't come ahead of this one, none of its others do.
+// The request at this position, which an index has found to conflict with `request`. If `request`
+// is against one of its clients, that's the party that's named.
+fn rival_at(log: Log, position: Position, request: Request) -> Rival {
+  other = log.request_at(position)
+  party = parties.contested_party(other.engagement.value, request.engagement.value)
+    else panic("the indexes only find rivals")
+  Rival { id: other.id, party }
+}
+
+// A rival whose turn is ahead of a request's can stand in its way for four reasons. The three
+// functions below each look for one such rival in one log, in this order:
+//
+//   The rival                                   Found by                   The request
+//   is open                                     find_rival(:open)          is refused
+//   closed, but after the request's turn        find_rival_closed_late     is refused
+//   closed, and is still cooling                find_rival_cooling         is refused
+//   is undecided, and would refuse if accepted  find_rival(:undecided)     waits
+
+// Stamps rise through a log, so if a party's first request doesn't come ahead of this one, none of
+// its others do.
 fn find_rival(log: Log, request: Request, state: Blocking, cooling: Cooling) -> Rival? {
   claim match result {
     some(rival) => rival.id.office == log.office
@@ -130,31 +148,20 @@ fn find_rival(log: Log, request: Request, state: Blocking, cooling: Cooling) -> 
     }
   }
 
-  // This runs for each waiting request after each message, and is much quicker with no test to
-  // make.
+  // The only rivals here that can have closed are undecided reopens. Skipping the test where there
+  // are none saves about a fifth of the time when a backlog's rivals are withdrawn one by one.
+  engagement = request.engagement.value
   firsts = if state is :undecided and log.has_closes() {
-    log.opposing(
-      request.engagement.value,
-      state,
-      position => lasts_until(log, position, request, cooling),
-    )
+    log.opposing(engagement, state, position => lasts_until(log, position, request, cooling))
   } else {
-    log.opposing(request.engagement.value, state, _ => true)
+    log.opposing(engagement, state, _ => true)
   }
 
-  for position in firsts {
-    other = log.request_at(position)
-    if not other.precedes(request) { continue }
-    party = parties.contested_party(other.engagement.value, request.engagement.value)
-      else panic("the index only finds rivals")
-    return Rival { id: other.id, party }
-  }
-
-  none
+  first = try firsts.first_where(position => log.request_at(position).precedes(request))
+  rival_at(log, first, request)
 }
 
-// One of the request's accepted rivals in the log that has closed, but only after the request's
-// turn.
+// If any of a party's closes comes after the request's turn, its last one does.
 fn find_rival_closed_late(log: Log, request: Request) -> Rival? {
   claim match result {
     some(rival) => rival.id.office == log.office
@@ -173,19 +180,12 @@ fn find_rival_closed_late(log: Log, request: Request) -> Rival? {
   }
 
   if not log.has_closes() { return none }
-  for close in log.last_rival_closes(request) {
-    if close.precedes(request) { continue }
-    other = log.request_at(close.id.position)
-    party = parties.contested_party(other.engagement.value, request.engagement.value)
-      else panic("the index only finds rivals")
-    return Rival { id: other.id, party }
-  }
-
-  none
+  closes = log.last_rival_closes(request)
+  late = try closes.first_where(close => not close.precedes(request))
+  rival_at(log, late.id.position, request)
 }
 
-// One of the request's accepted rivals in the log that's still cooling for a client that it's
-// against.
+// Only a client that the request is against counts, and a client's last close cools the longest.
 fn find_rival_cooling(log: Log, request: Request, cooling: Cooling) -> Rival? {
   claim match result {
     some(rival) => rival.id.office == log.office
@@ -199,15 +199,9 @@ fn find_rival_cooling(log: Log, request: Request, cooling: Cooling) -> Rival? {
   }
 
   if not log.has_closes() { return none }
-  for close in log.last_client_closes(request) {
-    if not is_cooling(close, request, cooling) { continue }
-    other = log.request_at(close.id.position)
-    party = other.engagement.clients.shared_party(request.engagement.opponents)
-      else panic("the index only finds clients")
-    return Rival { id: other.id, party }
-  }
-
-  none
+  closes = log.last_client_closes(request)
+  recent = try closes.first_where(close => is_cooling(close, request, cooling))
+  rival_at(log, recent.id.position, request)
 }
 
 // The request is one that its own office hasn't decided.
