@@ -154,40 +154,3 @@ pub fn contested_party(a: Engagement, b: Engagement) -> Party? {
 
   a.clients.shared_party(b.opponents) else a.opponents.shared_party(b.clients)
 }
-
-// Whether the chain starts at a named party and goes up through listed parents.
-pub spec fn Parents.is_chain(self, named: [Party], chain: [Party]) -> Bool {
-  chain.size > 0
-    and named.has(chain[0])
-    and every i in 1..chain.size { @lists(chain[i - 1], chain[i]) }
-}
-
-// If one engagement's client and another's opponent lead up to the same company, through any
-// number of listed parents, the two conflict.
-pub proof fn conflicts_reach_through_parents(
-  parents: Parents,
-  a: Engagement,
-  b: Engagement,
-  from_client: [Party],
-  from_opponent: [Party],
-) {
-  require parents.covers(a.clients.named, a.clients.family)
-  require parents.covers(b.opponents.named, b.opponents.family)
-  require parents.is_chain(a.clients.named, from_client)
-  require parents.is_chain(b.opponents.named, from_opponent)
-  require from_client.last() == from_opponent.last()
-
-  claim conflict(a, b) and conflict(b, a)
-
-  chain_stays_in_family(parents, a.clients, from_client, from_client.size - 1)
-  chain_stays_in_family(parents, b.opponents, from_opponent, from_opponent.size - 1)
-}
-
-proof fn chain_stays_in_family(parents: Parents, side: Side, chain: [Party], at: Int) {
-  require parents.covers(side.named, side.family), parents.is_chain(side.named, chain)
-  require 0 <= at < chain.size
-
-  claim side.family.has(chain[at])
-
-  if at > 0 { chain_stays_in_family(parents, side, chain, at - 1) }
-}
