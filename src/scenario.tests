@@ -118,7 +118,7 @@ test "quotes make anything part of a name" {
 const vocabulary: List<Text> = [
   "at", "1s", "request", "in", "x", "y", "for", "against", "and", "parent", "owns", "crash",
   "parties", "restart", "cut", "heal", "delay", "to", "between", "loss", "5%", "offices", "'", "\n",
-  "\"", "#", "close", "cooling",
+  "\"", "#", "close", "reopen", "cooling",
 ]
 
 test "no jumble of words makes the reader panic" (choices: List<u8>) {
