@@ -240,7 +240,17 @@ pub fn standing(logs: [Log], request: Request, cooling: Cooling) -> Standing {
 
   if not silent.is_empty() { return :waiting(:unacknowledged(silent)) }
 
-  for log in logs {
+  for done, log in logs {
+    // Each accepted rival in the logs so far closed before the request's turn.
+    invariant every office in 0..done {
+      every position in 0..logs[office].entries.size {
+        if has_rival_at(logs[office], position, request)
+            and logs[office].verdict(position) is some(:accepted) {
+          is_closed_before(logs[office], position, request)
+        }
+      }
+    }
+
     if find_rival(log, request, :open, cooling) is some(rival) { return :decided(:refused(rival)) }
     if find_rival_closed_late(log, request) is some(rival) { return :decided(:refused(rival)) }
   }
@@ -257,7 +267,10 @@ pub fn standing(logs: [Log], request: Request, cooling: Cooling) -> Standing {
     if find_rival_cooling(log, request, cooling) is some(rival) { return :decided(:refused(rival)) }
   }
 
-  for log in logs {
+  for done, log in logs {
+    // That leaves no rival in the logs so far that could stand in its way.
+    invariant every office in 0..done { clears(logs[office], request, cooling) }
+
     if find_rival(log, request, :undecided, cooling) is some(rival) {
       return :waiting(:behind(rival))
     }
