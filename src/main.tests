@@ -4,6 +4,8 @@ import server/scenarios { CommandResult, run_command }
 
 const race: Str = embed "../scenarios/race.txt"
 const outage: Str = embed "../scenarios/outage.txt"
+const rivals: Str = embed "../scenarios/rivals.txt"
+const readme: Str = embed "../README.md"
 
 pub fn with_tool(scene: fn()) {
   scenarios.run(main, autostart: false, files: [("race", race), ("outage", outage)], scene)
@@ -13,6 +15,18 @@ pub fn printed(lines: [Str]) -> CommandResult { CommandResult { stdout: lines.jo
 
 pub fn mistake(message: Str) -> CommandResult {
   CommandResult { exit_code: 1, stderr: "conflicts: {message}\n" }
+}
+
+// The text as README.md shows it: indented, and with a blank line on each side.
+fn as_block(text: Str) -> Text {
+  "\n\n" + text.lines().map(line => if line == "" { "\n" } else { "    {line}\n" }).join("") + "\n"
+}
+
+test "the README's first run is just as it's shown" with scenarios {
+  with_tool(() => {
+    output = run_command("run", input: rivals).stdout
+    expect readme.contains(as_block(rivals)) and readme.contains(as_block(output))
+  })
 }
 
 test "the sample scenarios end the same way under any delays" (seed: u64) with scenarios {
