@@ -23,50 +23,47 @@ In rules 1 to 6, a reopen counts as a request.
    has them all, it changes no verdict.
 
 ## Other rules
-- Conflicts go by parties, whatever the matter: two requests conflict whenever one acts for a party
-  that the other opposes.
-- Two parties are related if one is above the other at any distance, or if some company is above
-  both. So sister companies are related, and the two owners of a joint venture aren't.
-- A refusal waits for every acknowledgment, even if the rival is already known to be accepted.
-- A request whose own two sides are related is a mistake in the scenario.
-- Closing an accepted request takes a turn, as a request would. A rival whose turn comes first is
-  still refused, however late it's decided. Closing a waiting or a refused request takes no turn.
-- A request that waits behind a withdrawn one in another office goes on once its office has read of
-  the withdrawal.
-- Cooling goes by the times at which the close was carried out and the request was filed, and not by
-  their stamps. A held request is filed when its office restarts. A cooling of 0 refuses nothing.
-- If a request is closed twice with no reopen between, the mistake is on the later line, whatever
-  their times.
-- A close never withdraws a reopen. If the reopen is still waiting, the close takes its turn at once,
-  and the reopen is still decided. If that's accepted, the engagement counts as open between the two
-  turns, and cools from that close. Meanwhile it only holds up the requests that it would then refuse.
-- A refused reopen leaves the engagement's last close and cooling as they were. The close that follows
-  it takes a turn but changes nothing, and the next reopen is checked afresh.
-- An engagement whose reopen is undecided is still cooling, so it may refuse a request as a former
-  client without waiting for that outcome.
+
+### Turns and refusals
 - Within one millisecond, every office's first request takes its turn, in the order in which the
   offices are listed, then every office's second, and so on. Each is stamped a microsecond after the
   last, so an office's 1,001st counts as its first of the next millisecond.
+- A refusal waits for every acknowledgment, even if the rival is already known to be accepted.
 - If several rivals stand in a request's way, its refusal names one of them. So when the cooling that
   it gives has ended, another rival may still be open or cooling.
-- An office that's down holds its requests, closes and reopens, and carries them out in order when it
-  restarts.
-- After a restart, an office's undecided requests wait until it has read their acknowledgments again.
-- `restart` of an office that's up is a crash and a restart at once.
-- Offices don't pass on each other's logs, so a cut link holds up the requests at both of its ends.
+
+### Closes, cooling and reopens
+- Closing an accepted request or a reopen takes a turn, as a request would. A rival whose turn comes
+  first is still refused, however late it's decided. Closing any other request takes no turn.
+- A request that waits behind a withdrawn one in another office goes on once its office has read of
+  the withdrawal.
+- Cooling goes by the clock and not by the stamps, and a held request counts as filed when its office
+  restarts. A cooling of 0 refuses nothing.
+- A close never withdraws a reopen. If the reopen is still waiting, the close takes its turn at once,
+  and the reopen is still decided. If that's accepted, the engagement counts as open between the two
+  turns, and cools from that close. Meanwhile it only holds up the requests that it would then refuse.
+- A reopen that's undecided or refused leaves the engagement's last close and cooling as they were. So
+  the engagement may refuse a request as a former client without waiting for the reopen's outcome.
+  After a refused reopen, the close changes nothing, and the next reopen is checked afresh.
+- A held reopen doesn't show in its row. If the close before it is held too, an open engagement's row
+  still reads `to be closed, as its office is down`.
+- If a request is closed twice with no reopen between, the mistake is on the later line, whatever
+  their times.
+
+### The network
 - A message is lost if, when it's sent or when it arrives, its link is cut or its receiver is down.
-- An office that's down sends nothing, but what it sent before still arrives.
 - An office sends a peer at most one message in each quarter of their link's longest delay. That's
   rounded down to whole milliseconds, and a message that's already due isn't put off by a new delay.
 - A run ends when no message could change anything more.
-- The list of parents is the same in every office, and doesn't change during a run.
-- Parties' names match whatever their case, invisible characters and typesetting: wide and narrow
-  letters are alike, as is i with or without its dot. Offices and requests match exactly.
+
+### Names
+- Parties' names match whatever their invisible characters and typesetting: wide and narrow letters
+  are alike, as is i with or without its dot. Offices and requests match exactly.
 - The full stops and commas that a match leaves out include those of Chinese, Japanese, Arabic,
-  Armenian, Ethiopic and Indic writing. Between two digits, of any script, all apostrophes and quotes
-  are alike, as are all dashes, and a run of spaces is one.
-- The Hebrew quote and apostrophe (U+05F4, U+05F3) and the Armenian apostrophe (U+055A) match as other
-  quotes do, and the Arabic stretch (U+0640) as a dash does.
+  Armenian, Ethiopic and Indic writing. The Hebrew quote and apostrophe (U+05F4, U+05F3) and the
+  Armenian apostrophe (U+055A) match as quotes, and the Arabic stretch (U+0640) as a dash.
+- Between two digits, of any script, all apostrophes and quotes are alike, as are all dashes, and a
+  run of spaces is one.
 - A `parties` line names at least one party, written just as in a request. Listing one twice does no
   harm.
 - With no list, a party is printed as it's first read: the `parent` lines come before the requests,
@@ -76,7 +73,5 @@ In rules 1 to 6, a reopen counts as a request.
 - If `"X and Y"` is a party anywhere in a scenario, `X and Y` without quotes is a mistake. So it is
   for any matching spelling that has `and` as a word, such as `X-and-Y`. The two parties are then
   written `"X" and "Y"`. `Sandy` doesn't make `S and Y` need quotes.
-- Offices are separated by spaces alone. One called `and` is a mistake, in any case or typesetting,
-  with or without quotes. So is one with a comma in its name, of any script that's named above.
-- Every request names at least one client and one opponent, and has a name of its own.
-- Times, delays and the cooling are whole milliseconds, up to 365 days. Loss is at most 99%.
+- An office called `and` is a mistake, in any case or typesetting, with or without quotes. So is one
+  with a comma in its name, of any script that's named above.
